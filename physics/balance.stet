@@ -6,10 +6,9 @@
 // complementary energy, so only one set of pulls closes them, and Newton's method with a line
 // search heads there from any start.
 
-import vectors { vec3 }
 import ./catenary { Catenary, Matrix, Vector, outer }
-import ./wire { Wire, gravity }
-import ./pylon
+import ./wire { Wire }
+import ./pylon { Insulator, Pylon }
 
 // One span's wire, and what it has to bear.
 pub data LoadedSpan {
@@ -23,11 +22,11 @@ pub data LoadedSpan {
 
 pub data HangingSpan { pull: Vector, curve: Catenary, length: F64 }
 
-pub data Shape { spans: List<HangingSpan>, insulators: List<pylon.Insulator>, gaps: List<Vector> }
+pub data Shape { spans: List<HangingSpan>, insulators: List<Insulator>, gaps: List<Vector> }
   where insulators.size == spans.size + 1 and gaps.size == spans.size
 
 // Span i runs from pylon i to pylon i + 1.
-pub data Row { wire: Wire, pylons: [pylon.Pylon], spans: [LoadedSpan] }
+pub data Row { wire: Wire, pylons: [Pylon], spans: [LoadedSpan] }
   where pylons.size == spans.size + 1
 
 // A row is balanced when every wire ends within this many meters of its clamp.
@@ -65,7 +64,7 @@ fn Row.shape(self, pulls: [Vector]) -> Shape {
     var force = Vector.zero()
     if i > 0 { force += @spans[i - 1].load * 0.5 - pulls[i - 1] }
     if i < pulls.size { force += @spans[i].load * 0.5 + pulls[i] }
-    pylon.Insulator.new(@pylons[i], force)
+    Insulator.new(@pylons[i], force)
   })
 
   gaps = List.filled_by(pulls.size, i => {

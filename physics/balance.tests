@@ -2,17 +2,16 @@ import random
 import vectors { vec3 }
 import ./wire { gravity }
 import ./samples { drake }
-import ./pylon
 
-fn pylon_at(position: F64, height: F64, insulator_length: F64) -> pylon.Pylon {
-  pylon.Pylon { position, height, insulator_length, insulator_mass: 30.0 * insulator_length }
+fn pylon_at(position: F64, height: F64, insulator_length: F64) -> Pylon {
+  Pylon { position, height, insulator_length, insulator_mass: 30.0 * insulator_length }
 }
 
 fn span(rest_length: F64, weight: F64) -> LoadedSpan {
   LoadedSpan { rest_length, stretch: 0.0, temperature: 0.0, load: vec3(0.0, 0.0, -weight) }
 }
 
-fn balance(pylons: [pylon.Pylon], spans: [LoadedSpan], max_iterations: Int = 100) -> Shape? {
+fn balance(pylons: [Pylon], spans: [LoadedSpan], max_iterations: Int = 100) -> Shape? {
   start = List.filled(spans.size, vec3(30e3, 0.0, 0.0))
   Row { wire: drake, pylons, spans }.balance(start, max_iterations)
 }
@@ -47,7 +46,7 @@ test "a row isn't balanced if the corrections run out, or if a load isn't a numb
 fn balance_rough_country(seed: Int) -> Shape? {
   var rng = random.new(seed)
   count = rng.between(1, 40)
-  var pylons: List<pylon.Pylon> = [pylon_at(0.0, 0.0, 0.0)], spans = List<LoadedSpan>()
+  var pylons: List<Pylon> = [pylon_at(0.0, 0.0, 0.0)], spans = List<LoadedSpan>()
   for i in 1..=count {
     run = 20.0 + 600.0 * rng.float()
     rise = 0.15 * run * rng.normal()
