@@ -1,0 +1,151 @@
+// What the caller says about a line and its weather, and the checks that it has to pass.
+
+import ./physics/ice { Weather, absolute_zero }
+import ./physics/pylon { Pylon }
+import ./physics/wire { Wire }
+
+// A straight row of pylons. Span i runs from pylon i to pylon i + 1, and the first and last pylons
+// are anchors.
+pub data Survey { wire: Wire, pylons: [Pylon], spans: [Span], ground: [GroundPoint] }
+
+pub data Span {
+  // The horizontal tension that the new wire was strung to, in newtons, bare and in still air.
+  strung_tension: F64,
+  // Its temperature at the time, in degrees Celsius.
+  strung_temperature: F64,
+  // How the span is now. Leave it zero for a new, bare wire, or copy it from an earlier report.
+  condition: Condition = Condition {},
+}
+
+pub data Condition {
+  // The radial thickness of ice, in meters.
+  ice: F64 = 0.0,
+  // Permanent stretch, as a fraction of the wire's length when new.
+  stretch: F64 = 0.0,
+}
+
+// A place under the line. All three are in meters, and the points may come in any order.
+pub data GroundPoint { position: F64, height: F64, required_clearance: F64 }
+
+pub data Settings {
+  // The share of its thickness that ice loses in a thaw before the rest drops. With 1, it stays on
+  // until it has all melted.
+  shed_fraction: F64 = 0.2,
+  // How many corrections a step may make before it's flagged as unbalanced.
+  max_iterations: Int = 100,
+}
+
+// Why input was refused. `index` is the position of the item at fault, or 0 if it isn't in a list.
+pub data Problem { fault: Fault, index: Int = 0 }
+
+pub type Fault =
+  | bad_wire
+  | bad_settings
+  | span_count
+  | bad_pylon
+  | pylon_out_of_order
+  | end_not_anchored
+  | bad_span
+  | cannot_be_strung
+  | bad_ground_point
+  | ground_off_line
+  | weather_count
+  | bad_weather
+  | no_such_span
+
+// Says what's wrong, in English.
+export fn Problem.message(self) -> Text {
+  match @fault {
+    :bad_wire => "the wire's numbers must be finite, and all but its expansion above zero"
+    :bad_settings => "shed_fraction must be above 0 and at most 1, and max_iterations at least 1"
+    :span_count => "a line needs at least one span, and one more pylon than spans"
+    :bad_pylon => "pylon {@index} has a number that isn't finite, or a negative length or mass"
+    :pylon_out_of_order => "pylon {@index} isn't past the one before it"
+    :end_not_anchored => "pylon {@index} ends the line, so its insulator_length must be 0"
+    :bad_span => "span {@index} has an impossible tension, temperature, ice or stretch"
+    :cannot_be_strung => "span {@index} can't hang at its strung tension without breaking"
+    :bad_ground_point =>
+      "ground point {@index} has a number that isn't finite, or a negative clearance"
+    :ground_off_line => "ground point {@index} isn't between the first and last pylons"
+    :weather_count => "give one weather for the whole line, or one for each span"
+    :bad_weather => "weather {@index} has an impossible temperature, wind or rain"
+    :no_such_span => "there's no span {@index} to shed"
+  }
+}
+
+Problem is Shown {
+  fn text(self) -> Text { @message() }
+}
+
+pub fn Survey.check(self) fails Problem {
+  if not is_possible_wire(@wire) { fail Problem { fault: :bad_wire } }
+  if @spans.is_empty() or @pylons.size != @spans.size + 1 { fail Problem { fault: :span_count } }
+
+  check_each(@pylons, :bad_pylon, is_possible_pylon)
+  for index in 1..@pylons.size {
+    if @pylons[index].position <= @pylons[index - 1].position {
+      fail Problem { fault: :pylon_out_of_order, index }
+    }
+  }
+
+  for index in [0, @spans.size] {
+    if @pylons[index].insulator_length != 0.0 { fail Problem { fault: :end_not_anchored, index } }
+  }
+
+  check_each(@spans, :bad_span, is_possible_span)
+  check_each(@ground, :bad_ground_point, is_possible_point)
+  (first, last) = (@pylons[0].position, @pylons[@spans.size].position)
+  check_each(@ground, :ground_off_line, point => first <= point.position <= last)
+}
+
+pub fn Settings.check(self) fails Problem {
+  if not (0.0 < @shed_fraction <= 1.0 and @max_iterations >= 1) {
+    fail Problem { fault: :bad_settings }
+  }
+}
+
+pub fn check_hour(weather: [Weather], shed: [Int], span_count: Int) fails Problem {
+  if weather.size != 1 and weather.size != span_count { fail Problem { fault: :weather_count } }
+  check_each(weather, :bad_weather, is_possible_weather)
+  for index in shed {
+    if not 0 <= index < span_count { fail Problem { fault: :no_such_span, index } }
+  }
+}
+
+fn check_each<T>(items: [T], fault: Fault, is_good: fn(T) -> Bool) fails Problem {
+  if items.find_where(item => not is_good(item)) is some(index) { fail Problem { fault, index } }
+}
+
+fn is_possible_wire(wire: Wire) -> Bool {
+  strengths = [wire.stiffness, wire.elastic_limit, wire.hardening, wire.breaking_strength]
+  is_positive(wire.diameter)
+    and is_positive(wire.mass)
+    and wire.expansion.is_finite()
+    and strengths.all(is_positive)
+}
+
+fn is_possible_pylon(pylon: Pylon) -> Bool {
+  pylon.position.is_finite()
+    and pylon.height.is_finite()
+    and is_amount(pylon.insulator_length)
+    and is_amount(pylon.insulator_mass)
+}
+
+fn is_possible_span(span: Span) -> Bool {
+  is_positive(span.strung_tension)
+    and is_temperature(span.strung_temperature)
+    and is_amount(span.condition.ice)
+    and is_amount(span.condition.stretch)
+}
+
+fn is_possible_point(point: GroundPoint) -> Bool {
+  point.position.is_finite() and point.height.is_finite() and is_amount(point.required_clearance)
+}
+
+fn is_possible_weather(weather: Weather) -> Bool {
+  is_temperature(weather.temperature) and weather.crosswind.is_finite() and is_amount(weather.rain)
+}
+
+fn is_positive(x: F64) -> Bool { x.is_finite() and x > 0.0 }
+fn is_amount(x: F64) -> Bool { x.is_finite() and x >= 0.0 }
+fn is_temperature(x: F64) -> Bool { x.is_finite() and x > absolute_zero }

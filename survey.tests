@@ -1,0 +1,82 @@
+import ./sites { Site, flat_site }
+
+const not_finite = [F64.nan(), F64.infinity(), -F64.infinity()]
+
+// Returns what's wrong with a good survey of three spans, once it has had this change.
+fn problem_after(change: fn(edit Site)) -> (Fault, Int)? {
+  var site = flat_site(3)
+  change(edit site)
+  site.survey().check() catch problem { return (problem.fault, problem.index) }
+  none
+}
+
+test "a survey may have no ground, or ground in any order right up to its ends" {
+  expect problem_after((edit site) => site.ground.clear()) is none
+  expect problem_after((edit site) => site.ground[1].position = each(0.0, 150.0, 900.0)) is none
+}
+
+test "every number in a survey has to be finite" {
+  bad = each(not_finite)
+  expect problem_after((edit site) => site.wire.expansion = bad) == (:bad_wire, 0)
+  expect problem_after((edit site) => site.wire.hardening = bad) == (:bad_wire, 0)
+  expect problem_after((edit site) => site.pylons[1].position = bad) == (:bad_pylon, 1)
+  expect problem_after((edit site) => site.pylons[2].height = bad) == (:bad_pylon, 2)
+  expect problem_after((edit site) => site.spans[1].strung_temperature = bad) == (:bad_span, 1)
+  expect problem_after((edit site) => site.spans[2].condition.ice = bad) == (:bad_span, 2)
+  expect problem_after((edit site) => site.ground[2].height = bad) == (:bad_ground_point, 2)
+}
+
+test "a size that's impossible is refused" {
+  expect problem_after((edit site) => site.wire.mass = 0.0) == (:bad_wire, 0)
+  expect problem_after((edit site) => site.wire.diameter = 0.0) == (:bad_wire, 0)
+  expect problem_after((edit site) => site.pylons[1].insulator_length = -1.0) == (:bad_pylon, 1)
+  expect problem_after((edit site) => site.pylons[1].insulator_mass = -1.0) == (:bad_pylon, 1)
+  expect problem_after((edit site) => site.spans[0].strung_tension = 0.0) == (:bad_span, 0)
+  expect problem_after((edit site) => site.spans[0].condition.stretch = -1e-9) == (:bad_span, 0)
+  expect problem_after((edit site) => site.ground[0].required_clearance = -1.0)
+    == (:bad_ground_point, 0)
+}
+
+test "the pylons have to make a row between two anchors" {
+  end = each(0, 3)
+  expect flat_site(0).survey().check() fails Problem { fault: :span_count, .. }
+  expect problem_after((edit site) => site.spans.truncate(2)) == (:span_count, 0)
+  expect problem_after((edit site) => site.pylons[2].position = 300.0) == (:pylon_out_of_order, 2)
+  expect problem_after((edit site) => site.pylons[end].insulator_length = 1.0)
+    == (:end_not_anchored, end)
+}
+
+test "a ground point with no wire over it is refused, and not skipped" {
+  position = each(-0.01, 900.01)
+  expect problem_after((edit site) => site.ground[1].position = position) == (:ground_off_line, 1)
+}
+
+test "settings have to be in range" {
+  expect Settings { shed_fraction: 1.0, max_iterations: 1 }.check() succeeds
+  expect Settings { shed_fraction: each(0.0, 1.1, F64.nan()) }.check() fails Problem { .. }
+  expect Settings { max_iterations: 0 }.check() fails Problem { fault: :bad_settings, .. }
+}
+
+const mild = Weather { temperature: 10.0, crosswind: -3.0, rain: 0.0 }
+
+test "an hour has one weather or one for each span, and sheds only spans that exist" {
+  expect check_hour(List.filled(each(1, 3), mild), [2, 0, 2], 3) succeeds
+  expect check_hour(List.filled(each(0, 2, 4), mild), [], 3) fails Problem {
+    fault: :weather_count,
+    ..,
+  }
+
+  expect check_hour([mild], [each(-1, 3)], 3) fails Problem { fault: :no_such_span, .. }
+}
+
+test "impossible weather is refused" {
+  bad = each(
+    Weather { ..mild, temperature: -9999.0 },
+    Weather { ..mild, crosswind: F64.nan() },
+    Weather { ..mild, rain: -0.1 },
+  )
+
+  expect check_hour([mild, bad], [], 2) fails Problem { fault: :bad_weather, index: 1 }
+}
+
+expect Problem { fault: :no_such_span, index: 7 }.message() == "there's no span 7 to shed"
