@@ -1,0 +1,108 @@
+import ./sites { Site, flat_site }
+
+fn calm(temperature: F64) -> Weather { Weather { temperature, crosswind: 0.0, rain: 0.0 } }
+
+fn iced_site(span_count: Size, ice: F64) -> Site {
+  var site = flat_site(span_count)
+  for edit span in site.spans { span.condition.ice = ice }
+  site
+}
+
+test "in the weather that it was strung in, a line hangs as strung, even on a hillside" {
+  var site = flat_site(3)
+  slope = each(0.0, 0.4)
+  for edit pylon in site.pylons { pylon.height += slope * pylon.position }
+  var line = Line(site.survey())
+  report = line.step([calm(15.0)])
+  expect report.tick == 0 and report.verdict == :safe
+  expect report.spans.all(span => span.pull.is_near(28e3, 0.01))
+  expect report.pylons.all(pylon => pylon.swing < 1e-6)
+}
+
+test "a span follows the textbook's change of state equation" {
+  var line = Line(iced_site(1, 0.0127).survey())
+  span = line.step([calm(-5.0)]).spans[0]
+
+  // The parabola's length grows by as much as tension and temperature lengthen the wire.
+  slack = (30.333 * 300.0 / span.pull).powi(2) / 24.0 - (15.965 * 300.0 / 28e3).powi(2) / 24.0
+  expect slack.is_near((span.pull - 28e3) / 34e6 - 20.0 * 19e-6, 2e-6)
+  expect span.sag.is_near(30.333 * 300.0 * 300.0 / (8.0 * span.pull), 0.02)
+}
+
+test "wind swings the insulators with it, by the ratio of wind to weight" {
+  var line = Line(flat_site(6).survey())
+  side = each(1.0, -1.0)
+  pylon = line.step([Weather { ..calm(15.0), crosswind: 20.0 * side }]).pylons[3]
+  (wind, weight) = (6.888 * 300.0, 15.965 * 300.0 + 45.0 * 9.807)
+  expect pylon.force.y.is_near(wind * side, 10.0) and pylon.clamp.y * side > 1.0
+  expect pylon.swing.is_near((wind / weight).atan().to_degrees(), 0.05)
+}
+
+test "when one span sheds, its neighbors pull the wire toward themselves" {
+  var line = Line(iced_site(5, 0.02).survey())
+  even = line.step([calm(-2.0)])
+  uneven = line.step([calm(-2.0)], [2])
+  expect even.pylons[1..5].all(pylon => pylon.force.x.abs() < 1.0)
+  expect uneven.conditions.map(condition => condition.ice) == [0.02, 0.02, 0.0, 0.02, 0.02]
+
+  // The uneven pull is what holds the insulator out of plumb against the weight on it.
+  pylon = uneven.pylons[3]
+  weight = -pylon.force.z - 45.0 * 9.80665
+  expect pylon.force.x.is_near(weight * pylon.swing.to_radians().tan(), 0.01)
+  expect uneven.pylons[2].force.x.is_near(-pylon.force.x, 0.01)
+  expect uneven.pylons[2].clamp.x < 599.9 and uneven.pylons[3].clamp.x > 900.1
+  expect uneven.spans[2].sag < even.spans[2].sag - 2.0
+  expect uneven.spans[1].sag > even.spans[1].sag + 0.5
+}
+
+test "an anchor keeps a shedding from the spans beyond it" {
+  var site = iced_site(4, 0.02)
+  site.pylons[2] = Pylon { ..site.pylons[0], position: 600.0 }
+  var line = Line(site.survey())
+  even = line.step([calm(-2.0)])
+  uneven = line.step([calm(-2.0)], [1])
+  expect uneven.spans[2].pull.is_near(even.spans[2].pull, 0.1)
+  expect uneven.pylons[2].force.x > 10e3 and uneven.pylons[2].swing == 0.0
+}
+
+test "the span with the warmest weather sheds first" {
+  var line = Line(iced_site(3, 0.002).survey())
+  ice = line.step([calm(-1.0), calm(9.0), calm(1.0)]).conditions.map(condition => condition.ice)
+  expect ice[0] == 0.002 and ice[1] == 0.0 and 0.0019 < ice[2] < 0.002
+}
+
+test "heavy ice leaves the wire longer for good, and a new line can start from that record" {
+  var site = iced_site(2, 0.035), line = Line(site.survey())
+  loaded = line.step([calm(-5.0)])
+  after = line.step([calm(15.0)], [0, 1])
+  expect loaded.conditions[0].stretch > 0.001
+  expect after.conditions[0].stretch == loaded.conditions[0].stretch
+  expect after.spans[0].pull < 23e3
+
+  for i, condition in after.conditions { site.spans[i].condition = condition }
+  var resumed = Line(site.survey())
+  expect resumed.step([calm(15.0)]).spans[0].pull.is_near(after.spans[0].pull, 0.1)
+}
+
+test "an unbalanced step is flagged, gives no loads and stretches nothing, but its ice grows" {
+  var line = Line(iced_site(2, 0.035).survey(), Settings { max_iterations: 1 })
+  report = line.step([Weather { ..calm(-5.0), rain: 5.0 }])
+  expect report.verdict == :unbalanced and report.spans.is_empty() and report.pylons.is_empty()
+  expect report.conditions.all(condition => condition.stretch == 0.0 and condition.ice > 0.036)
+
+  next = line.step([calm(15.0)], [0, 1])
+  expect next.tick == 1 and next.verdict == :safe
+}
+
+test "a refused step changes nothing" {
+  var line = Line(flat_site(2).survey())
+  expect line.step([Weather { ..calm(-5.0), rain: 5.0 }], [2]) fails Problem { .. }
+  report = line.step([calm(-5.0)])
+  expect report.tick == 0 and report.conditions[0].ice == 0.0
+}
+
+test "a span that would break as it was strung is refused" {
+  var site = flat_site(2)
+  site.spans[1].strung_tension = each(140e3, 28.0, 1e-300)
+  expect Line(site.survey()) fails Problem { fault: :cannot_be_strung, index: 1 }
+}

@@ -1,0 +1,69 @@
+// What a step tells the caller, and how that's measured from the shape of the row.
+
+import vectors { vec3 }
+import ./physics/balance { Shape }
+import ./physics/catenary { Vector }
+import ./physics/pylon { Insulator, Pylon }
+import ./physics/wire { gravity }
+import ./survey { Condition }
+
+pub data Report {
+  // The first step is tick 0.
+  tick: Int,
+  verdict: Verdict,
+  // Each span's ice and stretch at the end of the hour.
+  conditions: List<Condition>,
+  // These follow the survey's order. They're empty if the step is unbalanced.
+  spans: List<SpanLoad> = [],
+  pylons: List<PylonLoad> = [],
+}
+
+// The first of these that applies. A report that C has only zeroed reads as unbalanced.
+pub type Verdict =
+  // No balance was found, so nothing is known of this hour's loads or clearances.
+  | unbalanced
+  | safe
+
+pub data SpanLoad {
+  // The tension's part along the line, in newtons.
+  pull: F64,
+  // The tension at whichever end has more, in newtons.
+  peak_tension: F64,
+  // How far the wire is from the straight line between its clamps at midspan, in meters. Wind
+  // tilts this away from the vertical.
+  sag: F64,
+}
+
+// In each vector, x is along the line, y is across it to the left, and z is up.
+pub data PylonLoad {
+  // What the wires and the insulator put on the pylon, in newtons. Its x is the uneven pull.
+  force: Vector,
+  // Where the wire is held, in meters.
+  clamp: Vector,
+  // The insulator's angle from plumb, in degrees, or 0 at an anchor.
+  swing: F64,
+}
+
+pub fn span_loads(shape: Shape) -> List<SpanLoad> {
+  shape.spans.map(span => SpanLoad {
+    pull: span.pull.x,
+    peak_tension: span.curve.peak_tension(),
+    sag: span.curve.sag() * span.length,
+  })
+}
+
+pub fn pylon_loads(pylons: [Pylon], shape: Shape) -> List<PylonLoad> {
+  require pylons.size == shape.insulators.size
+
+  List.filled_by(pylons.size, i => pylon_load(pylons[i], shape.insulators[i]))
+}
+
+fn pylon_load(pylon: Pylon, insulator: Insulator) -> PylonLoad {
+  is_hinged = pylon.insulator_length > 0.0
+  reach = insulator.reach()
+  PylonLoad {
+    force: insulator.wire_force - vec3(0.0, 0.0, pylon.insulator_mass * gravity),
+    clamp: pylon.hinge() + reach,
+    swing: if is_hinged { reach.xy().length().atan2(-reach.z).to_degrees() } else { 0.0 },
+  }
+}

@@ -1,0 +1,67 @@
+// What a span carries from one hour to the next.
+
+import vectors { vec3 }
+import ./physics/balance { HangingSpan, LoadedSpan }
+import ./physics/catenary { Catenary, Vector }
+import ./physics/ice { Sleeve, Weather }
+import ./physics/pylon { Pylon }
+import ./physics/wire { Wire, gravity }
+import ./survey { Condition, Span }
+
+pub type SpanState {
+  // Weight and wind act on the length as strung, and tension on the length at rest.
+  strung_length: F64,
+  rest_length: F64,
+  pub readonly stretch: F64,
+  pub readonly ice: Sleeve,
+  // The pull at the last balance, which the next search starts from.
+  pub readonly pull: Vector,
+}
+
+// Cuts the wire to the length that gives it the span's tension when both insulators are plumb.
+// Returns none if it would break.
+pub fn SpanState.strung(wire: Wire, span: Span, near: Pylon, far: Pylon) -> SpanState? {
+  run = far.position - near.position
+  rise = (far.height - far.insulator_length) - (near.height - near.insulator_length)
+  weight = wire.mass * gravity
+  half_turn = weight * run / (2.0 * span.strung_tension)
+  strung_length = rise.hypot(run * half_turn.sinh() / half_turn)
+  pull = vec3(span.strung_tension, 0.0, weight * rise / (2.0 * half_turn.tanh()))
+
+  curve = Catenary(pull, vec3(0.0, 0.0, -weight * strung_length))
+  growth = wire.growth(0.0, curve.mean_tension(), span.strung_temperature)
+  if not (curve.peak_tension() < wire.breaking_strength and growth > 0.0) { return none }
+
+  SpanState {
+    strung_length,
+    rest_length: strung_length / growth,
+    stretch: wire.stretch_after(span.condition.stretch, curve.mean_tension()),
+    ice: Sleeve { thickness: span.condition.ice, thickest: span.condition.ice },
+    pull,
+  }
+}
+
+pub fn SpanState.condition(self) -> Condition {
+  Condition { ice: @ice.thickness, stretch: @stretch }
+}
+
+pub fn SpanState.pass_hour(edit self, wire: Wire, weather: Weather, shed_fraction: F64) {
+  @ice = @ice.after(weather, wire, shed_fraction)
+}
+
+pub fn SpanState.shed(edit self) { @ice = ice.bare }
+
+pub fn SpanState.loaded(self, wire: Wire, weather: Weather) -> LoadedSpan {
+  LoadedSpan {
+    rest_length: @rest_length,
+    stretch: @stretch,
+    temperature: @ice.wire_temperature(weather),
+    load: @ice.load(weather, wire) * @strung_length,
+  }
+}
+
+// Keeps the pull of a balance, and any stretch that it caused.
+pub fn SpanState.settle(edit self, wire: Wire, hanging: HangingSpan) {
+  @stretch = wire.stretch_after(@stretch, hanging.curve.mean_tension())
+  @pull = hanging.pull
+}
