@@ -1,0 +1,121 @@
+// Wraps the library's C interface in C++ types that free themselves. iceline.h describes each field.
+#pragma once
+
+#include <stdexcept>
+#include <string>
+#include <vector>
+
+// Without this the C types are hidden symbols, and g++ warns about any class that holds one.
+#ifndef STET_HIDES_NOTHING
+#define STET_HIDES_NOTHING
+#endif
+#include "iceline.h"
+
+namespace iceline {
+
+using Condition = iceline_Condition;
+using GroundPoint = iceline_GroundPoint;
+using Pylon = iceline_Pylon;
+using PylonLoad = iceline_PylonLoad;
+using Settings = iceline_Settings;
+using Span = iceline_Span;
+using SpanLoad = iceline_SpanLoad;
+using Weather = iceline_Weather;
+using Wire = iceline_Wire;
+
+struct Survey {
+  Wire wire{};
+  std::vector<Pylon> pylons;
+  std::vector<Span> spans;
+  std::vector<GroundPoint> ground;
+};
+
+enum class Verdict : iceline_Verdict {
+  unbalanced = iceline_Verdict_unbalanced,
+  safe = iceline_Verdict_safe,
+};
+
+struct Report {
+  int64_t tick = 0;
+  Verdict verdict = Verdict::unbalanced;
+  std::vector<Condition> conditions;
+  // These are empty if the step is unbalanced.
+  std::vector<SpanLoad> spans;
+  std::vector<PylonLoad> pylons;
+};
+
+namespace detail {
+
+inline void drop(iceline_Line *line) { iceline_drop_Line(line); }
+inline void drop(iceline_Report *report) { iceline_drop_Report(report); }
+inline void drop(iceline_Text *text) { iceline_drop_Text(text); }
+
+// Frees a value that the library made, even if copying it throws.
+template <class T>
+struct Owned {
+  T value;
+  explicit Owned(T made) : value(made) {}
+  Owned(const Owned &) = delete;
+  Owned &operator=(const Owned &) = delete;
+  ~Owned() { drop(&value); }
+};
+
+template <class List>
+auto to_vector(const List &list) {
+  return std::vector(list.data, list.data + list.size);
+}
+
+inline std::string message(const iceline_Problem &problem) {
+  Owned<iceline_Text> text(iceline_Problem_message(&problem));
+  return {text.value.data, text.value.size};
+}
+
+}  // namespace detail
+
+// Thrown for input that the library refuses. The call has changed nothing.
+struct Refused : std::invalid_argument {
+  iceline_Problem problem;
+  explicit Refused(iceline_Problem why) : std::invalid_argument(detail::message(why)), problem(why) {}
+};
+
+// Use each line from one thread at a time. Different lines share nothing.
+class Line {
+ public:
+  explicit Line(const Survey &survey, const Settings &settings = iceline_default_settings())
+      : line_(make(survey, settings)) {}
+
+  // Passes one hour. `weather` has one item for the whole line, or one for each span. The spans
+  // listed in `shed` lose all their ice.
+  Report step(const std::vector<Weather> &weather, const std::vector<int64_t> &shed = {}) {
+    auto result =
+        iceline_Line_step(&line_.value, {weather.data(), weather.size()}, {shed.data(), shed.size()});
+    if (result.kind == iceline_ReportOrProblem_failed) throw Refused(result.failed);
+
+    detail::Owned<iceline_Report> owned(result.ok);
+    const iceline_Report &report = owned.value;
+    return {
+        .tick = report.tick,
+        .verdict = Verdict(report.verdict),
+        .conditions = detail::to_vector(report.conditions),
+        .spans = detail::to_vector(report.spans),
+        .pylons = detail::to_vector(report.pylons),
+    };
+  }
+
+ private:
+  static iceline_Line make(const Survey &survey, const Settings &settings) {
+    iceline_Survey borrowed = {
+        .wire = survey.wire,
+        .pylons = {survey.pylons.data(), survey.pylons.size()},
+        .spans = {survey.spans.data(), survey.spans.size()},
+        .ground = {survey.ground.data(), survey.ground.size()},
+    };
+    auto result = iceline_Line_new(&borrowed, &settings);
+    if (result.kind == iceline_LineOrProblem_failed) throw Refused(result.failed);
+    return result.ok;
+  }
+
+  detail::Owned<iceline_Line> line_;
+};
+
+}  // namespace iceline

@@ -1,0 +1,97 @@
+// Tests the built library as a C++ program sees it.
+#include <cmath>
+#include <cstdio>
+#include <cstdlib>
+#include <future>
+
+#include "sample_line.hpp"
+
+using namespace iceline;
+
+#define EXPECT(condition) expect(condition, #condition, __LINE__)
+
+static void expect(bool is_true, const char *what, int line) {
+  if (is_true) return;
+  std::printf("tests.cpp:%d: failed: %s\n", line, what);
+  std::exit(1);
+}
+
+static const Weather mild = {.temperature = 15, .crosswind = 0, .rain = 0};
+static const Weather frost = {.temperature = -2, .crosswind = 0, .rain = 0};
+static const Weather freezing_rain = {.temperature = -2, .crosswind = 8, .rain = 4};
+
+// Returns the message that the call was refused with, or an empty one.
+template <class Call>
+static std::string refusal(Call call) {
+  try {
+    call();
+  } catch (const Refused &refused) {
+    return refused.what();
+  }
+  return "";
+}
+
+static Survey iced_line(int span_count, double ice) {
+  Survey survey = flat_line(span_count);
+  for (Span &span : survey.spans) span.condition.ice = ice;
+  return survey;
+}
+
+static void a_line_outlives_its_survey_and_hangs_as_strung() {
+  Line line(flat_line(3));
+  Report report = line.step({mild});
+  EXPECT(report.tick == 0 && report.verdict == Verdict::safe);
+  EXPECT(report.spans.size() == 3 && report.pylons.size() == 4);
+  EXPECT(std::abs(report.pylons[0].force.x - 28e3) < 0.01);
+  EXPECT(std::abs(report.spans[1].sag - 6.418) < 0.001);
+}
+
+static void shedding_pulls_the_wire_toward_the_iced_spans() {
+  Line line(iced_line(3, 0.02));
+  Report report = line.step({frost}, {1});
+  EXPECT(report.conditions[0].ice == 0.02 && report.conditions[1].ice == 0);
+  EXPECT(report.pylons[1].force.x < 0 && report.pylons[1].clamp.x < 299.9);
+  EXPECT(report.pylons[2].force.x > 0 && report.pylons[2].clamp.x > 600.1);
+}
+
+static void bad_input_is_refused_with_a_reason() {
+  Survey survey = flat_line(2);
+  survey.ground[1].position = 601;
+  EXPECT(refusal([&] { Line line(survey); }) == "ground point 1 isn't between the first and last pylons");
+  EXPECT(refusal([] { Line line(Survey{}); }).starts_with("the wire's numbers"));
+  EXPECT(refusal([] { Line line(flat_line(2), Settings{}); }).starts_with("shed_fraction"));
+
+  Line line(flat_line(2));
+  Weather gap = {.temperature = NAN, .crosswind = 0, .rain = 0};
+  EXPECT(refusal([&] { line.step({mild, gap}); }).starts_with("weather 1 "));
+  EXPECT(refusal([&] { line.step({}); }).starts_with("give one weather"));
+  EXPECT(refusal([&] { line.step({mild}, {-1}); }) == "there's no span -1 to shed");
+  EXPECT(line.step({mild}).tick == 0);
+}
+
+static void an_unbalanced_step_is_flagged() {
+  Line line(iced_line(3, 0.02), {.shed_fraction = 0.2, .max_iterations = 1});
+  Report report = line.step({frost}, {1});
+  EXPECT(report.verdict == Verdict::unbalanced && report.pylons.empty());
+}
+
+static void lines_on_different_threads_agree() {
+  auto storm = [] {
+    Line line(flat_line(20));
+    for (int hour = 0; hour < 200; hour++) line.step({freezing_rain}, {hour % 20});
+    return line.step({frost}).pylons[7].force.x;
+  };
+  std::vector<std::future<double>> runs;
+  for (int i = 0; i < 4; i++) runs.push_back(std::async(std::launch::async, storm));
+  double alone = storm();
+  for (auto &run : runs) EXPECT(run.get() == alone);
+}
+
+int main() {
+  a_line_outlives_its_survey_and_hangs_as_strung();
+  shedding_pulls_the_wire_toward_the_iced_spans();
+  bad_input_is_refused_with_a_reason();
+  an_unbalanced_step_is_flagged();
+  lines_on_different_threads_agree();
+  std::puts("The C++ tests passed.");
+}

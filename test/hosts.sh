@@ -1,0 +1,15 @@
+#!/bin/sh
+# Builds the library for C++, and runs the programs in hosts/cpp. It starts in the package's folder.
+set -eu
+
+stet build --lib c iceline.stet -o dist/c
+
+compile() {
+  name=$1
+  shift
+  c++ -std=c++20 -O2 -Wall -Wextra -Werror -Idist/c "$@" "hosts/cpp/$name.cpp" \
+    dist/c/libiceline.a -pthread -o "dist/$name"
+}
+
+compile tests
+dist/tests
