@@ -88,6 +88,7 @@ test "an unbalanced step is flagged, gives no loads and stretches nothing, but i
   var line = Line(iced_site(2, 0.035).survey(), Settings { max_iterations: 1 })
   report = line.step([Weather { ..calm(-5.0), rain: 5.0 }])
   expect report.verdict == :unbalanced and report.spans.is_empty() and report.pylons.is_empty()
+  expect report.clearances.is_empty()
   expect report.conditions.all(condition => condition.stretch == 0.0 and condition.ice > 0.036)
 
   next = line.step([calm(15.0)], [0, 1])
@@ -105,4 +106,116 @@ test "a span that would break as it was strung is refused" {
   var site = flat_site(2)
   site.spans[1].strung_tension = each(140e3, 28.0, 1e-300)
   expect Line(site.survey()) fails Problem { fault: :cannot_be_strung, index: 1 }
+}
+
+fn point(position: F64, height: F64 = 0.0, required_clearance: F64 = 8.0) -> GroundPoint {
+  GroundPoint { position, height, required_clearance }
+}
+
+test "clearance is measured to the wire's underside, at points in any order" {
+  var site = flat_site(2)
+  site.ground = [point(600.0), point(150.0, 2.0), point(0.0), point(525.0), point(300.0)]
+  site.ground.push(site.ground[1])
+  var line = Line(site.survey())
+  clearances = line.step([calm(15.0)]).clearances
+  expected = [20.0, 18.0 - 6.418, 20.0, 20.0 - 4.814, 20.0, 18.0 - 6.418]
+  expect clearances.size == 6
+  for i, height in expected { expect clearances[i].is_near(height - 0.01405, 0.001) }
+}
+
+test "one low point among many makes a step unsafe, and exactly enough clearance doesn't" {
+  var site = flat_site(3), line = Line(site.survey())
+  i = each(0..3)
+  exact = line.step([calm(15.0)]).clearances[i]
+  site.ground[i].required_clearance = exact
+  line = Line(site.survey())
+  expect line.step([calm(15.0)]).verdict == :safe
+
+  site.ground[i].required_clearance = exact + 1e-9
+  line = Line(site.survey())
+  expect line.step([calm(15.0)]).verdict == :too_low
+}
+
+test "a point beside a pylon is measured to the span that has swung over it" {
+  var site = iced_site(2, 0.02)
+  site.ground = [point(300.1)]
+  var line = Line(site.survey())
+  report = line.step([calm(-2.0)], [0])
+  clamp = report.pylons[1].clamp
+  expect clamp.x > 300.1
+
+  // The bare span climbs to the clamp at its weight over its pull.
+  drop = (clamp.x - 300.1) * 15.965 * 150.0 / report.spans[0].pull
+  expect report.clearances[0].is_near(clamp.z - drop - 0.01405, 1e-4)
+}
+
+test "a shedding can drop the neighboring span too low" {
+  var site = iced_site(3, 0.02)
+  for edit point in site.ground { point.required_clearance = 11.5 }
+  var line = Line(site.survey())
+  even = line.step([calm(-2.0)])
+  report = line.step([calm(-2.0)], [1])
+  expect even.verdict == :safe and report.verdict == :too_low
+
+  // These were worked out separately, with parabolas.
+  expect even.clearances[0].is_near(12.016, 0.01) and report.clearances[0].is_near(11.067, 0.01)
+}
+
+test "a wire that has reached its breaking strength is never safe again" {
+  var site = iced_site(2, 0.08)
+  site.ground.clear()
+  var line = Line(site.survey())
+  report = line.step([calm(-5.0)])
+  expect report.spans[0].peak_tension > 140e3 and report.verdict == :broken
+  expect line.step([calm(15.0)], [0, 1]).verdict == :broken
+}
+
+test "frost lifts the insulator of a low pylon, though an anchor there holds" {
+  var site = flat_site(2)
+  site.ground.clear()
+  site.pylons[1].height = 0.0
+  site.pylons[1].insulator_mass = each(0.0, 90.0)
+  for i in [0, 2] { site.pylons[i].height = 20.0 }
+  var line = Line(site.survey())
+  expect line.step([calm(15.0)]).verdict == :safe
+  report = line.step([calm(-30.0)])
+  expect report.verdict == :lifted
+  expect report.pylons.map(pylon => pylon.is_lifted) == [false, true, false]
+
+  site.pylons[1] = Pylon { ..site.pylons[0], position: 300.0, height: -3.0 }
+  line = Line(site.survey())
+  held = line.step([calm(-30.0)])
+  expect held.verdict == :safe and held.pylons[1].force.z > 0.0
+}
+
+test "a violation runs from the hour that ice brings the wire too low until it's shed" {
+  var site = flat_site(1)
+  site.ground = [point(10.0), point(150.0, required_clearance: 13.0)]
+  var line = Line(site.survey())
+  downpour = Weather { ..calm(-1.0), rain: 25.0 }
+  reports = [
+    line.step([downpour]),
+    line.step([downpour]),
+    line.step([downpour]),
+    line.step([calm(-1.0)], [0]),
+    line.step([calm(60.0)]),
+  ]
+
+  expect reports.map(report => report.verdict) == [:safe, :too_low, :too_low, :safe, :too_low]
+  expect reports.map(report => report.violations.size) == [0, 0, 0, 1, 0]
+  (iced, hot) = (reports[2].clearances[1], reports[4].clearances[1])
+  expect reports[3].violations[0]
+    == Violation { point: 1, first_tick: 1, last_tick: 2, least_clearance: iced }
+  expect line.finish()
+    == [Violation { point: 1, first_tick: 4, last_tick: 4, least_clearance: hot }]
+}
+
+test "an unbalanced step doesn't split a violation" {
+  var site = flat_site(2)
+  site.ground[0].required_clearance = 15.0
+  var line = Line(site.survey(), Settings { max_iterations: 1 })
+  reports = [line.step([calm(15.0)]), line.step([calm(-40.0)]), line.step([calm(15.0)])]
+  expect reports.map(report => report.verdict) == [:too_low, :unbalanced, :too_low]
+  expect reports.all(report => report.violations.is_empty())
+  expect line.finish().map(it => (it.point, it.first_tick, it.last_tick)) == [(0, 0, 2)]
 }

@@ -6,6 +6,7 @@ import ./physics/catenary { Vector }
 import ./physics/pylon { Insulator, Pylon }
 import ./physics/wire { gravity }
 import ./survey { Condition }
+import ./violations { Reading, Violation }
 
 pub data Report {
   // The first step is tick 0.
@@ -16,12 +17,23 @@ pub data Report {
   // These follow the survey's order. They're empty if the step is unbalanced.
   spans: List<SpanLoad> = [],
   pylons: List<PylonLoad> = [],
+  // How far the underside of the wire or its ice is above each ground point, in meters.
+  clearances: List<F64> = [],
+  // The violations that this tick has ended, whose last tick was the one before it.
+  violations: List<Violation> = [],
 }
 
 // The first of these that applies. A report that C has only zeroed reads as unbalanced.
 pub type Verdict =
   // No balance was found, so nothing is known of this hour's loads or clearances.
   | unbalanced
+  // A wire has been pulled to its breaking strength, in this step or an earlier one. The numbers
+  // are for a wire that held.
+  | broken
+  // At least one ground point has less than its required clearance.
+  | too_low
+  // At least one insulator is slack, or is being pulled upward.
+  | lifted
   | safe
 
 pub data SpanLoad {
@@ -42,6 +54,8 @@ pub data PylonLoad {
   clamp: Vector,
   // The insulator's angle from plumb, in degrees, or 0 at an anchor.
   swing: F64,
+  // Whether the wires have stopped bearing down on a hinged insulator.
+  is_lifted: Bool,
 }
 
 pub fn span_loads(shape: Shape) -> List<SpanLoad> {
@@ -65,5 +79,13 @@ fn pylon_load(pylon: Pylon, insulator: Insulator) -> PylonLoad {
     force: insulator.wire_force - vec3(0.0, 0.0, pylon.insulator_mass * gravity),
     clamp: pylon.hinge() + reach,
     swing: if is_hinged { reach.xy().length().atan2(-reach.z).to_degrees() } else { 0.0 },
+    is_lifted: is_hinged and not insulator.bears_weight(),
   }
+}
+
+// Judges a step that has balanced.
+pub fn judge(is_broken: Bool, readings: [Reading], pylons: [PylonLoad]) -> Verdict {
+  if is_broken { return :broken }
+  if readings.any(reading => reading is not :clear) { return :too_low }
+  if pylons.any(pylon => pylon.is_lifted) { :lifted } else { :safe }
 }

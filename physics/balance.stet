@@ -22,6 +22,11 @@ pub data LoadedSpan {
 
 pub data HangingSpan { pull: Vector, curve: Catenary, length: F64 }
 
+// Returns the way from the near clamp to the point of the wire that's this far along the line.
+pub fn HangingSpan.point_at(self, along: F64) -> Vector {
+  @curve.point_at(along / @length) * @length
+}
+
 pub data Shape { spans: List<HangingSpan>, insulators: List<Insulator>, gaps: List<Vector> }
   where insulators.size == spans.size + 1 and gaps.size == spans.size
 

@@ -45,6 +45,9 @@ pub fn Insulator.new(pylon: Pylon, wire_force: Vector) -> Insulator {
 // Returns the way from the hinge to the clamp.
 pub fn Insulator.reach(self) -> Vector { @direction * @length }
 
+// The margin keeps a slack insulator that weighs nothing from counting as loaded.
+pub fn Insulator.bears_weight(self) -> Bool { @wire_force.z < -100.0 * slack_force }
+
 // Returns the derivative of `reach` by the force, if `lean` is the insulator's direction.
 //
 // Near slack, the direction flips with a tiny change of force, and Newton's method would take

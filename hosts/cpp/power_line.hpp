@@ -1,8 +1,10 @@
 // Wraps the library's C interface in C++ types that free themselves. iceline.h describes each field.
 #pragma once
 
+#include <optional>
 #include <stdexcept>
 #include <string>
+#include <utility>
 #include <vector>
 
 // Without this the C types are hidden symbols, and g++ warns about any class that holds one.
@@ -20,6 +22,7 @@ using PylonLoad = iceline_PylonLoad;
 using Settings = iceline_Settings;
 using Span = iceline_Span;
 using SpanLoad = iceline_SpanLoad;
+using Violation = iceline_Violation;
 using Weather = iceline_Weather;
 using Wire = iceline_Wire;
 
@@ -32,6 +35,9 @@ struct Survey {
 
 enum class Verdict : iceline_Verdict {
   unbalanced = iceline_Verdict_unbalanced,
+  broken = iceline_Verdict_broken,
+  too_low = iceline_Verdict_too_low,
+  lifted = iceline_Verdict_lifted,
   safe = iceline_Verdict_safe,
 };
 
@@ -42,13 +48,16 @@ struct Report {
   // These are empty if the step is unbalanced.
   std::vector<SpanLoad> spans;
   std::vector<PylonLoad> pylons;
+  std::vector<double> clearances;
+  // The violations that this tick has ended. Line::finish returns the rest.
+  std::vector<Violation> violations;
 };
 
 namespace detail {
 
-inline void drop(iceline_Line *line) { iceline_drop_Line(line); }
 inline void drop(iceline_Report *report) { iceline_drop_Report(report); }
 inline void drop(iceline_Text *text) { iceline_drop_Text(text); }
+inline void drop(iceline_ViolationList *list) { iceline_drop_ViolationList(list); }
 
 // Frees a value that the library made, even if copying it throws.
 template <class T>
@@ -83,12 +92,20 @@ class Line {
  public:
   explicit Line(const Survey &survey, const Settings &settings = iceline_default_settings())
       : line_(make(survey, settings)) {}
+  Line(Line &&other) noexcept : line_(std::exchange(other.line_, std::nullopt)) {}
+  Line &operator=(Line other) noexcept {
+    std::swap(line_, other.line_);
+    return *this;
+  }
+  ~Line() {
+    if (line_) iceline_drop_Line(&*line_);
+  }
 
   // Passes one hour. `weather` has one item for the whole line, or one for each span. The spans
   // listed in `shed` lose all their ice.
   Report step(const std::vector<Weather> &weather, const std::vector<int64_t> &shed = {}) {
     auto result =
-        iceline_Line_step(&line_.value, {weather.data(), weather.size()}, {shed.data(), shed.size()});
+        iceline_Line_step(handle(), {weather.data(), weather.size()}, {shed.data(), shed.size()});
     if (result.kind == iceline_ReportOrProblem_failed) throw Refused(result.failed);
 
     detail::Owned<iceline_Report> owned(result.ok);
@@ -99,10 +116,24 @@ class Line {
         .conditions = detail::to_vector(report.conditions),
         .spans = detail::to_vector(report.spans),
         .pylons = detail::to_vector(report.pylons),
+        .clearances = detail::to_vector(report.clearances),
+        .violations = detail::to_vector(report.violations),
     };
   }
 
+  // Ends the run, and returns the violations that were still under way at its last tick.
+  std::vector<Violation> finish() {
+    detail::Owned<iceline_ViolationList> violations(iceline_Line_finish({handle()}));
+    line_.reset();
+    return detail::to_vector(violations.value);
+  }
+
  private:
+  iceline_Line *handle() {
+    if (!line_) throw std::logic_error("the line has been finished or moved");
+    return &*line_;
+  }
+
   static iceline_Line make(const Survey &survey, const Settings &settings) {
     iceline_Survey borrowed = {
         .wire = survey.wire,
@@ -115,7 +146,7 @@ class Line {
     return result.ok;
   }
 
-  detail::Owned<iceline_Line> line_;
+  std::optional<iceline_Line> line_;
 };
 
 }  // namespace iceline

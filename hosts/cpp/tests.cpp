@@ -21,11 +21,11 @@ static const Weather frost = {.temperature = -2, .crosswind = 0, .rain = 0};
 static const Weather freezing_rain = {.temperature = -2, .crosswind = 8, .rain = 4};
 
 // Returns the message that the call was refused with, or an empty one.
-template <class Call>
+template <class Error = Refused, class Call>
 static std::string refusal(Call call) {
   try {
     call();
-  } catch (const Refused &refused) {
+  } catch (const Error &refused) {
     return refused.what();
   }
   return "";
@@ -44,6 +44,7 @@ static void a_line_outlives_its_survey_and_hangs_as_strung() {
   EXPECT(report.spans.size() == 3 && report.pylons.size() == 4);
   EXPECT(std::abs(report.pylons[0].force.x - 28e3) < 0.01);
   EXPECT(std::abs(report.spans[1].sag - 6.418) < 0.001);
+  EXPECT(report.clearances.size() == 3 && std::abs(report.clearances[1] - 13.568) < 0.001);
 }
 
 static void shedding_pulls_the_wire_toward_the_iced_spans() {
@@ -72,7 +73,33 @@ static void bad_input_is_refused_with_a_reason() {
 static void an_unbalanced_step_is_flagged() {
   Line line(iced_line(3, 0.02), {.shed_fraction = 0.2, .max_iterations = 1});
   Report report = line.step({frost}, {1});
-  EXPECT(report.verdict == Verdict::unbalanced && report.pylons.empty());
+  EXPECT(report.verdict == Verdict::unbalanced && report.pylons.empty() && report.clearances.empty());
+}
+
+static void each_violation_is_reported_once() {
+  Survey survey = iced_line(3, 0.02);
+  for (GroundPoint &point : survey.ground) point.required_clearance = 11.5;
+  Line line(survey);
+  EXPECT(line.step({frost}).verdict == Verdict::safe);
+  EXPECT(line.step({frost}, {1}).verdict == Verdict::too_low);
+  EXPECT(line.step({frost}).violations.empty());
+
+  std::vector<Violation> ended = line.step({frost}, {0}).violations;
+  EXPECT(ended.size() == 1 && ended[0].point == 0);
+  EXPECT(ended[0].first_tick == 1 && ended[0].last_tick == 2);
+
+  std::vector<Violation> rest = line.finish();
+  EXPECT(rest.size() == 1 && rest[0].point == 2);
+  EXPECT(rest[0].first_tick == 1 && rest[0].last_tick == 3);
+}
+
+static void a_line_can_be_moved_but_only_finished_once() {
+  std::vector<Line> lines;
+  for (int count = 1; count <= 5; count++) lines.emplace_back(flat_line(count));
+  lines.erase(lines.begin());
+  EXPECT(lines[0].step({mild}).spans.size() == 2);
+  EXPECT(lines[0].finish().empty());
+  EXPECT(refusal<std::logic_error>([&] { lines[0].finish(); }) == "the line has been finished or moved");
 }
 
 static void lines_on_different_threads_agree() {
@@ -92,6 +119,8 @@ int main() {
   shedding_pulls_the_wire_toward_the_iced_spans();
   bad_input_is_refused_with_a_reason();
   an_unbalanced_step_is_flagged();
+  each_violation_is_reported_once();
+  a_line_can_be_moved_but_only_finished_once();
   lines_on_different_threads_agree();
   std::puts("The C++ tests passed.");
 }

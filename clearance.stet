@@ -1,0 +1,29 @@
+// Measures how far the wire is above each ground point.
+
+import ./physics/balance { Shape }
+import ./physics/catenary { Vector }
+import ./survey { GroundPoint }
+import ./violations { Reading }
+
+// Returns the height of the underside of the wire or its ice over each point, in meters. The ground
+// is taken to be level across the line. `radii` has each span's radius, with its ice.
+pub fn measure(ground: [GroundPoint], shape: Shape, clamps: [Vector], radii: [F64]) -> List<F64> {
+  require shape.spans.size >= 1, clamps.size == shape.spans.size + 1, radii.size == shape.spans.size
+
+  // A clamp moves as its insulator swings, so a point near a pylon may be under either span.
+  inner_clamps = clamps[1..shape.spans.size]
+  ground.map(point => {
+    i = inner_clamps.partition_point(clamp => clamp.x <= point.position)
+    wire = clamps[i] + shape.spans[i].point_at(point.position - clamps[i].x)
+    wire.z - radii[i] - point.height
+  })
+}
+
+// A clearance that isn't a number counts as too low.
+pub fn readings(ground: [GroundPoint], clearances: [F64]) -> List<Reading> {
+  require clearances.size == ground.size
+
+  List.filled_by(ground.size, i => {
+    if clearances[i] >= ground[i].required_clearance { :clear } else { :too_low(clearances[i]) }
+  })
+}
