@@ -1,0 +1,183 @@
+// Runs random storms over random hills, and checks each report against a slow, plain model. The
+// model lays each span out as a chain of straight links, and calls none of the library's physics.
+
+import math { pi }
+import random { Rng }
+import vectors { vec3 }
+import ../iceline { Line }
+import ../physics/catenary { Vector }
+import ../physics/ice { Weather }
+import ../report { Report }
+import ../sites { Site, flat_site }
+import ../survey { GroundPoint, Settings }
+import ../violations { Violation }
+
+const g = 9.80665
+const links = 1000
+
+fn hilly_site(edit rng: Rng) -> Site {
+  var site = flat_site(rng.between(1, 5)), position = -500.0, level = 100.0
+  site.ground.clear()
+  for i, edit pylon in site.pylons {
+    if i > 0 {
+      (run, slope) = (60.0 + 400.0 * rng.float(), 0.08 * rng.normal())
+      for share in [rng.float(), 0.5, 0.9999] {
+        (along, height) = (position + run * share, level + run * slope * share)
+        site.ground.push(GroundPoint { position: along, height, required_clearance: 13.0 })
+      }
+
+      (position, level) = (position + run, level + run * slope)
+    }
+
+    if rng.chance(0.15) { pylon.insulator_length = 0.0 }
+    (pylon.position, pylon.height) = (position, level + 20.0 + pylon.insulator_length)
+  }
+
+  for edit span in site.spans { span.strung_tension = 26e3 + 4e3 * rng.float() }
+  rng.shuffle(edit site.ground)
+  site
+}
+
+data Hour { weather: List<Weather>, report: Report }
+
+fn run_storm(edit line: Line, span_count: Size, edit rng: Rng) -> List<Hour> {
+  List.filled_by(12, _ => {
+    (temperature, wind) = (8.0 * rng.normal() - 3.0, 12.0 * rng.normal())
+    weather = List.filled_by(span_count, _ => Weather {
+      temperature: temperature + rng.normal(),
+      crosswind: wind + rng.normal(),
+      rain: 25.0 * rng.float(),
+    })
+
+    shed = List.filled_by(span_count, i => i).filter(_ => rng.chance(0.1))
+    report = line.step(weather, shed)
+    Hour { weather, report }
+  })
+}
+
+// Returns the force in each link, given the force at the near end and the whole span's load.
+fn link_forces(near: Vector, load: Vector) -> List<Vector> {
+  List.filled_by(links, i => near - load * ((F64(i) + 0.5) / F64(links)))
+}
+
+fn mean_length(forces: [Vector]) -> F64 {
+  var total = 0.0
+  for force in forces { total += force.length() }
+  total / F64(forces.size)
+}
+
+// Returns a span's length and mean tension as strung, from the textbook's inclined catenary.
+fn as_strung(site: Site, i: Int) -> (F64, F64) {
+  (near, far, tension) = (site.pylons[i], site.pylons[i + 1], site.spans[i].strung_tension)
+  weight = site.wire.mass * g
+  rise = far.height - far.insulator_length - near.height + near.insulator_length
+  angle = (far.position - near.position) * weight / tension / 2.0
+  length = rise.hypot(2.0 * tension / weight * angle.sinh())
+  force = vec3(tension, 0.0, weight / 2.0 * (rise / angle.tanh() - length))
+  (length, mean_length(link_forces(force, vec3(0.0, 0.0, -weight * length))))
+}
+
+// Walks from the first pylon to the last with only the reported forces, and expects to pass through
+// each reported clamp and clearance, and to have no force left at the end.
+fn expect_balance(site: Site, hour: Hour, edit stretches: List<F64>) {
+  (wire, report) = (site.wire, hour.report)
+  var force = Vector.zero(), checked = Set<Int>()
+  for i, pylon in site.pylons {
+    load = report.pylons[i]
+    force += load.force + vec3(0.0, 0.0, pylon.insulator_mass * g)
+    reach = load.clamp - vec3(pylon.position, 0.0, pylon.height)
+    on_clamp = load.force + vec3(0.0, 0.0, pylon.insulator_mass * g / 2.0)
+    expect reach.length() <= pylon.insulator_length + 1e-9
+    if on_clamp.length() > 1.0 {
+      expect (reach - on_clamp * (pylon.insulator_length / on_clamp.length())).length() < 1e-3
+    }
+
+    if i == site.spans.size { break }
+
+    (weather, ice) = (hour.weather[i], report.conditions[i].ice)
+    (strung_length, strung_tension) = as_strung(site, i)
+    radius = wire.diameter / 2.0 + ice
+    mass = wire.mass + 900.0 * pi * (radius.powi(2) - wire.diameter.powi(2) / 4.0)
+    air = 1.293 * 273.15 / (273.15 + weather.temperature)
+    drag = air * weather.crosswind * weather.crosswind.abs() * radius
+    span_load = vec3(0.0, drag, -mass * g) * strung_length
+    forces = link_forces(force, span_load)
+    expect report.spans[i].pull.is_near(force.x, 1e-6)
+    expect report.spans[i].peak_tension.is_near(
+      max(force.length(), (force - span_load).length()),
+      1e-6,
+    )
+    force -= span_load
+
+    tension = mean_length(forces)
+    stretches[i] = max(stretches[i], (tension - wire.elastic_limit) / wire.hardening)
+    expect report.conditions[i].stretch.is_near(stretches[i], 1e-8)
+
+    temperature = if ice > 0.0 and weather.temperature > 0.0 { 0.0 } else { weather.temperature }
+    was = 1.0 + wire.expansion * site.spans[i].strung_temperature + strung_tension / wire.stiffness
+    now = 1.0 + wire.expansion * temperature + tension / wire.stiffness + stretches[i]
+    var at = load.clamp
+    for link_force in forces {
+      link = link_force * (strung_length * now / was / F64(links) / link_force.length())
+      for p, point in site.ground {
+        if not -1e-3 <= point.position - at.x <= link.x + 1e-3 { continue }
+        height = at.z + link.z * (point.position - at.x) / link.x
+        if report.clearances[p].is_near(height - radius - point.height, 2e-3) { checked.add(p) }
+      }
+
+      at += link
+    }
+
+    expect (at - report.pylons[i + 1].clamp).length() < 1e-3
+  }
+
+  expect force.length() < 1e-6
+  expect checked.size == site.ground.size
+}
+
+test "every hour of a storm balances as a chain of links would" (seed: Int) {
+  set_time_limit(120s)
+  var rng = random.new(seed)
+  site = hilly_site(edit rng)
+  var line = Line(site.survey()), stretches = List.filled(site.spans.size, 0.0)
+  for hour in run_storm(edit line, site.spans.size, edit rng) {
+    expect hour.report.verdict != :unbalanced
+    expect_balance(site, hour, edit stretches)
+  }
+}
+
+// Finds the violations afterward, from all the reports at once.
+fn violations_in(site: Site, reports: [Report]) -> List<Violation> {
+  var violations = List<Violation>()
+  for point, ground in site.ground {
+    clearance = reports.map(report => report.clearances.get(point) else F64.nan())
+    var tick = 0
+    while tick < reports.size {
+      if clearance[tick] < ground.required_clearance {
+        first_tick = tick
+        while tick < reports.size and not clearance[tick] >= ground.required_clearance { tick += 1 }
+        known = clearance[first_tick..tick].filter(it => not it.is_nan())
+        least_clearance = known.min() else panic("the first tick is known")
+        violations.push(Violation { point, first_tick, last_tick: tick - 1, least_clearance })
+      }
+
+      tick += 1
+    }
+  }
+
+  violations
+}
+
+test "a storm's violations are the runs in its clearances, even if some steps fail" (seed: Int) {
+  var rng = random.new(seed)
+  site = hilly_site(edit rng)
+  var line = Line(site.survey(), Settings { max_iterations: each(4, 100) })
+  reports = run_storm(edit line, site.spans.size, edit rng).map(hour => hour.report)
+  reported = reports.flat_map(report => report.violations) + line.finish()
+  expect reported.sorted_by(it => (it.point, it.first_tick)) == violations_in(site, reports)
+
+  for tick, report in reports {
+    expect report.tick == tick
+    if reported.any(it => it.first_tick <= tick <= it.last_tick) { expect report.verdict != :safe }
+  }
+}
