@@ -15,27 +15,94 @@ pub type Reading = clear | too_low(F64) | unknown
 
 data Run { first_tick: Int, least_clearance: F64 }
 
-pub type Watch {
-  // For each ground point, the violation that's under way.
-  runs: List<Run?>,
-  pub readonly next_tick: Size = 0,
+// For each tick so far, whether a point was in violation. Only the proofs keep this.
+type History = ProofOnly<List<Bool>>
+
+data PointWatch { run: Run?, history: History }
+
+pub type Watch { points: List<PointWatch>, pub readonly next_tick: Size = 0 }
+  claim every point in @points { is_up_to_date(point, @next_tick) }
+
+spec fn is_up_to_date(point: PointWatch, next_tick: Int) -> Bool {
+  point.history.size == next_tick and match point.run {
+    some(run) => is_whole_run(point.history, run.first_tick, next_tick - 1)
+    none => not is_low_at(point.history, next_tick - 1)
+  }
 }
 
-pub fn Watch.new(point_count: Size) -> Watch { Watch { runs: List.filled(point_count, none) } }
+spec fn is_low_at(history: [Bool], tick: Int) -> Bool { 0 <= tick < history.size and history[tick] }
+
+spec fn is_whole_run(history: [Bool], first: Int, last: Int) -> Bool {
+  0 <= first <= last < history.size
+    and not is_low_at(history, first - 1)
+    and not is_low_at(history, last + 1)
+    and every tick in first..=last { history[tick] }
+}
+
+pub fn Watch.point_count(self) -> Size { @points.size }
+
+pub spec fn Watch.is_low(self, point: Int, tick: Int) -> Bool {
+  0 <= point < @points.size and is_low_at(@points[point].history, tick)
+}
+
+// Whether these are exactly the violations whose last tick is `last`, each listed once.
+pub spec fn Watch.ends_just(self, violations: [Violation], last: Int) -> Bool {
+  (every it in violations {
+    0 <= it.point < @points.size
+      and it.last_tick == last
+      and is_whole_run(@points[it.point].history, it.first_tick, last)
+  })
+    and (every i in 1..violations.size { violations[i - 1].point < violations[i].point })
+    and every point in 0..@points.size {
+      if @is_low(point, last) and not @is_low(point, last + 1) {
+        any it in violations { it.point == point }
+      }
+    }
+}
+
+pub fn Watch.new(point_count: Size) -> Watch {
+  claim result.point_count() == point_count and result.next_tick == 0
+
+  Watch { points: List.filled(point_count, PointWatch { run: none, history: proof_only([]) }) }
+}
 
 // Passes one tick, and returns the violations that lasted until the tick before it. An unknown
 // reading neither starts a violation nor ends one.
 pub fn Watch.observe(edit self, readings: [Reading]) -> List<Violation> {
-  require readings.size == @runs.size
+  require readings.size == @point_count()
 
-  var ended = List<Violation>()
-  for point, reading in readings {
-    if reading is :clear and @runs[point] is some(run) { ended.push(run.end(point, @next_tick)) }
-    @runs[point] = run_after(@runs[point], reading, @next_tick)
+  spec now = old @next_tick
+  claim @next_tick == now + 1 and @point_count() == readings.size
+  claim @ends_just(result, now - 1)
+  claim every point in 0..readings.size {
+    @is_low(point, now) == counts_as_low(readings[point], (old self).is_low(point, now - 1))
   }
 
-  @next_tick += 1
+  claim every point in 0..readings.size {
+    every tick in 0..now { @is_low(point, tick) == (old self).is_low(point, tick) }
+  }
+
+  tick = @next_tick
+  ended = @unfinished().filter(violation => readings[violation.point] is :clear)
+  points = List.filled_by(readings.size, i => @points[i].after(readings[i], tick))
+  prove every it in ended { is_whole_run(@points[it.point].history, it.first_tick, tick - 1) }
+  prove every it in ended { points[it.point].history == @points[it.point].history + [false] }
+  prove every it in ended { is_whole_run(points[it.point].history, it.first_tick, tick - 1) }
+  self = Watch { points, next_tick: tick + 1 }
   ended
+}
+
+spec fn counts_as_low(reading: Reading, was_low: Bool) -> Bool {
+  reading is :too_low(_) or (reading is :unknown and was_low)
+}
+
+fn PointWatch.after(self, reading: Reading, tick: Size) -> PointWatch {
+  claim if is_up_to_date(self, tick) { is_up_to_date(result, tick + 1) }
+
+  PointWatch {
+    run: run_after(@run, reading, tick),
+    history: proof_only(@history + [counts_as_low(reading, is_low_at(@history, tick - 1))]),
+  }
 }
 
 fn run_after(run: Run?, reading: Reading, tick: Int) -> Run? {
@@ -51,9 +118,11 @@ fn run_after(run: Run?, reading: Reading, tick: Int) -> Run? {
 
 // Returns the violations that are still under way, as ending at the latest tick.
 pub fn Watch.unfinished(self) -> List<Violation> {
+  claim @ends_just(result, @next_tick - 1)
+
   var unfinished = List<Violation>()
-  for point, run in @runs {
-    if run is some(open) { unfinished.push(open.end(point, @next_tick)) }
+  for point, watched in @points {
+    if watched.run is some(run) { unfinished.push(run.end(point, @next_tick)) }
   }
 
   unfinished
