@@ -10,6 +10,8 @@ import ./violations { Reading }
 pub fn measure(ground: [GroundPoint], shape: Shape, clamps: [Vector], radii: [F64]) -> List<F64> {
   require shape.spans.size >= 1, clamps.size == shape.spans.size + 1, radii.size == shape.spans.size
 
+  claim result.size == ground.size
+
   // A clamp moves as its insulator swings, so a point near a pylon may be under either span.
   inner_clamps = clamps[1..shape.spans.size]
   ground.map(point => {

@@ -7,7 +7,7 @@ import ./physics/pylon { Pylon }
 import ./physics/wire { Wire }
 import ./report { Report, judge, pylon_loads, span_loads }
 import ./span_state { SpanState }
-import ./survey { GroundPoint, Problem, Settings, Survey, check_hour }
+import ./survey { Condition, GroundPoint, Problem, Settings, Survey, check_hour, is_possible_hour }
 import ./violations { Reading, Violation, Watch }
 
 // A line partway through its weather.
@@ -21,12 +21,32 @@ pub unique type Line {
   is_broken: Bool = false,
 }
   claim @spans.size >= 1 and @pylons.size == @spans.size + 1
+  claim @watch.point_count() == @ground.size
+  claim every method {
+    identical(@ground, old @ground) and @spans.size == old @spans.size
+  }
+  claim every method {
+    identical(@wire, old @wire) and (@is_broken or not old @is_broken)
+  }
+  // Permanent stretch never shrinks.
+  claim every method {
+    every i in 0..@spans.size { @spans[i].stretch >= (old @spans)[i].stretch }
+  }
 
 // Returns settings that suit most lines.
 export fn default_settings() -> Settings { Settings {} }
 
 // Strings a line as the survey describes it. The line keeps its own copy of the survey.
 export fn Line.new(survey: Survey, settings: Settings = Settings {}) -> Line fails Problem {
+  claim if succeeds {
+    identical(result.ground[..], survey.ground) and result.watch.next_tick == 0
+  }
+
+  claim if succeeds {
+    result.spans.size == survey.spans.size
+      and every i, span in survey.spans { result.spans[i].stretch >= span.condition.stretch }
+  }
+
   survey.check()
   settings.check()
 
@@ -51,22 +71,102 @@ export fn Line.new(survey: Survey, settings: Settings = Settings {}) -> Line fai
 // whole line, or one for each span. The spans listed in `shed` lose all their ice, whatever the
 // weather. A call that fails changes nothing, and doesn't use up a tick.
 export fn Line.step(edit self, weather: [Weather], shed: [Int] = []) -> Report fails Problem {
-  check_hour(weather, shed, @spans.size)
+  spec now = old @watch.next_tick
+  claim fails == not is_possible_hour(weather, shed, @spans.size)
+  claim if fails { identical(self, old self) }
+  claim if succeeds { result.tick == now and @watch.next_tick == now + 1 }
+  claim if succeeds { @shows_stretch(result) }
 
-  tick = @watch.next_tick
+  // A step that fails to balance is flagged, and no other is.
+  claim if succeeds {
+    (result.verdict is :unbalanced) == (last Line.balance returned none)
+  }
+
+  // Any other has a clearance for each point, and is safe just if nothing is wrong.
+  claim if succeeds and result.verdict is not :unbalanced {
+    result.clearances.size == @ground.size
+      and (result.verdict is :safe)
+        == (@is_all_clear(result)
+          and not @is_broken
+          and not result.pylons.any(pylon => pylon.is_lifted))
+  }
+
+  claim if succeeds and result.verdict is :safe {
+    every span in result.spans { span.peak_tension < @wire.breaking_strength }
+  }
+
+  // The watch's history is what the reports have shown, and each run in it is reported as it ends.
+  claim if succeeds { @has_watched((old self).watch, result) }
+  claim if succeeds { @watch.ends_just(result.violations, now - 1) }
+
+  check_hour(weather, shed, @spans.size)
+  @change_ice(weather, shed)
+  shape = @balance(weather) else return @report_unbalanced()
+  @settle(shape)
+  @report_balanced(shape)
+}
+
+// Ends the run, and returns the violations that were still under way at its last tick.
+export fn Line.finish(take self) -> List<Violation> {
+  claim @watch.ends_just(result, @watch.next_tick - 1)
+
+  @watch.unfinished()
+}
+
+spec fn Line.shows_stretch(self, report: Report) -> Bool {
+  report.conditions.size == @spans.size
+    and every i, span in @spans { report.conditions[i].stretch == span.stretch }
+}
+
+spec fn Line.is_all_clear(self, report: Report) -> Bool {
+  report.clearances.size == @ground.size
+    and every i, point in @ground { report.clearances[i] >= point.required_clearance }
+}
+
+// Whether the watch has kept its past, and added the tick of this report.
+spec fn Line.has_watched(self, before: Watch, report: Report) -> Bool {
+  every i, point in @ground {
+    is_low = if report.verdict is :unbalanced {
+      before.is_low(i, report.tick - 1)
+    } else {
+      not (i < report.clearances.size and report.clearances[i] >= point.required_clearance)
+    }
+
+    @watch.is_low(i, report.tick) == is_low
+      and every tick in 0..report.tick { @watch.is_low(i, tick) == before.is_low(i, tick) }
+  }
+}
+
+fn Line.change_ice(edit self, weather: [Weather], shed: [Int]) {
   for i in 0..@spans.size {
     @spans[i].pass_hour(@wire, weather_at(weather, i), @settings.shed_fraction)
   }
 
   for i in shed { @spans[i].shed() }
+}
 
-  shape = @balance(weather) else {
-    violations = @watch.observe(List.filled(@ground.size, Reading.unknown))
-    conditions = @spans.map(span => span.condition())
-    return Report { tick, verdict: :unbalanced, conditions, violations }
-  }
+fn Line.balance(self, weather: [Weather]) -> Shape? {
+  claim if result is some(shape) { shape.spans.size == @spans.size and shape.is_balanced() }
+
+  spans = List.filled_by(@spans.size, i => @spans[i].loaded(@wire, weather_at(weather, i)))
+  row = Row { wire: @wire, pylons: @pylons, spans }
+  row.balance(@spans.map(span => span.pull), @settings.max_iterations)
+}
+
+fn Line.settle(edit self, shape: Shape) {
+  require shape.spans.size == @spans.size
 
   for i, hanging in shape.spans { @spans[i].settle(@wire, hanging) }
+}
+
+fn Line.report_unbalanced(edit self) -> Report {
+  tick = @watch.next_tick
+  violations = @watch.observe(List.filled(@ground.size, Reading.unknown))
+  Report { tick, verdict: :unbalanced, conditions: @conditions(), violations }
+}
+
+fn Line.report_balanced(edit self, shape: Shape) -> Report {
+  require shape.spans.size == @spans.size
 
   spans = span_loads(shape)
   if not spans.all(span => span.peak_tension < @wire.breaking_strength) { @is_broken = true }
@@ -75,25 +175,20 @@ export fn Line.step(edit self, weather: [Weather], shed: [Int] = []) -> Report f
   radii = @spans.map(span => span.ice.diameter(@wire) / 2.0)
   clearances = clearance.measure(@ground, shape, pylons.map(pylon => pylon.clamp), radii)
   readings = clearance.readings(@ground, clearances)
+  tick = @watch.next_tick
+  violations = @watch.observe(readings)
   Report {
     tick,
     verdict: judge(@is_broken, readings, pylons),
-    conditions: @spans.map(span => span.condition()),
+    conditions: @conditions(),
     spans,
     pylons,
     clearances,
-    violations: @watch.observe(readings),
+    violations,
   }
 }
 
-// Ends the run, and returns the violations that were still under way at its last tick.
-export fn Line.finish(take self) -> List<Violation> { @watch.unfinished() }
-
-fn Line.balance(self, weather: [Weather]) -> Shape? {
-  spans = List.filled_by(@spans.size, i => @spans[i].loaded(@wire, weather_at(weather, i)))
-  row = Row { wire: @wire, pylons: @pylons, spans }
-  row.balance(@spans.map(span => span.pull), @settings.max_iterations)
-}
+fn Line.conditions(self) -> List<Condition> { @spans.map(span => span.condition()) }
 
 fn weather_at(weather: [Weather], span: Int) -> Weather {
   if weather.size == 1 { weather[0] } else { weather[span] }

@@ -17,10 +17,15 @@ pub type SpanState {
   // The pull at the last balance, which the next search starts from.
   pub readonly pull: Vector,
 }
+  claim @stretch >= 0.0
 
 // Cuts the wire to the length that gives it the span's tension when both insulators are plumb.
 // Returns none if it would break.
 pub fn SpanState.strung(wire: Wire, span: Span, near: Pylon, far: Pylon) -> SpanState? {
+  require span.condition.stretch >= 0.0
+
+  claim if result is some(state) { state.stretch >= span.condition.stretch }
+
   run = far.position - near.position
   rise = (far.height - far.insulator_length) - (near.height - near.insulator_length)
   weight = wire.mass * gravity
@@ -62,6 +67,8 @@ pub fn SpanState.loaded(self, wire: Wire, weather: Weather) -> LoadedSpan {
 
 // Keeps the pull of a balance, and any stretch that it caused.
 pub fn SpanState.settle(edit self, wire: Wire, hanging: HangingSpan) {
+  claim @stretch >= old @stretch
+
   @stretch = wire.stretch_after(@stretch, hanging.curve.mean_tension())
   @pull = hanging.pull
 }

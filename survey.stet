@@ -104,7 +104,15 @@ pub fn Settings.check(self) fails Problem {
   }
 }
 
+pub spec fn is_possible_hour(weather: [Weather], shed: [Int], span_count: Int) -> Bool {
+  (weather.size == 1 or weather.size == span_count)
+    and weather.all(is_possible_weather)
+    and every index in shed { 0 <= index < span_count }
+}
+
 pub fn check_hour(weather: [Weather], shed: [Int], span_count: Int) fails Problem {
+  claim fails == not is_possible_hour(weather, shed, span_count)
+
   if weather.size != 1 and weather.size != span_count { fail Problem { fault: :weather_count } }
   check_each(weather, :bad_weather, is_possible_weather)
   for index in shed {

@@ -85,9 +85,18 @@ pub fn Watch.observe(edit self, readings: [Reading]) -> List<Violation> {
   tick = @next_tick
   ended = @unfinished().filter(violation => readings[violation.point] is :clear)
   points = List.filled_by(readings.size, i => @points[i].after(readings[i], tick))
-  prove every it in ended { is_whole_run(@points[it.point].history, it.first_tick, tick - 1) }
-  prove every it in ended { points[it.point].history == @points[it.point].history + [false] }
-  prove every it in ended { is_whole_run(points[it.point].history, it.first_tick, tick - 1) }
+  prove every it in ended {
+    is_whole_run(@points[it.point].history, it.first_tick, tick - 1)
+  }
+
+  prove every it in ended {
+    points[it.point].history == @points[it.point].history + [false]
+  }
+
+  prove every it in ended {
+    is_whole_run(points[it.point].history, it.first_tick, tick - 1)
+  }
+
   self = Watch { points, next_tick: tick + 1 }
   ended
 }

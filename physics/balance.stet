@@ -41,6 +41,8 @@ pub const tolerance = 1e-6
 pub fn Row.balance(self, start: [Vector], max_iterations: Int) -> Shape? {
   require start.size == @spans.size
 
+  claim if result is some(shape) { shape.spans.size == @spans.size and shape.is_balanced() }
+
   var shape = @shape(start)
   var leans = shape.insulators.map(insulator => insulator.direction)
   for _ in 0..max_iterations {
@@ -57,6 +59,8 @@ pub fn Shape.is_balanced(self) -> Bool { @gaps.all(gap => gap.length() <= tolera
 
 fn Row.shape(self, pulls: [Vector]) -> Shape {
   require pulls.size == @spans.size
+
+  claim result.spans.size == @spans.size
 
   spans = List.filled_by(pulls.size, i => {
     span = @spans[i]
