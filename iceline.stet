@@ -1,5 +1,8 @@
 // Ice and wind on a row of power line spans, an hour at a time.
 
+// A panic would end the C++ program.
+must only panic explicitly
+
 import ./clearance
 import ./physics/balance { Row, Shape }
 import ./physics/ice { Weather }
@@ -100,8 +103,9 @@ export fn Line.step(edit self, weather: [Weather], shed: [Int] = []) -> Report f
   claim if succeeds { @watch.ends_just(result.violations, now - 1) }
 
   check_hour(weather, shed, @spans.size)
-  @change_ice(weather, shed)
-  shape = @balance(weather) else return @report_unbalanced()
+  by_span = if weather.size == 1 { List.filled(@spans.size, weather[0]) } else { copy weather }
+  @change_ice(by_span, shed)
+  shape = @balance(by_span) else return @report_unbalanced()
   @settle(shape)
   @report_balanced(shape)
 }
@@ -138,17 +142,21 @@ spec fn Line.has_watched(self, before: Watch, report: Report) -> Bool {
 }
 
 fn Line.change_ice(edit self, weather: [Weather], shed: [Int]) {
+  proved require weather.size == @spans.size, every i in shed { 0 <= i < @spans.size }
+
   for i in 0..@spans.size {
-    @spans[i].pass_hour(@wire, weather_at(weather, i), @settings.shed_fraction)
+    @spans[i].pass_hour(@wire, weather[i], @settings.shed_fraction)
   }
 
   for i in shed { @spans[i].shed() }
 }
 
 fn Line.balance(self, weather: [Weather]) -> Shape? {
+  require weather.size == @spans.size
+
   claim if result is some(shape) { shape.spans.size == @spans.size and shape.is_balanced() }
 
-  spans = List.filled_by(@spans.size, i => @spans[i].loaded(@wire, weather_at(weather, i)))
+  spans = List.filled_by(@spans.size, i => @spans[i].loaded(@wire, weather[i]))
   row = Row { wire: @wire, pylons: @pylons, spans }
   row.balance(@spans.map(span => span.pull), @settings.max_iterations)
 }
@@ -189,7 +197,3 @@ fn Line.report_balanced(edit self, shape: Shape) -> Report {
 }
 
 fn Line.conditions(self) -> List<Condition> { @spans.map(span => span.condition()) }
-
-fn weather_at(weather: [Weather], span: Int) -> Weather {
-  if weather.size == 1 { weather[0] } else { weather[span] }
-}

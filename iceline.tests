@@ -219,3 +219,21 @@ test "an unbalanced step doesn't split a violation" {
   expect reports.all(report => report.violations.is_empty())
   expect line.finish().map(it => (it.point, it.first_tick, it.last_tick)) == [(0, 0, 2)]
 }
+
+test "however wild the weather, a safe step has only finite numbers" (hours: List<Weather>) {
+  var line = Line(flat_site(2).survey())
+  for weather in hours + [calm(15.0)] {
+    report = line.step([weather, calm(0.0)]) catch _ { continue }
+    expect report.conditions.all(condition => condition.stretch.is_finite())
+    if report.verdict == :safe {
+      expect report.pylons.all(pylon => pylon.force.is_finite() and pylon.clamp.is_finite())
+      expect report.clearances.all(clearance => 8.0 <= clearance < 30.0)
+    }
+  }
+}
+
+test "weather that overflows the arithmetic is flagged as unbalanced" {
+  var line = Line(flat_site(2).survey())
+  weather = each(Weather { ..calm(-1.0), rain: 1e300 }, Weather { ..calm(1.0), crosswind: 1e300 })
+  expect line.step([weather]).verdict == :unbalanced
+}

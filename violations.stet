@@ -20,7 +20,8 @@ type History = ProofOnly<List<Bool>>
 
 data PointWatch { run: Run?, history: History }
 
-pub type Watch { points: List<PointWatch>, pub readonly next_tick: Size = 0 }
+pub type Watch { points: List<PointWatch>, pub readonly next_tick: Int = 0 }
+  claim @next_tick >= 0
   claim every point in @points { is_up_to_date(point, @next_tick) }
 
 spec fn is_up_to_date(point: PointWatch, next_tick: Int) -> Bool {
@@ -97,7 +98,8 @@ pub fn Watch.observe(edit self, readings: [Reading]) -> List<Violation> {
     is_whole_run(points[it.point].history, it.first_tick, tick - 1)
   }
 
-  self = Watch { points, next_tick: tick + 1 }
+  @points = points
+  @next_tick += 1
   ended
 }
 
@@ -105,7 +107,7 @@ spec fn counts_as_low(reading: Reading, was_low: Bool) -> Bool {
   reading is :too_low(_) or (reading is :unknown and was_low)
 }
 
-fn PointWatch.after(self, reading: Reading, tick: Size) -> PointWatch {
+fn PointWatch.after(self, reading: Reading, tick: Int) -> PointWatch {
   claim if is_up_to_date(self, tick) { is_up_to_date(result, tick + 1) }
 
   PointWatch {
@@ -137,7 +139,9 @@ pub fn Watch.unfinished(self) -> List<Violation> {
   unfinished
 }
 
-fn Run.end(self, point: Int, next_tick: Size) -> Violation {
+fn Run.end(self, point: Int, next_tick: Int) -> Violation {
+  require next_tick >= 0
+
   Violation {
     point,
     first_tick: @first_tick,

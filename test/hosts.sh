@@ -13,3 +13,10 @@ compile() {
 
 compile tests
 dist/tests
+
+compile storm
+dist/storm > dist/storm.txt
+diff hosts/cpp/storm.txt dist/storm.txt
+
+compile long_line
+dist/long_line 240

@@ -1,0 +1,44 @@
+// Runs 1,000 spans over hills, with 30,000 ground points, through a storm every ten days. It takes
+// the number of hours, and fails if any of them doesn't balance.
+#include <cmath>
+#include <cstdio>
+#include <cstdlib>
+
+#include "sample_line.hpp"
+
+using namespace iceline;
+
+static const int span_count = 1000;
+
+static double hills(double position) { return 60 * std::sin(position / 900) + 8 * std::sin(position / 170); }
+
+static Weather weather_at(int hour, int span) {
+  double phase = 2 * M_PI * hour / 240;
+  return {.temperature = 3 + 9 * std::cos(phase) + 2 * std::sin(span * 0.7),
+          .crosswind = 12 * std::sin(hour * 0.37 + span * 0.01),
+          .rain = std::cos(phase) < -0.9 ? 1.5 : 0};
+}
+
+int main(int argc, char **argv) {
+  int hours = argc > 1 ? std::atoi(argv[1]) : 240;
+  Survey survey = flat_line(span_count);
+  for (Pylon &pylon : survey.pylons) pylon.height += hills(pylon.position);
+  survey.ground.clear();
+  for (int meters = 0; meters < 300 * span_count; meters += 10) {
+    survey.ground.push_back({.position = double(meters), .height = hills(meters), .required_clearance = 8});
+  }
+
+  Line line(survey);
+  std::vector<Weather> weather(span_count);
+  size_t violations = 0;
+  for (int hour = 0; hour < hours; hour++) {
+    for (int span = 0; span < span_count; span++) weather[span] = weather_at(hour, span);
+    Report report = line.step(weather);
+    if (report.verdict == Verdict::unbalanced || report.clearances.size() != survey.ground.size()) {
+      std::printf("Hour %d didn't balance.\n", hour);
+      return 1;
+    }
+    violations += report.violations.size();
+  }
+  std::printf("%d hours balanced, with %zu violations.\n", hours, violations + line.finish().size());
+}
