@@ -5,6 +5,8 @@
   time. Two neighboring points that are both too close give two violations.
 - **Does a step that fails to balance break a violation in two?** Here it doesn't. Nothing is known
   about that hour, so it neither starts nor ends one, and it counts as part of one that's under way.
+- **Should the steps after an unbalanced one be trusted?** Here they are. That hour's ice is kept,
+  but its tension is unknown, so any stretch or break that only it would have caused is missed.
 - **Does "safe" mean more than clearance?** Here it does. A wire that has been pulled to its
   breaking strength, or that lifts an insulator, isn't safe however high it hangs.
 - **What makes ice drop?** Here a span sheds all of it once a share that the caller chooses has
@@ -21,3 +23,19 @@
    each wire reaches from one insulator to the next.
 6. Ice never grows in a thaw, and never melts in a frost.
 7. Input that makes no sense is refused with a reason, and changes nothing.
+
+## Other rules
+- A tick is one accepted step, counted from 0. Its report is of the end of that hour.
+- Clearance is vertical, from the underside of the wire or its ice, over ground that's level across
+  the line. Exactly the required clearance is enough. The ground doesn't hold the wire up, so a
+  clearance may be negative.
+- A line may have no ground points. One that's beyond the end pylons is refused.
+- The first and last pylons have to be anchors. An anchor is never counted as lifted.
+- A hinged insulator is lifted when the wires bear down on it with 1 N or less.
+- Rain freezes at or below 0 °C. Above that, ice melts and holds its wire at 0 °C.
+- The share that has melted is measured from the thickest that the ice has been since the span was
+  last bare. For ice that the survey gave, that starts as the given thickness.
+- Wind has a drag coefficient of 1, in sea-level air at the hour's temperature.
+- A span that would break at its strung tension is refused. One that was strung above its elastic
+  limit starts with the stretch that this caused.
+- After a wire breaks, the numbers go on as if it had held. A new line starts unbroken.

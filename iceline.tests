@@ -102,6 +102,14 @@ test "a refused step changes nothing" {
   expect report.tick == 0 and report.conditions[0].ice == 0.0
 }
 
+test "a wire that's strung above its elastic limit starts with the stretch that this caused" {
+  var site = flat_site(1)
+  site.spans[0].strung_tension = 80e3
+  var line = Line(site.survey())
+  expect line.step([calm(40.0)]).conditions[0].stretch.is_near(0.001, 1e-6)
+  expect line.step([calm(15.0)]).spans[0].pull.is_near(80e3, 0.1)
+}
+
 test "a span that would break as it was strung is refused" {
   var site = flat_site(2)
   site.spans[1].strung_tension = each(140e3, 28.0, 1e-300)
