@@ -9,8 +9,9 @@ import ./physics/ice { Weather }
 import ./physics/pylon { Pylon }
 import ./physics/wire { Wire }
 import ./report { Report, judge, pylon_loads, span_loads }
+import ./sensible { is_sensible_hour, is_sensible_settings, is_sensible_survey }
 import ./span_state { SpanState }
-import ./survey { Condition, GroundPoint, Problem, Settings, Survey, check_hour, is_possible_hour }
+import ./survey { Condition, GroundPoint, Problem, Settings, Survey, check_hour }
 import ./violations { Reading, Violation, Watch }
 
 // A line partway through its weather.
@@ -41,6 +42,9 @@ export fn default_settings() -> Settings { Settings {} }
 
 // Strings a line as the survey describes it. The line keeps its own copy of the survey.
 export fn Line.new(survey: Survey, settings: Settings = Settings {}) -> Line fails Problem {
+  claim succeeds
+    == (is_sensible_survey(survey) and is_sensible_settings(settings) and can_be_strung(survey))
+
   claim if succeeds {
     identical(result.ground[..], survey.ground) and result.watch.next_tick == 0
   }
@@ -75,7 +79,7 @@ export fn Line.new(survey: Survey, settings: Settings = Settings {}) -> Line fai
 // weather. A call that fails changes nothing, and doesn't use up a tick.
 export fn Line.step(edit self, weather: [Weather], shed: [Int] = []) -> Report fails Problem {
   spec now = old @watch.next_tick
-  claim fails == not is_possible_hour(weather, shed, @spans.size)
+  claim fails == not is_sensible_hour(weather, shed, @spans.size)
   claim if fails { identical(self, old self) }
   claim if succeeds { result.tick == now and @watch.next_tick == now + 1 }
   claim if succeeds { @shows_stretch(result) }
@@ -115,6 +119,14 @@ export fn Line.finish(take self) -> List<Violation> {
   claim @watch.ends_just(result, @watch.next_tick - 1)
 
   @watch.unfinished()
+}
+
+spec fn can_be_strung(survey: Survey) -> Bool {
+  pylons = survey.pylons
+  pylons.size == survey.spans.size + 1 and every i, span in survey.spans {
+    span.condition.stretch >= 0.0
+      and SpanState.strung(survey.wire, span, pylons[i], pylons[i + 1]) is not none
+  }
 }
 
 spec fn Line.shows_stretch(self, report: Report) -> Bool {

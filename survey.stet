@@ -3,6 +3,7 @@
 import ./physics/ice { Weather, absolute_zero }
 import ./physics/pylon { Pylon }
 import ./physics/wire { Wire }
+import ./sensible { is_sensible_hour, is_sensible_settings, is_sensible_survey }
 
 // A straight row of pylons. Span i runs from pylon i to pylon i + 1, and the first and last pylons
 // are anchors.
@@ -78,6 +79,8 @@ Problem is Shown {
 }
 
 pub fn Survey.check(self) fails Problem {
+  claim fails == not is_sensible_survey(self)
+
   if not is_possible_wire(@wire) { fail Problem { fault: :bad_wire } }
   if @spans.is_empty() or @pylons.size != @spans.size + 1 { fail Problem { fault: :span_count } }
 
@@ -99,19 +102,15 @@ pub fn Survey.check(self) fails Problem {
 }
 
 pub fn Settings.check(self) fails Problem {
+  claim fails == not is_sensible_settings(self)
+
   if not (0.0 < @shed_fraction <= 1.0 and @max_iterations >= 1) {
     fail Problem { fault: :bad_settings }
   }
 }
 
-pub spec fn is_possible_hour(weather: [Weather], shed: [Int], span_count: Int) -> Bool {
-  (weather.size == 1 or weather.size == span_count)
-    and weather.all(is_possible_weather)
-    and every index in shed { 0 <= index < span_count }
-}
-
 pub fn check_hour(weather: [Weather], shed: [Int], span_count: Int) fails Problem {
-  claim fails == not is_possible_hour(weather, shed, span_count)
+  claim fails == not is_sensible_hour(weather, shed, span_count)
 
   if weather.size != 1 and weather.size != span_count { fail Problem { fault: :weather_count } }
   check_each(weather, :bad_weather, is_possible_weather)

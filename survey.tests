@@ -1,3 +1,4 @@
+import ./physics/samples { drake }
 import ./sites { Site, flat_site }
 
 const not_finite = [F64.nan(), F64.infinity(), -F64.infinity()]
@@ -24,6 +25,24 @@ test "every number in a survey has to be finite" {
   expect problem_after((edit site) => site.spans[1].strung_temperature = bad) == (:bad_span, 1)
   expect problem_after((edit site) => site.spans[2].condition.ice = bad) == (:bad_span, 2)
   expect problem_after((edit site) => site.ground[2].height = bad) == (:bad_ground_point, 2)
+}
+
+test "each of the wire's sizes and strengths has to be finite and above zero" {
+  bad = each(0.0, -1.0, F64.nan(), F64.infinity())
+  wire = each(
+    Wire { ..drake, diameter: bad },
+    Wire { ..drake, mass: bad },
+    Wire { ..drake, stiffness: bad },
+    Wire { ..drake, elastic_limit: bad },
+    Wire { ..drake, hardening: bad },
+    Wire { ..drake, breaking_strength: bad },
+  )
+
+  expect problem_after((edit site) => site.wire = wire) == (:bad_wire, 0)
+}
+
+test "a wire may keep its length in the heat, or shorten" {
+  expect problem_after((edit site) => site.wire.expansion = each(0.0, -1e-6)) is none
 }
 
 test "a size that's impossible is refused" {
@@ -77,6 +96,14 @@ test "impossible weather is refused" {
   )
 
   expect check_hour([mild, bad], [], 2) fails Problem { fault: :bad_weather, index: 1 }
+}
+
+test "each fault has its own message, which names the item if it's in a list" {
+  fault = each(Fault.all)
+  message = Problem { fault, index: 7 }.message()
+  is_in_list = fault is not (:bad_wire | :bad_settings | :span_count | :weather_count)
+  expect message.contains(" 7 ") == is_in_list
+  expect Fault.all.count(other => Problem { fault: other, index: 7 }.message() == message) == 1
 }
 
 expect Problem { fault: :no_such_span, index: 7 }.message() == "there's no span 7 to shed"
