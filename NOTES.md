@@ -12,6 +12,9 @@
 - **What makes ice drop?** Here a span sheds all of it once a share that the caller chooses has
   melted, or in any hour that the caller names the span.
 - **Can the row turn a corner?** Here it's straight, so a position is one distance along the line.
+- **How much rain or wind makes no sense?** Here there's no limit but the arithmetic's. An hour is
+  refused if it would leave more ice than a number can hold. A code for missing data, such as 9999,
+  is taken as real weather.
 
 ## Rules that must always hold
 1. Permanent stretch in a wire never shrinks.

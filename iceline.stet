@@ -5,7 +5,7 @@ must only panic explicitly
 
 import ./clearance
 import ./physics/balance { Row, Shape }
-import ./physics/ice { Weather }
+import ./physics/ice { Sleeve, Weather }
 import ./physics/pylon { Pylon }
 import ./physics/wire { Wire }
 import ./report { Report, judge, pylon_loads, span_loads }
@@ -26,6 +26,7 @@ pub unique type Line {
 }
   claim @spans.size >= 1 and @pylons.size == @spans.size + 1
   claim @watch.point_count() == @ground.size
+  claim is_sensible_settings(@settings)
   claim every method {
     identical(@ground, old @ground) and @spans.size == old @spans.size
   }
@@ -79,7 +80,7 @@ export fn Line.new(survey: Survey, settings: Settings = Settings {}) -> Line fai
 // weather. A call that fails changes nothing, and doesn't use up a tick.
 export fn Line.step(edit self, weather: [Weather], shed: [Int] = []) -> Report fails Problem {
   spec now = old @watch.next_tick
-  claim fails == not is_sensible_hour(weather, shed, @spans.size)
+  claim succeeds == (is_sensible_hour(weather, shed, @spans.size) and (old self).can_ice(weather))
   claim if fails { identical(self, old self) }
   claim if succeeds { result.tick == now and @watch.next_tick == now + 1 }
   claim if succeeds { @shows_stretch(result) }
@@ -107,8 +108,9 @@ export fn Line.step(edit self, weather: [Weather], shed: [Int] = []) -> Report f
   claim if succeeds { @watch.ends_just(result.violations, now - 1) }
 
   check_hour(weather, shed, @spans.size)
+  weathered = @weathered_ice(weather)
   by_span = if weather.size == 1 { List.filled(@spans.size, weather[0]) } else { copy weather }
-  @change_ice(by_span, shed)
+  @change_ice(weathered, shed)
   shape = @balance(by_span) else return @report_unbalanced()
   @settle(shape)
   @report_balanced(shape)
@@ -122,10 +124,25 @@ export fn Line.finish(take self) -> List<Violation> {
 }
 
 spec fn can_be_strung(survey: Survey) -> Bool {
-  pylons = survey.pylons
-  pylons.size == survey.spans.size + 1 and every i, span in survey.spans {
-    span.condition.stretch >= 0.0
-      and SpanState.strung(survey.wire, span, pylons[i], pylons[i + 1]) is not none
+  require is_sensible_survey(survey)
+
+  every i, span in survey.spans {
+    SpanState.strung(survey.wire, span, survey.pylons[i], survey.pylons[i + 1]) is not none
+  }
+}
+
+spec fn weather_at(weather: [Weather], span: Int) -> Weather {
+  require weather.size == 1 or 0 <= span < weather.size
+
+  if weather.size == 1 { weather[0] } else { weather[span] }
+}
+
+// Whether this weather leaves every span with a thickness of ice that a number can hold.
+spec fn Line.can_ice(self, weather: [Weather]) -> Bool {
+  require is_sensible_hour(weather, [], @spans.size)
+
+  every i, span in @spans {
+    span.ice.after(weather_at(weather, i), @wire, @settings.shed_fraction) is not none
   }
 }
 
@@ -153,14 +170,28 @@ spec fn Line.has_watched(self, before: Watch, report: Report) -> Bool {
   }
 }
 
-fn Line.change_ice(edit self, weather: [Weather], shed: [Int]) {
-  proved require weather.size == @spans.size, every i in shed { 0 <= i < @spans.size }
+// Returns the ice that this weather would leave on each span.
+fn Line.weathered_ice(self, weather: [Weather]) -> List<Sleeve> fails Problem {
+  proved require is_sensible_hour(weather, [], @spans.size)
 
-  for i in 0..@spans.size {
-    @spans[i].pass_hour(@wire, weather[i], @settings.shed_fraction)
+  claim succeeds == @can_ice(weather)
+  claim if succeeds { result.size == @spans.size }
+
+  var sleeves = List<Sleeve>()
+  for i, span in @spans {
+    index = if weather.size == 1 { 0 } else { i }
+    sleeve = span.ice.after(weather[index], @wire, @settings.shed_fraction)
+    sleeves.push(sleeve else fail Problem { fault: :bad_weather, index })
   }
 
-  for i in shed { @spans[i].shed() }
+  sleeves
+}
+
+fn Line.change_ice(edit self, weathered: [Sleeve], shed: [Int]) {
+  proved require weathered.size == @spans.size, every i in shed { 0 <= i < @spans.size }
+
+  for i, sleeve in weathered { @spans[i].ice = sleeve }
+  for i in shed { @spans[i].ice = ice.bare }
 }
 
 fn Line.balance(self, weather: [Weather]) -> Shape? {

@@ -232,7 +232,7 @@ test "however wild the weather, a safe step has only finite numbers" (hours: Lis
   var line = Line(flat_site(2).survey())
   for weather in hours + [calm(15.0)] {
     report = line.step([weather, calm(0.0)]) catch _ { continue }
-    expect report.conditions.all(condition => condition.stretch.is_finite())
+    expect report.conditions.all(it => it.stretch.is_finite() and it.ice.is_finite())
     if report.verdict == :safe {
       expect report.pylons.all(pylon => pylon.force.is_finite() and pylon.clamp.is_finite())
       expect report.clearances.all(clearance => 8.0 <= clearance < 30.0)
@@ -242,6 +242,18 @@ test "however wild the weather, a safe step has only finite numbers" (hours: Lis
 
 test "weather that overflows the arithmetic is flagged as unbalanced" {
   var line = Line(flat_site(2).survey())
-  weather = each(Weather { ..calm(-1.0), rain: 1e300 }, Weather { ..calm(1.0), crosswind: 1e300 })
+  weather = each(Weather { ..calm(-1.0), rain: 1e150 }, Weather { ..calm(1.0), crosswind: 1e300 })
   expect line.step([weather]).verdict == :unbalanced
+}
+
+test "freezing rain that would leave infinite ice is refused, and changes nothing" {
+  var line = Line(flat_site(2).survey())
+  (drizzle, shed) = (Weather { ..calm(-1.0), rain: 1.0 }, List.filled(each(0, 1), 1))
+  flood = each(Weather { ..drizzle, rain: 1e300 }, Weather { ..drizzle, crosswind: -1e300 })
+  expect line.step([flood], shed) fails Problem { fault: :bad_weather, index: 0 }
+  expect line.step([drizzle, flood], shed) fails Problem { fault: :bad_weather, index: 1 }
+
+  report = line.step([calm(5.0)])
+  expect report.tick == 0 and report.verdict == :safe
+  expect report.conditions.all(condition => condition.ice == 0.0)
 }

@@ -13,7 +13,7 @@ pub type SpanState {
   strung_length: F64,
   rest_length: F64,
   pub readonly stretch: F64,
-  pub readonly ice: Sleeve,
+  pub ice: Sleeve,
   // The pull at the last balance, which the next search starts from.
   pub readonly pull: Vector,
 }
@@ -22,7 +22,7 @@ pub type SpanState {
 // Cuts the wire to the length that gives it the span's tension when both insulators are plumb.
 // Returns none if it would break.
 pub fn SpanState.strung(wire: Wire, span: Span, near: Pylon, far: Pylon) -> SpanState? {
-  require span.condition.stretch >= 0.0
+  require span.condition.stretch >= 0.0, span.condition.ice.is_finite(), span.condition.ice >= 0.0
 
   claim if result is some(state) { state.stretch >= span.condition.stretch }
 
@@ -41,7 +41,7 @@ pub fn SpanState.strung(wire: Wire, span: Span, near: Pylon, far: Pylon) -> Span
     strung_length,
     rest_length: strung_length / growth,
     stretch: wire.stretch_after(span.condition.stretch, curve.mean_tension()),
-    ice: Sleeve { thickness: span.condition.ice, thickest: span.condition.ice },
+    ice: Sleeve(span.condition.ice),
     pull,
   }
 }
@@ -49,12 +49,6 @@ pub fn SpanState.strung(wire: Wire, span: Span, near: Pylon, far: Pylon) -> Span
 pub fn SpanState.condition(self) -> Condition {
   Condition { ice: @ice.thickness, stretch: @stretch }
 }
-
-pub fn SpanState.pass_hour(edit self, wire: Wire, weather: Weather, shed_fraction: F64) {
-  @ice = @ice.after(weather, wire, shed_fraction)
-}
-
-pub fn SpanState.shed(edit self) { @ice = ice.bare }
 
 pub fn SpanState.loaded(self, wire: Wire, weather: Weather) -> LoadedSpan {
   LoadedSpan {

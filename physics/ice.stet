@@ -23,18 +23,34 @@ const heat_of_fusion = 334e3  // J/kg
 const seconds_in_hour = 3600.0
 
 // An even, round coat of glaze. Its thicknesses are radial, in meters.
-pub data Sleeve {
-  thickness: F64,
+pub type Sleeve {
+  pub readonly thickness: F64,
   // The thickest that it has been since the wire was last bare.
-  thickest: F64,
+  pub readonly thickest: F64,
 }
+  claim 0.0 <= @thickness <= @thickest and @thickest.is_finite()
 
 pub const bare = Sleeve { thickness: 0.0, thickest: 0.0 }
 
-// Returns the sleeve an hour later. In a thaw, it all drops once `shed_fraction` of it has melted.
-pub fn Sleeve.after(self, weather: Weather, wire: Wire, shed_fraction: F64) -> Sleeve {
+// Returns a sleeve of which nothing has melted yet.
+pub fn Sleeve.new(thickness: F64) -> Sleeve {
+  require thickness.is_finite(), thickness >= 0.0
+
+  Sleeve { thickness, thickest: thickness }
+}
+
+// Returns the sleeve an hour later, or none if it would grow past what a number can hold. In a
+// thaw, it all drops once `shed_fraction` of it has melted.
+pub fn Sleeve.after(self, weather: Weather, wire: Wire, shed_fraction: F64) -> Sleeve? {
+  require not weather.temperature.is_nan(), 0.0 < shed_fraction <= 1.0
+
+  // Ice never melts in a frost, and never grows in a thaw.
+  claim if weather.temperature <= 0.0 and result is some(next) { next.thickness >= @thickness }
+  claim if weather.temperature > 0.0 { result is some(next) and next.thickness <= @thickness }
+
   if weather.temperature <= 0.0 {
     grown = @thickness + accretion(weather)
+    if not grown.is_finite() { return none }
     return Sleeve { thickness: grown, thickest: max(@thickest, grown) }
   }
 
@@ -59,7 +75,10 @@ const still_air_transfer = 5.0   // W/(m² K)
 // Ice melts by the heat that the air brings, from Hilpert's formula for a cylinder in a cross flow.
 fn melting(weather: Weather, diameter: F64) -> F64 {
   reynolds = weather.crosswind.abs() * diameter / air_viscosity
-  transfer = max(0.174 * reynolds.pow(0.618) * air_conductivity / diameter, still_air_transfer)
+  by_wind = 0.174 * reynolds.pow(0.618) * air_conductivity / diameter
+
+  // If the diameter has overflowed, `by_wind` is NaN, which `max` would pass on.
+  transfer = if by_wind > still_air_transfer { by_wind } else { still_air_transfer }
   transfer * weather.temperature * seconds_in_hour / (heat_of_fusion * ice_density)
 }
 
