@@ -33,6 +33,9 @@ pub unique type Line {
   claim every method {
     identical(@wire, old @wire) and (@is_broken or not old @is_broken)
   }
+  claim every method {
+    identical(@pylons, old @pylons) and identical(@settings, old @settings)
+  }
   // Permanent stretch never shrinks.
   claim every method {
     every i in 0..@spans.size { @spans[i].stretch >= (old @spans)[i].stretch }
@@ -51,8 +54,18 @@ export fn Line.new(survey: Survey, settings: Settings = Settings {}) -> Line fai
   }
 
   claim if succeeds {
-    result.spans.size == survey.spans.size
-      and every i, span in survey.spans { result.spans[i].stretch >= span.condition.stretch }
+    identical(result.wire, survey.wire)
+      and identical(result.pylons[..], survey.pylons)
+      and identical(result.settings, settings)
+      and not result.is_broken
+  }
+
+  claim if succeeds {
+    result.spans.size == survey.spans.size and every i, span in survey.spans {
+      result.spans[i].stretch >= span.condition.stretch
+        and result.spans[i].ice.thickness == span.condition.ice
+        and result.spans[i].ice.thickest == span.condition.ice
+    }
   }
 
   survey.check()
@@ -83,7 +96,30 @@ export fn Line.step(edit self, weather: [Weather], shed: [Int] = []) -> Report f
   claim succeeds == (is_sensible_hour(weather, shed, @spans.size) and (old self).can_ice(weather))
   claim if fails { identical(self, old self) }
   claim if succeeds { result.tick == now and @watch.next_tick == now + 1 }
-  claim if succeeds { @shows_stretch(result) }
+  claim if succeeds { @shows_conditions(result) }
+
+  // A span that's shed starts afresh, and any other's ice follows its own weather.
+  claim if succeeds {
+    every i, span in @spans {
+      if shed.has(i) {
+        span.ice.thickness == 0.0 and span.ice.thickest == 0.0
+      } else {
+        identical((old self).ice_after(weather, i), span.ice)
+      }
+    }
+  }
+
+  // Ice never grows in a thaw, and a frost takes none unless the caller sheds it.
+  claim if succeeds {
+    every i, span in old @spans {
+      if weather_at(weather, i).temperature > 0.0 {
+        0.0 <= result.conditions[i].ice <= span.ice.thickness
+      } else {
+        result.conditions[i].ice.is_finite()
+          and (shed.has(i) or result.conditions[i].ice >= span.ice.thickness)
+      }
+    }
+  }
 
   // A step that fails to balance is flagged, and no other is.
   claim if succeeds {
@@ -141,14 +177,19 @@ spec fn weather_at(weather: [Weather], span: Int) -> Weather {
 spec fn Line.can_ice(self, weather: [Weather]) -> Bool {
   require is_sensible_hour(weather, [], @spans.size)
 
-  every i, span in @spans {
-    span.ice.after(weather_at(weather, i), @wire, @settings.shed_fraction) is not none
-  }
+  every i in 0..@spans.size { @ice_after(weather, i) is not none }
 }
 
-spec fn Line.shows_stretch(self, report: Report) -> Bool {
-  report.conditions.size == @spans.size
-    and every i, span in @spans { report.conditions[i].stretch == span.stretch }
+spec fn Line.ice_after(self, weather: [Weather], span: Int) -> Sleeve? {
+  require is_sensible_hour(weather, [], @spans.size), 0 <= span < @spans.size
+
+  @spans[span].ice.after(weather_at(weather, span), @wire, @settings.shed_fraction)
+}
+
+spec fn Line.shows_conditions(self, report: Report) -> Bool {
+  report.conditions.size == @spans.size and every i, span in @spans {
+    report.conditions[i].stretch == span.stretch and report.conditions[i].ice == span.ice.thickness
+  }
 }
 
 spec fn Line.is_all_clear(self, report: Report) -> Bool {
@@ -175,7 +216,10 @@ fn Line.weathered_ice(self, weather: [Weather]) -> List<Sleeve> fails Problem {
   proved require is_sensible_hour(weather, [], @spans.size)
 
   claim succeeds == @can_ice(weather)
-  claim if succeeds { result.size == @spans.size }
+  claim if succeeds {
+    result.size == @spans.size
+      and every i, sleeve in result { identical(@ice_after(weather, i), sleeve) }
+  }
 
   var sleeves = List<Sleeve>()
   for i, span in @spans {
@@ -189,6 +233,10 @@ fn Line.weathered_ice(self, weather: [Weather]) -> List<Sleeve> fails Problem {
 
 fn Line.change_ice(edit self, weathered: [Sleeve], shed: [Int]) {
   proved require weathered.size == @spans.size, every i in shed { 0 <= i < @spans.size }
+
+  claim every i, span in @spans {
+    identical(span.ice, if shed.has(i) { ice.bare } else { weathered[i] })
+  }
 
   for i, sleeve in weathered { @spans[i].ice = sleeve }
   for i in shed { @spans[i].ice = ice.bare }

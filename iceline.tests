@@ -71,6 +71,34 @@ test "the span with the warmest weather sheds first" {
   expect ice[0] == 0.002 and ice[1] == 0.0 and 0.0019 < ice[2] < 0.002
 }
 
+// Returns how many hours of a calm thaw, which melts 0.3 mm in each, leave the first span bare.
+fn hours_until_bare(edit line: Line) -> Int {
+  for hour in 1..=100 {
+    if line.step([calm(5.0)]).conditions[0].ice == 0.0 { return hour }
+  }
+
+  panic("the ice never dropped")
+}
+
+test "ice drops once the caller's share of it has melted, or by default a fifth" {
+  (settings, hours) = each(
+    (Settings { shed_fraction: 0.01 }, 1),
+    (default_settings(), 7),
+    (Settings { shed_fraction: 0.5 }, 17),
+    (Settings { shed_fraction: 1.0 }, 34),
+  )
+
+  var line = Line(iced_site(1, 0.01).survey(), settings)
+  expect hours_until_bare(edit line) == hours
+}
+
+test "a span that has shed, by thaw or on request, forgets how thick its ice was" {
+  var line = Line(iced_site(1, 0.02).survey())
+  _ = if each(true, false) { line.step([calm(-1.0)], [0]) } else { line.step([calm(90.0)]) }
+  expect line.step([Weather { ..calm(-1.0), rain: 28.3 }]).conditions[0].ice.is_near(0.01, 1e-4)
+  expect hours_until_bare(edit line) == 7
+}
+
 test "heavy ice leaves the wire longer for good, and a new line can start from that record" {
   var site = iced_site(2, 0.035), line = Line(site.survey())
   loaded = line.step([calm(-5.0)])

@@ -38,7 +38,7 @@ fn hilly_site(edit rng: Rng) -> Site {
   site
 }
 
-data Hour { weather: List<Weather>, report: Report }
+data Hour { weather: List<Weather>, shed: List<Int>, report: Report }
 
 fn run_storm(edit line: Line, span_count: Size, edit rng: Rng) -> List<Hour> {
   List.filled_by(12, _ => {
@@ -51,7 +51,7 @@ fn run_storm(edit line: Line, span_count: Size, edit rng: Rng) -> List<Hour> {
 
     shed = List.filled_by(span_count, i => i).filter(_ => rng.chance(0.1))
     report = line.step(weather, shed)
-    Hour { weather, report }
+    Hour { weather, shed, report }
   })
 }
 
@@ -143,6 +143,38 @@ test "every hour of a storm balances as a chain of links would" (seed: Int) {
   for hour in run_storm(edit line, site.spans.size, edit rng) {
     expect hour.report.verdict != :unbalanced
     expect_balance(site, hour, edit stretches)
+  }
+}
+
+// Returns the thickness after an hour's freezing or melting, before any of it drops.
+fn weathered(site: Site, ice: F64, weather: Weather) -> F64 {
+  wind = weather.crosswind.abs()
+  if weather.temperature <= 0.0 {
+    millimeters = weather.rain.hypot(3.6 * wind * 0.067 * weather.rain.pow(0.846)) / (0.9 * pi)
+    return ice + millimeters / 1000.0
+  }
+
+  diameter = site.wire.diameter + 2.0 * ice
+  nusselt = 0.174 * (wind * diameter / 1.35e-5).pow(0.618)
+  watts = max(nusselt * 0.0244 / diameter, 5.0) * weather.temperature
+  ice - watts * 3600.0 / 334e3 / 900.0
+}
+
+test "each span's ice follows its own weather, even if some steps fail" (seed: Int) {
+  var rng = random.new(seed), site = hilly_site(edit rng)
+  for edit span in site.spans { span.condition.ice = max(0.02 * rng.normal(), 0.0) }
+  settings = Settings { shed_fraction: 1.0 - rng.float(), max_iterations: each(2, 100) }
+  var line = Line(site.survey(), settings)
+  hours = run_storm(edit line, site.spans.size, edit rng)
+  for i, span in site.spans {
+    var since_bare: List<F64> = [span.condition.ice]
+    for hour in hours {
+      ice = weathered(site, since_bare[since_bare.size - 1], hour.weather[i])
+      has_dropped = hour.weather[i].temperature > 0.0
+        and since_bare.any(earlier => earlier - ice >= earlier * settings.shed_fraction)
+      since_bare = if has_dropped or hour.shed.has(i) { [0.0] } else { since_bare + [ice] }
+      expect hour.report.conditions[i].ice.is_near(since_bare[since_bare.size - 1], 1e-12)
+    }
   }
 }
 
