@@ -29,6 +29,15 @@ test "a span follows the textbook's change of state equation" {
   expect span.sag.is_near(30.333 * 300.0 * 300.0 / (8.0 * span.pull), 0.02)
 }
 
+test "in a wind, sag is along the tilted load, and the wire drops by less than that" {
+  var line = Line(flat_site(1).survey())
+  report = line.step([Weather { ..calm(15.0), crosswind: each(30.0, -30.0) }])
+  (span, weight) = (report.spans[0], 15.965)
+  load = weight.hypot(15.499)
+  expect span.sag.is_near(load * 300.0 * 300.0 / (8.0 * span.pull), 0.02)
+  expect report.clearances[0].is_near(20.0 - span.sag * weight / load - 0.01405, 0.001)
+}
+
 test "wind swings the insulators with it, by the ratio of wind to weight" {
   var line = Line(flat_site(6).survey())
   side = each(1.0, -1.0)

@@ -7,6 +7,7 @@ import vectors { vec3 }
 import ../iceline { Line }
 import ../physics/catenary { Vector }
 import ../physics/ice { Weather }
+import ../physics/wire { Wire }
 import ../report { Report }
 import ../sites { Site, flat_site }
 import ../survey { GroundPoint, Settings }
@@ -14,6 +15,20 @@ import ../violations { Violation }
 
 const g = 9.80665
 const links = 1000
+
+fn any_wire(usual: Wire, edit rng: Rng) -> Wire {
+  Wire {
+    diameter: usual.diameter * about_one(edit rng),
+    mass: usual.mass * about_one(edit rng),
+    stiffness: usual.stiffness * about_one(edit rng),
+    expansion: usual.expansion * about_one(edit rng),
+    elastic_limit: usual.elastic_limit * about_one(edit rng),
+    hardening: usual.hardening * about_one(edit rng),
+    breaking_strength: usual.breaking_strength * about_one(edit rng),
+  }
+}
+
+fn about_one(edit rng: Rng) -> F64 { 0.7 + 0.6 * rng.float() }
 
 fn hilly_site(edit rng: Rng) -> Site {
   var site = flat_site(rng.between(1, 5)), position = -500.0, level = 100.0
@@ -33,7 +48,13 @@ fn hilly_site(edit rng: Rng) -> Site {
     (pylon.position, pylon.height) = (position, level + 20.0 + pylon.insulator_length)
   }
 
-  for edit span in site.spans { span.strung_tension = 26e3 + 4e3 * rng.float() }
+  for edit span in site.spans {
+    span.strung_tension = 26e3 + 4e3 * rng.float()
+    span.strung_temperature = 5.0 + 20.0 * rng.float()
+    span.condition.stretch = max(0.0005 * rng.normal(), 0.0)
+  }
+
+  site.wire = any_wire(site.wire, edit rng)
   rng.shuffle(edit site.ground)
   site
 }
@@ -78,7 +99,7 @@ fn as_strung(site: Site, i: Int) -> (F64, F64) {
 }
 
 // Walks from the first pylon to the last with only the reported forces, and expects to pass through
-// each reported clamp and clearance, and to have no force left at the end.
+// each reported clamp, sag and clearance, and to have no force left at the end.
 fn expect_balance(site: Site, hour: Hour, edit stretches: List<F64>) {
   (wire, report) = (site.wire, hour.report)
   var force = Vector.zero(), checked = Set<Int>()
@@ -91,6 +112,11 @@ fn expect_balance(site: Site, hour: Hour, edit stretches: List<F64>) {
     if on_clamp.length() > 1.0 {
       expect (reach - on_clamp * (pylon.insulator_length / on_clamp.length())).length() < 1e-3
     }
+
+    drop = reach.length() * load.swing.to_radians().cos()
+    expect 0.0 <= load.swing <= 180.0 and drop.is_near(-reach.z, 1e-9)
+    on_wire = load.force.z + pylon.insulator_mass * g
+    expect load.is_lifted == (pylon.insulator_length > 0.0 and on_wire >= -1.0)
 
     if i == site.spans.size { break }
 
@@ -116,7 +142,8 @@ fn expect_balance(site: Site, hour: Hour, edit stretches: List<F64>) {
     temperature = if ice > 0.0 and weather.temperature > 0.0 { 0.0 } else { weather.temperature }
     was = 1.0 + wire.expansion * site.spans[i].strung_temperature + strung_tension / wire.stiffness
     now = 1.0 + wire.expansion * temperature + tension / wire.stiffness + stretches[i]
-    var at = load.clamp
+    halfway = (load.clamp + report.pylons[i + 1].clamp) * 0.5
+    var at = load.clamp, sag = F64.nan()
     for link_force in forces {
       link = link_force * (strung_length * now / was / F64(links) / link_force.length())
       for p, point in site.ground {
@@ -125,9 +152,14 @@ fn expect_balance(site: Site, hour: Hour, edit stretches: List<F64>) {
         if report.clearances[p].is_near(height - radius - point.height, 2e-3) { checked.add(p) }
       }
 
+      if at.x <= halfway.x {
+        sag = (at + link * ((halfway.x - at.x) / link.x) - halfway).length()
+      }
+
       at += link
     }
 
+    expect report.spans[i].sag.is_near(sag, 1e-3)
     expect (at - report.pylons[i + 1].clamp).length() < 1e-3
   }
 
@@ -139,7 +171,7 @@ test "every hour of a storm balances as a chain of links would" (seed: Int) {
   set_time_limit(120s)
   var rng = random.new(seed)
   site = hilly_site(edit rng)
-  var line = Line(site.survey()), stretches = List.filled(site.spans.size, 0.0)
+  var line = Line(site.survey()), stretches = site.spans.map(span => span.condition.stretch)
   for hour in run_storm(edit line, site.spans.size, edit rng) {
     expect hour.report.verdict != :unbalanced
     expect_balance(site, hour, edit stretches)
