@@ -135,6 +135,12 @@ export fn Line.step(edit self, weather: [Weather], shed: [Int] = []) -> Report f
           and not result.pylons.any(pylon => pylon.is_lifted))
   }
 
+  // A break comes before a low wire, and that before a lifted insulator.
+  claim if succeeds and result.verdict is not :unbalanced {
+    (result.verdict is :broken) == @is_broken
+      and (result.verdict is :too_low) == (not @is_broken and not @is_all_clear(result))
+  }
+
   claim if succeeds and result.verdict is :safe {
     every span in result.spans { span.peak_tension < @wire.breaking_strength }
   }

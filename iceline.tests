@@ -1,3 +1,4 @@
+import ./report { Verdict }
 import ./sites { Site, flat_site }
 
 fn calm(temperature: F64) -> Weather { Weather { temperature, crosswind: 0.0, rain: 0.0 } }
@@ -231,6 +232,37 @@ test "frost lifts the insulator of a low pylon, though an anchor there holds" {
   line = Line(site.survey())
   held = line.step([calm(-30.0)])
   expect held.verdict == :safe and held.pylons[1].force.z > 0.0
+}
+
+test "a break comes before a low wire, and that before a lifted insulator" {
+  (is_weak, is_low, is_tight) = (each(true, false), each(true, false), each(true, false))
+  var site = flat_site(2)
+  site.pylons[1].height = if is_tight { 0.0 } else { 23.0 }
+  site.wire.breaking_strength = if is_weak { 30e3 } else { 140e3 }
+  site.ground = [point(0.0, required_clearance: if is_low { 25.0 } else { 8.0 })]
+  var line = Line(site.survey())
+  report = line.step([calm(-30.0)])
+  expect report.pylons[1].is_lifted == is_tight
+  expect report.verdict == match (is_weak, is_low, is_tight) {
+    (true, _, _) => :broken
+    (_, true, _) => :too_low
+    (_, _, true) => :lifted
+    else => :safe
+  }
+
+  // A worse verdict doesn't hide the violation.
+  expect line.finish().size == if is_low { 1 } else { 0 }
+}
+
+test "a wire breaks at exactly its breaking strength, whichever span has it" {
+  var site = flat_site(3)
+  site.spans[each(0..3)].condition.ice = 0.01
+  var line = Line(site.survey())
+  peak = line.step([calm(-5.0)]).spans.map(span => span.peak_tension).max() else panic("no spans")
+  (margin, verdict) = each((0.0, Verdict.broken), (1e-6, Verdict.safe))
+  site.wire.breaking_strength = peak + margin
+  line = Line(site.survey())
+  expect line.step([calm(-5.0)]).verdict == verdict
 }
 
 test "a violation runs from the hour that ice brings the wire too low until it's shed" {
