@@ -79,6 +79,9 @@ records, and put them in the next survey's spans.
   stretch. Pylons are rigid.
 - **Ice** grows by Jones's simple model of freezing rain, and melts by the heat of the air. It drops
   once `Settings::shed_fraction` of its thickness has melted (0.2 by default), or when you say.
+- **Loads and clearances** are those at the end of each hour. If ice that was surveyed or has just
+  grown is lost before then, the line is first balanced with it on, so it still stretches or breaks
+  the wire. A wire that was only too low during the hour isn't reported.
 - **Left out:** the bounce after shedding, galloping, gusts, snow and rime, heating by sun or
   current, slow creep, corners, and wind or ice on the pylons and insulators.
 

@@ -90,7 +90,9 @@ export fn Line.new(survey: Survey, settings: Settings = Settings {}) -> Line fai
 
 // Passes one hour, and balances the line as it is at the end of it. `weather` has one item for the
 // whole line, or one for each span. The spans listed in `shed` lose all their ice, whatever the
-// weather. A call that fails changes nothing, and doesn't use up a tick.
+// weather. Ice that was surveyed or grew, and is lost before a report shows it, first stretches or
+// breaks the wire as its weight would. A call that fails changes nothing, and doesn't use up a
+// tick.
 export fn Line.step(edit self, weather: [Weather], shed: [Int] = []) -> Report fails Problem {
   spec now = old @watch.next_tick
   claim succeeds == (is_sensible_hour(weather, shed, @spans.size) and (old self).can_ice(weather))
@@ -152,9 +154,13 @@ export fn Line.step(edit self, weather: [Weather], shed: [Int] = []) -> Report f
   check_hour(weather, shed, @spans.size)
   weathered = @weathered_ice(weather)
   by_span = if weather.size == 1 { List.filled(@spans.size, weather[0]) } else { copy weather }
+  before = @ice()
   @change_ice(weathered, shed)
-  shape = @balance(by_span) else return @report_unbalanced()
-  @settle(shape)
+  if @passing_ice(before, weathered) is some(heaviest) {
+    _ = @bear(heaviest, by_span) else return @report_unbalanced()
+  }
+
+  shape = @bear(@ice(), by_span) else return @report_unbalanced()
   @report_balanced(shape)
 }
 
@@ -248,20 +254,44 @@ fn Line.change_ice(edit self, weathered: [Sleeve], shed: [Int]) {
   for i in shed { @spans[i].ice = ice.bare }
 }
 
-fn Line.balance(self, weather: [Weather]) -> Shape? {
-  require weather.size == @spans.size
+// Returns the heaviest ice that each span has had in this hour, if some of it is gone again without
+// having been there at the end of any hour. Otherwise that ice would never load the wire.
+fn Line.passing_ice(self, before: [Sleeve], weathered: [Sleeve]) -> List<Sleeve>? {
+  require before.size == @spans.size, weathered.size == @spans.size
+
+  heaviest = List.filled_by(@spans.size, i => {
+    if weathered[i].thickness > before[i].thickness { weathered[i] } else { before[i] }
+  })
+
+  for i, sleeve in heaviest {
+    is_new = @watch.next_tick == 0 or sleeve.thickness > before[i].thickness
+    if is_new and sleeve.thickness > @spans[i].ice.thickness { return heaviest }
+  }
+
+  none
+}
+
+// Balances the line under this ice, and keeps any stretch or break that it causes.
+fn Line.bear(edit self, sleeves: [Sleeve], weather: [Weather]) -> Shape? {
+  require sleeves.size == @spans.size, weather.size == @spans.size
+
+  shape = try @balance(sleeves, weather)
+  for i, hanging in shape.spans { @spans[i].settle(@wire, hanging) }
+  if not shape.spans.all(span => span.curve.peak_tension() < @wire.breaking_strength) {
+    @is_broken = true
+  }
+
+  shape
+}
+
+fn Line.balance(self, sleeves: [Sleeve], weather: [Weather]) -> Shape? {
+  require sleeves.size == @spans.size, weather.size == @spans.size
 
   claim if result is some(shape) { shape.spans.size == @spans.size and shape.is_balanced() }
 
-  spans = List.filled_by(@spans.size, i => @spans[i].loaded(@wire, weather[i]))
+  spans = List.filled_by(@spans.size, i => @spans[i].loaded(@wire, sleeves[i], weather[i]))
   row = Row { wire: @wire, pylons: @pylons, spans }
   row.balance(@spans.map(span => span.pull), @settings.max_iterations)
-}
-
-fn Line.settle(edit self, shape: Shape) {
-  require shape.spans.size == @spans.size
-
-  for i, hanging in shape.spans { @spans[i].settle(@wire, hanging) }
 }
 
 fn Line.report_unbalanced(edit self) -> Report {
@@ -273,9 +303,6 @@ fn Line.report_unbalanced(edit self) -> Report {
 fn Line.report_balanced(edit self, shape: Shape) -> Report {
   require shape.spans.size == @spans.size
 
-  spans = span_loads(shape)
-  if not spans.all(span => span.peak_tension < @wire.breaking_strength) { @is_broken = true }
-
   pylons = pylon_loads(@pylons, shape)
   radii = @spans.map(span => span.ice.diameter(@wire) / 2.0)
   clearances = clearance.measure(@ground, shape, pylons.map(pylon => pylon.clamp), radii)
@@ -286,11 +313,13 @@ fn Line.report_balanced(edit self, shape: Shape) -> Report {
     tick,
     verdict: judge(@is_broken, readings, pylons),
     conditions: @conditions(),
-    spans,
+    spans: span_loads(shape),
     pylons,
     clearances,
     violations,
   }
 }
+
+fn Line.ice(self) -> List<Sleeve> { @spans.map(span => span.ice) }
 
 fn Line.conditions(self) -> List<Condition> { @spans.map(span => span.condition()) }

@@ -216,6 +216,50 @@ test "a wire that has reached its breaking strength is never safe again" {
   expect line.step([calm(15.0)], [0, 1]).verdict == :broken
 }
 
+test "surveyed ice stretches and breaks the wire, even if it drops in the first hour" {
+  (ice, verdict) = each((0.035, Verdict.safe), (0.08, Verdict.broken))
+  site = iced_site(3, ice)
+  var kept = Line(site.survey()), dropped = Line(site.survey(), Settings { shed_fraction: 0.001 })
+  stretch = kept.step([calm(0.0)]).conditions[1].stretch
+  report = if each(true, false) {
+    dropped.step([calm(0.0)], [0, 1, 2])
+  } else {
+    dropped.step([calm(5.0)])
+  }
+
+  expect report.verdict == verdict and stretch > 0.0005
+  expect report.conditions[1] == Condition { ice: 0.0, stretch }
+}
+
+test "surveyed ice loads the wire in full, even if some of it melts in the first hour" {
+  site = iced_site(1, 0.035)
+  var frozen = Line(site.survey()), thawed = Line(site.survey())
+  condition = thawed.step([calm(20.0)]).conditions[0]
+  expect 0.03 < condition.ice < 0.034
+  expect condition.stretch == frozen.step([calm(0.0)]).conditions[0].stretch
+}
+
+test "ice that's shed in the hour that it grew loads the wire as if it were shed in the next" {
+  (rain, shed) = (each(120.0, 250.0), List.filled_by(each(1, 3), i => i))
+  var early = Line(flat_site(3).survey()), late = Line(flat_site(3).survey())
+  downpour = Weather { ..calm(-1.0), rain }
+  _ = early.step([calm(-1.0)])
+  _ = late.step([calm(-1.0)])
+  _ = late.step([downpour])
+  (report, expected) = (early.step([downpour], shed), late.step([calm(-1.0)], shed))
+  expect report.conditions[0].stretch > 0.001
+  expect (report.verdict == :broken) == (rain == 250.0)
+
+  // The hour under the ice has no report of its own, so no violation of its own.
+  expect report == Report { ..expected, tick: 1, violations: [] }
+}
+
+test "a step is unbalanced if the ice that it dropped can't be balanced" {
+  var line = Line(iced_site(2, 0.035).survey(), Settings { max_iterations: 1 })
+  expect line.step([calm(15.0)], [0, 1]).verdict == :unbalanced
+  expect line.step([calm(15.0)]).verdict == :safe
+}
+
 test "frost lifts the insulator of a low pylon, though an anchor there holds" {
   var site = flat_site(2)
   site.ground.clear()

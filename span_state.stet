@@ -50,12 +50,12 @@ pub fn SpanState.condition(self) -> Condition {
   Condition { ice: @ice.thickness, stretch: @stretch }
 }
 
-pub fn SpanState.loaded(self, wire: Wire, weather: Weather) -> LoadedSpan {
+pub fn SpanState.loaded(self, wire: Wire, sleeve: Sleeve, weather: Weather) -> LoadedSpan {
   LoadedSpan {
     rest_length: @rest_length,
     stretch: @stretch,
-    temperature: @ice.wire_temperature(weather),
-    load: @ice.load(weather, wire) * @strung_length,
+    temperature: sleeve.wire_temperature(weather),
+    load: sleeve.load(weather, wire) * @strung_length,
   }
 }
 

@@ -10,7 +10,7 @@ import ../physics/ice { Weather }
 import ../physics/wire { Wire }
 import ../report { Report }
 import ../sites { Site, flat_site }
-import ../survey { GroundPoint, Settings }
+import ../survey { Condition, GroundPoint, Settings }
 import ../violations { Violation }
 
 const g = 9.80665
@@ -51,6 +51,7 @@ fn hilly_site(edit rng: Rng) -> Site {
   for edit span in site.spans {
     span.strung_tension = 26e3 + 4e3 * rng.float()
     span.strung_temperature = 5.0 + 20.0 * rng.float()
+    span.condition.ice = max(0.02 * rng.normal(), 0.0)
     span.condition.stretch = max(0.0005 * rng.normal(), 0.0)
   }
 
@@ -167,14 +168,46 @@ fn expect_balance(site: Site, hour: Hour, edit stretches: List<F64>) {
   expect checked.size == site.ground.size
 }
 
+// No report shows the line under ice that comes and goes within an hour. So this strings a twin
+// with the hour's heaviest ice, in dry weather that loads it alike and leaves its ice alone.
+// Returns none if no new ice was lost.
+fn hour_of_passing_ice(site: Site, hour: Hour, before: [Condition]) -> Hour? {
+  var twin = copy site, weather = List<Weather>(), has_lost_new_ice = false
+  for i, real in hour.weather {
+    ice = max(before[i].ice, weathered(site, before[i].ice, real))
+    shown =
+      max(hour.report.conditions[i].ice, if hour.report.tick > 0 { before[i].ice } else { 0.0 })
+    if ice > shown + 1e-12 { has_lost_new_ice = true }
+
+    twin.spans[i].condition = Condition { ice, stretch: before[i].stretch }
+    temperature = if ice > 0.0 { min(real.temperature, 0.0) } else { real.temperature }
+    crosswind = real.crosswind * ((273.15 + temperature) / (273.15 + real.temperature)).sqrt()
+    weather.push(Weather { temperature, crosswind, rain: 0.0 })
+  }
+
+  if not has_lost_new_ice { return none }
+  var line = Line(twin.survey())
+  report = line.step(weather)
+  Hour { weather, shed: [], report }
+}
+
 test "every hour of a storm balances as a chain of links would" (seed: Int) {
   set_time_limit(120s)
   var rng = random.new(seed)
   site = hilly_site(edit rng)
   var line = Line(site.survey()), stretches = site.spans.map(span => span.condition.stretch)
+  var before = site.spans.map(span => span.condition), peak_tension = 0.0
   for hour in run_storm(edit line, site.spans.size, edit rng) {
-    expect hour.report.verdict != :unbalanced
-    expect_balance(site, hour, edit stretches)
+    passing = hour_of_passing_ice(site, hour, before)
+    hours: List<Hour> = if passing is some(first) { [first, hour] } else { [hour] }
+    for loaded in hours {
+      expect loaded.report.verdict != :unbalanced
+      expect_balance(site, loaded, edit stretches)
+      for span in loaded.report.spans { peak_tension = max(peak_tension, span.peak_tension) }
+    }
+
+    expect (hour.report.verdict == :broken) == (peak_tension >= site.wire.breaking_strength)
+    before = hour.report.conditions
   }
 }
 
@@ -193,8 +226,8 @@ fn weathered(site: Site, ice: F64, weather: Weather) -> F64 {
 }
 
 test "each span's ice follows its own weather, even if some steps fail" (seed: Int) {
-  var rng = random.new(seed), site = hilly_site(edit rng)
-  for edit span in site.spans { span.condition.ice = max(0.02 * rng.normal(), 0.0) }
+  var rng = random.new(seed)
+  site = hilly_site(edit rng)
   settings = Settings { shed_fraction: 1.0 - rng.float(), max_iterations: each(2, 100) }
   var line = Line(site.survey(), settings)
   hours = run_storm(edit line, site.spans.size, edit rng)
