@@ -125,8 +125,21 @@ export fn Line.step(edit self, weather: [Weather], shed: [Int] = []) -> Report f
 
   // A step that fails to balance is flagged, and no other is.
   claim if succeeds {
-    (result.verdict is :unbalanced) == (last Line.balance returned none)
+    (result.verdict is :unbalanced) == (Line.balance returned none)
   }
+
+  // Ice that was surveyed or has grown loads the wire, even if it's gone by the end of the hour.
+  claim if succeeds and result.verdict is not :unbalanced {
+    any Line.balance(_, sleeves, _) returned some(_) { (old self).has_new_ice(weather, sleeves) }
+  }
+
+  // Every balance stretches the wires as far as it demands, and only a balance breaks one.
+  claim every Line.balance(_, _, _) returned found {
+    if found is some(shape) { @has_yielded_to(shape) }
+  }
+
+  claim @is_broken
+    == (old @is_broken or any Line.balance(_, _, _) returned some(shape) { @breaks_in(shape) })
 
   // Any other has a clearance for each point, and is safe just if nothing is wrong.
   claim if succeeds and result.verdict is not :unbalanced {
@@ -198,6 +211,28 @@ spec fn Line.ice_after(self, weather: [Weather], span: Int) -> Sleeve? {
   @spans[span].ice.after(weather_at(weather, span), @wire, @settings.shed_fraction)
 }
 
+// Whether these sleeves are as thick as any ice that the survey gave or that this weather grows.
+spec fn Line.has_new_ice(self, weather: [Weather], sleeves: [Sleeve]) -> Bool {
+  require is_sensible_hour(weather, [], @spans.size)
+
+  sleeves.size == @spans.size and every i, span in @spans {
+    (@watch.next_tick > 0 or sleeves[i].thickness >= span.ice.thickness)
+      and if @ice_after(weather, i) is some(next) and next.thickness > span.ice.thickness {
+        sleeves[i].thickness >= next.thickness
+      }
+  }
+}
+
+spec fn Line.has_yielded_to(self, shape: Shape) -> Bool {
+  shape.spans.size == @spans.size and every i, span in shape.spans {
+    not @spans[i].stretch < (span.curve.mean_tension() - @wire.elastic_limit) / @wire.hardening
+  }
+}
+
+spec fn Line.breaks_in(self, shape: Shape) -> Bool {
+  any span in shape.spans { not span.curve.peak_tension() < @wire.breaking_strength }
+}
+
 spec fn Line.shows_conditions(self, report: Report) -> Bool {
   report.conditions.size == @spans.size and every i, span in @spans {
     report.conditions[i].stretch == span.stretch and report.conditions[i].ice == span.ice.thickness
@@ -259,6 +294,17 @@ fn Line.change_ice(edit self, weathered: [Sleeve], shed: [Int]) {
 fn Line.passing_ice(self, before: [Sleeve], weathered: [Sleeve]) -> List<Sleeve>? {
   require before.size == @spans.size, weathered.size == @spans.size
 
+  claim if result is some(heaviest) {
+    heaviest.size == @spans.size and every i, sleeve in heaviest {
+      sleeve.thickness >= before[i].thickness and sleeve.thickness >= weathered[i].thickness
+    }
+  }
+
+  claim (result is none) == every i, span in @spans {
+    (@watch.next_tick > 0 or span.ice.thickness >= before[i].thickness)
+      and weathered[i].thickness <= max(before[i].thickness, span.ice.thickness)
+  }
+
   heaviest = List.filled_by(@spans.size, i => {
     if weathered[i].thickness > before[i].thickness { weathered[i] } else { before[i] }
   })
@@ -274,6 +320,8 @@ fn Line.passing_ice(self, before: [Sleeve], weathered: [Sleeve]) -> List<Sleeve>
 // Balances the line under this ice, and keeps any stretch or break that it causes.
 fn Line.bear(edit self, sleeves: [Sleeve], weather: [Weather]) -> Shape? {
   require sleeves.size == @spans.size, weather.size == @spans.size
+
+  claim if result is some(shape) { @has_yielded_to(shape) }
 
   shape = try @balance(sleeves, weather)
   for i, hanging in shape.spans { @spans[i].settle(@wire, hanging) }
