@@ -150,6 +150,13 @@ export fn Line.step(edit self, weather: [Weather], shed: [Int] = []) -> Report f
           and not result.pylons.any(pylon => pylon.is_lifted))
   }
 
+  // Each clearance is its own point's, in the balance of the ice that the hour ends with.
+  claim if succeeds and result.verdict is not :unbalanced {
+    last Line.balance(_, sleeves, by_span) returned some(shape)
+      and @ends_with(sleeves, by_span, weather)
+      and @shows_clearances(shape, result)
+  }
+
   // A break comes before a low wire, and that before a lifted insulator.
   claim if succeeds and result.verdict is not :unbalanced {
     (result.verdict is :broken) == @is_broken
@@ -237,6 +244,29 @@ spec fn Line.shows_conditions(self, report: Report) -> Bool {
   report.conditions.size == @spans.size and every i, span in @spans {
     report.conditions[i].stretch == span.stretch and report.conditions[i].ice == span.ice.thickness
   }
+}
+
+spec fn Line.ends_with(self, sleeves: [Sleeve], by_span: [Weather], weather: [Weather]) -> Bool {
+  require is_sensible_hour(weather, [], @spans.size)
+
+  sleeves.size == @spans.size and by_span.size == @spans.size and every i, span in @spans {
+    identical(sleeves[i], span.ice) and identical(by_span[i], weather_at(weather, i))
+  }
+}
+
+// Whether each clearance is from its point to the span whose reported clamps it's between.
+spec fn Line.shows_clearances(self, shape: Shape, report: Report) -> Bool {
+  clamps = report.pylons.map(pylon => pylon.clamp)
+  shape.spans.size == @spans.size
+    and clamps.size == @pylons.size
+    and report.clearances.size == @ground.size
+    and every i, point in @ground {
+      any span in 0..@spans.size {
+        radius = (@wire.diameter + 2.0 * @spans[span].ice.thickness) / 2.0
+        height = clearance.height_over(point, clamps[span], shape.spans[span], radius)
+        clearance.is_under(point, clamps, span) and identical(report.clearances[i], height)
+      }
+    }
 }
 
 spec fn Line.is_all_clear(self, report: Report) -> Bool {
