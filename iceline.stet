@@ -128,6 +128,10 @@ export fn Line.step(edit self, weather: [Weather], shed: [Int] = []) -> Report f
     (result.verdict is :unbalanced) == (Line.balance returned none)
   }
 
+  claim if succeeds and result.verdict is :unbalanced {
+    result.spans.is_empty() and result.pylons.is_empty() and result.clearances.is_empty()
+  }
+
   // Ice that was surveyed or has grown loads the wire, even if it's gone by the end of the hour.
   claim if succeeds and result.verdict is not :unbalanced {
     any Line.balance(_, sleeves, _) returned some(_) { (old self).has_new_ice(weather, sleeves) }
@@ -171,6 +175,10 @@ export fn Line.step(edit self, weather: [Weather], shed: [Int] = []) -> Report f
   claim if succeeds { @has_watched((old self).watch, result) }
   claim if succeeds { @watch.ends_just(result.violations, now - 1) }
 
+  // So are the clearances that it has read, and a run's least clearance is the least of those.
+  claim if succeeds { @has_read((old self).watch, result) }
+  claim if succeeds { (old self).watch.gives_least(result.violations) }
+
   check_hour(weather, shed, @spans.size)
   weathered = @weathered_ice(weather)
   by_span = if weather.size == 1 { List.filled(@spans.size, weather[0]) } else { copy weather }
@@ -187,6 +195,7 @@ export fn Line.step(edit self, weather: [Weather], shed: [Int] = []) -> Report f
 // Ends the run, and returns the violations that were still under way at its last tick.
 export fn Line.finish(take self) -> List<Violation> {
   claim @watch.ends_just(result, @watch.next_tick - 1)
+  claim @watch.gives_least(result)
 
   @watch.unfinished()
 }
@@ -285,6 +294,18 @@ spec fn Line.has_watched(self, before: Watch, report: Report) -> Bool {
 
     @watch.is_low(i, report.tick) == is_low
       and every tick in 0..report.tick { @watch.is_low(i, tick) == before.is_low(i, tick) }
+  }
+}
+
+// Whether the watch has kept its readings, and added those of this report.
+spec fn Line.has_read(self, before: Watch, report: Report) -> Bool {
+  every i, point in @ground {
+    reading: Reading = match report.clearances.get(i) {
+      none => :unknown
+      some(height) => if height >= point.required_clearance { :clear } else { :too_low(height) }
+    }
+
+    identical(@watch.readings(i), before.readings(i) + [reading])
   }
 }
 

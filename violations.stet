@@ -18,17 +18,37 @@ data Run { first_tick: Int, least_clearance: F64 }
 // For each tick so far, whether a point was in violation. Only the proofs keep this.
 type History = ProofOnly<List<Bool>>
 
-data PointWatch { run: Run?, history: History }
+data PointWatch { run: Run?, history: History, readings: ProofOnly<List<Reading>> }
 
 pub type Watch { points: List<PointWatch>, pub readonly next_tick: Int = 0 }
   claim @next_tick >= 0
   claim every point in @points { is_up_to_date(point, @next_tick) }
+  claim every point in @points { knows_least(point, @next_tick) }
 
 spec fn is_up_to_date(point: PointWatch, next_tick: Int) -> Bool {
   point.history.size == next_tick and match point.run {
     some(run) => is_whole_run(point.history, run.first_tick, next_tick - 1)
     none => not is_low_at(point.history, next_tick - 1)
   }
+}
+
+spec fn knows_least(point: PointWatch, next_tick: Int) -> Bool {
+  point.readings.size == next_tick
+    and if point.run is some(run) {
+      is_least(run.least_clearance, point.readings, run.first_tick, next_tick - 1)
+    }
+}
+
+// Whether this is one of the low clearances in these ticks, and none of the others is lower. It's
+// NaN just if one of them is.
+spec fn is_least(least: F64, readings: [Reading], first: Int, last: Int) -> Bool {
+  0 <= first <= last < readings.size
+    and (any tick in first..=last {
+      readings[tick] is :too_low(it) and (it == least or (it.is_nan() and least.is_nan()))
+    })
+    and every tick in first..=last {
+      if readings[tick] is :too_low(it) { least <= it or least.is_nan() }
+    }
 }
 
 spec fn is_low_at(history: [Bool], tick: Int) -> Bool { 0 <= tick < history.size and history[tick] }
@@ -44,6 +64,17 @@ pub fn Watch.point_count(self) -> Size { @points.size }
 
 pub spec fn Watch.is_low(self, point: Int, tick: Int) -> Bool {
   0 <= point < @points.size and is_low_at(@points[point].history, tick)
+}
+
+pub spec fn Watch.readings(self, point: Int) -> [Reading] {
+  if 0 <= point < @points.size { @points[point].readings } else { [] }
+}
+
+// Whether each of these violations gives the least clearance of its run.
+pub spec fn Watch.gives_least(self, violations: [Violation]) -> Bool {
+  every it in violations {
+    is_least(it.least_clearance, @readings(it.point), it.first_tick, it.last_tick)
+  }
 }
 
 // Whether these are exactly the violations whose last tick is `last`, each listed once.
@@ -64,7 +95,8 @@ pub spec fn Watch.ends_just(self, violations: [Violation], last: Int) -> Bool {
 pub fn Watch.new(point_count: Size) -> Watch {
   claim result.point_count() == point_count and result.next_tick == 0
 
-  Watch { points: List.filled(point_count, PointWatch { run: none, history: proof_only([]) }) }
+  unwatched = PointWatch { run: none, history: proof_only([]), readings: proof_only([]) }
+  Watch { points: List.filled(point_count, unwatched) }
 }
 
 // Passes one tick, and returns the violations that lasted until the tick before it. An unknown
@@ -75,6 +107,11 @@ pub fn Watch.observe(edit self, readings: [Reading]) -> List<Violation> {
   spec now = old @next_tick
   claim @next_tick == now + 1 and @point_count() == readings.size
   claim @ends_just(result, now - 1)
+  claim (old self).gives_least(result)
+  claim every point, reading in readings {
+    identical(@readings(point), (old self).readings(point) + [reading])
+  }
+
   claim every point in 0..readings.size {
     @is_low(point, now) == counts_as_low(readings[point], (old self).is_low(point, now - 1))
   }
@@ -109,10 +146,12 @@ spec fn counts_as_low(reading: Reading, was_low: Bool) -> Bool {
 
 fn PointWatch.after(self, reading: Reading, tick: Int) -> PointWatch {
   claim if is_up_to_date(self, tick) { is_up_to_date(result, tick + 1) }
+  claim if knows_least(self, tick) { knows_least(result, tick + 1) }
 
   PointWatch {
     run: run_after(@run, reading, tick),
     history: proof_only(@history + [counts_as_low(reading, is_low_at(@history, tick - 1))]),
+    readings: proof_only(@readings + [reading]),
   }
 }
 
@@ -130,6 +169,7 @@ fn run_after(run: Run?, reading: Reading, tick: Int) -> Run? {
 // Returns the violations that are still under way, as ending at the latest tick.
 pub fn Watch.unfinished(self) -> List<Violation> {
   claim @ends_just(result, @next_tick - 1)
+  claim @gives_least(result)
 
   var unfinished = List<Violation>()
   for point, watched in @points {

@@ -1,3 +1,6 @@
+import ./clearance
+import ./survey { GroundPoint }
+
 // Takes a point's ticks, each a digit for a clearance that's too low, a dot for one that's fine or
 // a question mark. Returns each violation's first tick, last tick and least clearance.
 fn violations_in(ticks: Str) -> List<(Int, Int, F64)> {
@@ -20,6 +23,16 @@ test "each unbroken run of low ticks is one violation" {
   expect violations_in("5") == [(0, 0, 5.0)]
   expect violations_in(".536.") == [(1, 3, 3.0)]
   expect violations_in("4.7..21") == [(0, 0, 4.0), (2, 2, 7.0), (5, 6, 1.0)]
+}
+
+test "a clearance that isn't a number is a violation, and no later one hides it" {
+  var watch = Watch(1)
+  point = GroundPoint { position: 0.0, height: 0.0, required_clearance: 8.0 }
+  for height in [5.0, F64.nan(), 3.0] {
+    expect watch.observe(clearance.readings([point], [height])).is_empty()
+  }
+
+  expect watch.unfinished().map(it => (it.first_tick, it.least_clearance.is_nan())) == [(0, true)]
 }
 
 test "an unknown tick neither starts a violation nor ends one" {
