@@ -388,6 +388,11 @@ fn Line.balance(self, sleeves: [Sleeve], weather: [Weather]) -> Shape? {
 
   claim if result is some(shape) { shape.spans.size == @spans.size and shape.is_balanced() }
 
+  // README.md gives this limit, so it doesn't come from the solver's own test.
+  claim if result is some(shape) {
+    every gap in shape.gaps { gap.length() <= 1e-6 }
+  }
+
   spans = List.filled_by(@spans.size, i => @spans[i].loaded(@wire, sleeves[i], weather[i]))
   row = Row { wire: @wire, pylons: @pylons, spans }
   row.balance(@spans.map(span => span.pull), @settings.max_iterations)
@@ -401,6 +406,10 @@ fn Line.report_unbalanced(edit self) -> Report {
 
 fn Line.report_balanced(edit self, shape: Shape) -> Report {
   require shape.spans.size == @spans.size
+
+  claim result.spans.size == @spans.size and every i, span in result.spans {
+    identical(span.peak_tension, shape.spans[i].curve.peak_tension())
+  }
 
   pylons = pylon_loads(@pylons, shape)
   radii = @spans.map(span => span.ice.diameter(@wire) / 2.0)
