@@ -65,6 +65,8 @@ static void bad_input_is_refused_with_a_reason() {
   Line line(flat_line(2));
   Weather gap = {.temperature = NAN, .crosswind = 0, .rain = 0};
   EXPECT(refusal([&] { line.step({mild, gap}); }).starts_with("weather 1 "));
+  Weather flood = {.temperature = -1, .crosswind = 0, .rain = 1e300};
+  EXPECT(refusal([&] { line.step({mild, flood}); }).starts_with("weather 1 "));
   EXPECT(refusal([&] { line.step({}); }).starts_with("give one weather"));
   EXPECT(refusal([&] { line.step({mild}, {-1}); }) == "there's no span -1 to shed");
   EXPECT(line.step({mild}).tick == 0);
@@ -74,6 +76,35 @@ static void an_unbalanced_step_is_flagged() {
   Line line(iced_line(3, 0.02), {.shed_fraction = 0.2, .max_iterations = 1});
   Report report = line.step({frost}, {1});
   EXPECT(report.verdict == Verdict::unbalanced && report.pylons.empty() && report.clearances.empty());
+}
+
+static void a_break_and_a_lifted_insulator_have_their_own_verdicts() {
+  EXPECT(Line(iced_line(3, 0.08)).step({frost}).verdict == Verdict::broken);
+  EXPECT(Line(iced_line(3, 0.08)).step({frost}, {0, 1, 2}).verdict == Verdict::broken);
+
+  Survey valley = flat_line(2);
+  valley.ground.clear();
+  valley.pylons[1].height = 0;
+  Report report = Line(valley).step({{.temperature = -30, .crosswind = 0, .rain = 0}});
+  EXPECT(report.verdict == Verdict::lifted && report.pylons[1].is_lifted);
+}
+
+static void the_settings_say_when_ice_drops() {
+  Weather thaw = {.temperature = 5, .crosswind = 5, .rain = 0};  // It melts 2.2 mm of these 10.
+  Survey survey = iced_line(1, 0.01);
+  EXPECT(Line(survey).step({thaw}).conditions[0].ice == 0);
+  Line clinging(survey, {.shed_fraction = 0.5, .max_iterations = 100});
+  EXPECT(std::abs(clinging.step({thaw}).conditions[0].ice - 0.00776) < 1e-5);
+}
+
+static void stretch_carries_over_to_the_next_survey() {
+  Survey survey = iced_line(1, 0.035);
+  Report first = Line(survey).step({frost}, {0});
+  survey.spans[0].condition = first.conditions[0];
+  Report next = Line(survey).step({frost});
+  EXPECT(first.conditions[0].stretch > 0.0005);
+  EXPECT(next.conditions[0].stretch == first.conditions[0].stretch);
+  EXPECT(std::abs(next.spans[0].sag - first.spans[0].sag) < 1e-4);
 }
 
 static void each_violation_is_reported_once() {
@@ -119,6 +150,9 @@ int main() {
   shedding_pulls_the_wire_toward_the_iced_spans();
   bad_input_is_refused_with_a_reason();
   an_unbalanced_step_is_flagged();
+  a_break_and_a_lifted_insulator_have_their_own_verdicts();
+  the_settings_say_when_ice_drops();
+  stretch_carries_over_to_the_next_survey();
   each_violation_is_reported_once();
   a_line_can_be_moved_but_only_finished_once();
   lines_on_different_threads_agree();
