@@ -44,6 +44,6 @@
 - The share that has melted is measured from the thickest that the ice has been since the span was
   last bare. For ice that the survey gave, that starts as the given thickness.
 - Wind has a drag coefficient of 1, in sea-level air at the hour's temperature.
-- A span that would break at its strung tension is refused. One that was strung above its elastic
-  limit starts with the stretch that this caused.
+- A span that would break at its strung tension, or stretch without end, is refused. One that was
+  strung above its elastic limit starts with the stretch that this caused.
 - After a wire breaks, the numbers go on as if it had held. A new line starts unbroken.

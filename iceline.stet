@@ -372,7 +372,9 @@ fn Line.passing_ice(self, before: [Sleeve], weathered: [Sleeve]) -> List<Sleeve>
 fn Line.bear(edit self, sleeves: [Sleeve], weather: [Weather]) -> Shape? {
   require sleeves.size == @spans.size, weather.size == @spans.size
 
-  claim if result is some(shape) { @has_yielded_to(shape) }
+  claim if result is some(shape) {
+    @has_yielded_to(shape) and (@is_broken or not @breaks_in(shape))
+  }
 
   shape = try @balance(sleeves, weather)
   for i, hanging in shape.spans { @spans[i].settle(@wire, hanging) }

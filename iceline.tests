@@ -150,8 +150,14 @@ test "a wire that's strung above its elastic limit starts with the stretch that 
 
 test "a span that would break as it was strung is refused" {
   var site = flat_site(2)
-  site.spans[1].strung_tension = each(140e3, 28.0, 1e-300)
+  site.spans[1].strung_tension = each(140e3, 139.99e3, 28.0, 1e-300)
   expect Line(site.survey()) fails Problem { fault: :cannot_be_strung, index: 1 }
+}
+
+test "a wire that would have had no length as it was strung is refused" {
+  var site = flat_site(1)
+  site.wire.expansion = -0.1
+  expect Line(site.survey()) fails Problem { fault: :cannot_be_strung, index: 0 }
 }
 
 fn point(position: F64, height: F64 = 0.0, required_clearance: F64 = 8.0) -> GroundPoint {
@@ -350,6 +356,46 @@ test "however wild the weather, a safe step has only finite numbers" (hours: Lis
       expect report.pylons.all(pylon => pylon.force.is_finite() and pylon.clamp.is_finite())
       expect report.clearances.all(clearance => 8.0 <= clearance < 30.0)
     }
+  }
+}
+
+// Returns a survey of two spans in which one number, chosen from all 17 kinds, has this value.
+fn site_with(value: F64) -> Site {
+  var site = flat_site(2)
+  match each(0..17) {
+    0 => site.wire.diameter = value
+    1 => site.wire.mass = value
+    2 => site.wire.stiffness = value
+    3 => site.wire.expansion = value
+    4 => site.wire.elastic_limit = value
+    5 => site.wire.hardening = value
+    6 => site.wire.breaking_strength = value
+    7 => site.pylons[2].position = value
+    8 => site.pylons[1].height = value
+    9 => site.pylons[1].insulator_length = value
+    10 => site.pylons[each(0, 1)].insulator_mass = value
+    11 => site.spans[0].strung_tension = value
+    12 => site.spans[0].strung_temperature = value
+    13 => site.spans[0].condition.ice = value
+    14 => site.spans[0].condition.stretch = value
+    15 => site.ground[0].height = value
+    else => site.ground[0].required_clearance = value
+  }
+
+  site
+}
+
+test "however wild the survey, what a step reports is finite, and can go in the next survey" {
+  var site = site_with(each(5e-324, 1e-150, 1e-9, 19.0, 1e9, 1e150, 1.7e308) * each(1.0, -1.0))
+  site.spans[1].strung_tension = each(28e3, 80e3)
+  var line = Line(site.survey()) catch _ { return }
+  for weather in [calm(5.0), Weather { temperature: -5.0, crosswind: 9.0, rain: 9.0 }, calm(30.0)] {
+    report = line.step([weather])
+    expect report.spans.all(span => span.pull > 0.0 and span.peak_tension.is_finite())
+    expect report.pylons.all(pylon => pylon.force.is_finite() and pylon.clamp.is_finite())
+    expect report.clearances.all(clearance => clearance.is_finite())
+    for i, condition in report.conditions { site.spans[i].condition = condition }
+    expect Line(site.survey()) succeeds
   }
 }
 

@@ -20,7 +20,7 @@ pub type SpanState {
   claim @stretch >= 0.0
 
 // Cuts the wire to the length that gives it the span's tension when both insulators are plumb.
-// Returns none if it would break.
+// Returns none if it would break, or stretch without end.
 pub fn SpanState.strung(wire: Wire, span: Span, near: Pylon, far: Pylon) -> SpanState? {
   require span.condition.stretch >= 0.0, span.condition.ice.is_finite(), span.condition.ice >= 0.0
 
@@ -37,10 +37,13 @@ pub fn SpanState.strung(wire: Wire, span: Span, near: Pylon, far: Pylon) -> Span
   growth = wire.growth(0.0, curve.mean_tension(), span.strung_temperature)
   if not (curve.peak_tension() < wire.breaking_strength and growth > 0.0) { return none }
 
+  stretch = wire.stretch_after(span.condition.stretch, curve.mean_tension())
+  if not stretch.is_finite() { return none }
+
   SpanState {
     strung_length,
     rest_length: strung_length / growth,
-    stretch: wire.stretch_after(span.condition.stretch, curve.mean_tension()),
+    stretch,
     ice: Sleeve(span.condition.ice),
     pull,
   }

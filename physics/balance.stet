@@ -43,6 +43,11 @@ pub fn Row.balance(self, start: [Vector], max_iterations: Int) -> Shape? {
 
   claim if result is some(shape) { shape.spans.size == @spans.size and shape.is_balanced() }
 
+  // No wire doubles back, which would put its clamps out of order.
+  claim if result is some(shape) and start.all(pull => pull.x > 0.0) {
+    shape.spans.all(span => span.pull.x > 0.0)
+  }
+
   var shape = @shape(start)
   var leans = shape.insulators.map(insulator => insulator.direction)
   for _ in 0..max_iterations {

@@ -70,6 +70,6 @@ test "half an inch of ice adds a pound to each foot of Drake, and catches more w
 
 test "a wire is as warm as the air, unless it's inside melting ice" {
   expect bare.wire_temperature(weather_of(5.0)) == 5.0
-  expect Sleeve(0.01).wire_temperature(weather_of(5.0)) == 0.0
+  expect Sleeve(each(1e-6, 0.01)).wire_temperature(weather_of(5.0)) == 0.0
   expect Sleeve(0.01).wire_temperature(weather_of(-5.0)) == -5.0
 }
