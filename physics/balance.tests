@@ -43,7 +43,7 @@ test "a row isn't balanced if the corrections run out, or if a load isn't a numb
   expect balance(two_spans, [span(300.2, 5000.0), span(300.2, F64.nan())]) is none
 }
 
-fn balance_rough_country(seed: Int) -> Shape? {
+fn balance_rough_country(seed: Int, max_iterations: Int = 100) -> Shape? {
   var rng = random.new(seed)
   count = rng.between(1, 40)
   var pylons: List<Pylon> = [pylon_at(0.0, 0.0, 0.0)], spans = List<LoadedSpan>()
@@ -63,7 +63,7 @@ fn balance_rough_country(seed: Int) -> Shape? {
     })
   }
 
-  balance(pylons, spans)
+  balance(pylons, spans, max_iterations)
 }
 
 test "rough country under uneven loads balances from a cold start" (seed: Int) {
@@ -72,4 +72,13 @@ test "rough country under uneven loads balances from a cold start" (seed: Int) {
 
 test "a row with many slack insulators balances, where plain Newton steps stall" {
   expect balance_rough_country(16443) is not none
+}
+
+// A slip in a derivative still ends at the right balance, and only shows in how long that takes.
+test "rough country takes under 13 corrections on average" {
+  fewest = List.filled_by(40, seed => {
+    (100).partition_point(limit => balance_rough_country(seed, limit) is none)
+  })
+
+  expect fewest.sum() < 13 * fewest.size
 }
