@@ -31,6 +31,7 @@
    each wire reaches from one insulator to the next.
 6. Ice never grows in a thaw, and never melts in a frost.
 7. Input that makes no sense is refused with a reason, and changes nothing.
+8. Ice that was surveyed or grew loads the wire before it's lost, unless that step is unbalanced.
 
 ## Other rules
 - A tick is one accepted step, counted from 0. Its report is of the end of that hour.

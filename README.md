@@ -89,21 +89,35 @@ A year of hours on 1,000 spans with 30,000 ground points takes about 20 seconds 
 
 ## What's proved
 
-- Permanent stretch never shrinks from one report to the next, or below what the survey gave.
-- A step is flagged `unbalanced` exactly when the solver gives no balance, so it's then never `safe`.
-- Every other step has a clearance for each ground point. It's `safe` exactly when each of those is
-  enough, no insulator is reported lifted, and the line isn't marked as broken. That mark is never
-  cleared, and no safe step reports a tension at or above the breaking strength.
-- Each continuous run of low clearances at a point is reported exactly once, with its first and last
-  tick. Unbalanced steps neither start nor end a run.
-- A refused step changes nothing.
-- No input makes this package's own code panic. Running out of memory still ends the process.
+- **Stretch** never shrinks from one report to the next, or below what the survey gave. Each balance
+  leaves at least the stretch that its tension demands. Working out that tension is only tested.
+- **A step is flagged** `unbalanced` exactly when the solver fails to give a balance that the step
+  asks for. It's then never `safe`, and has no loads or clearances.
+- **Every other step** has a clearance for each ground point. It's measured from that point's own
+  position and height, to the span whose clamps the point is between, less that span's radius with
+  its ice. The height of the curve there is only tested.
+- **Its verdict** follows the table's order, so it's `safe` exactly when the line isn't broken, each
+  clearance is enough and no insulator is reported lifted. A line is broken from the first balance
+  in which a tension reaches the breaking strength, and not before. No safe step reports such a
+  tension. What counts as lifted is only tested.
+- **Each continuous run** of low clearances at a point is reported exactly once, with its first and
+  last tick, and the least clearance reported in it. Unbalanced steps neither start nor end a run.
+- **Ice** is always finite and never negative. It never grows in a thaw, and a frost takes none
+  unless you shed the span. A span that you shed starts afresh, and any other is iced with its own
+  weather and your `shed_fraction`. How much grows or melts, and when it drops, is only tested.
+- **Ice that was surveyed or grew** is on the wire in one of that step's balances, unless the step is
+  flagged. The load that it makes is only tested.
+- **Input** is accepted exactly when it meets the rules in sensible.stet, each span can be strung,
+  and the hour's ice doesn't overflow. When those last two hold is only tested, and so is the reason
+  that's given. A refused step changes nothing.
+- **No input** makes this package's own code panic, short of 2^63 steps. Running out of memory still
+  ends the process.
 
 **Checked on every step:** the solver only gives a balance if, by its own formulas, each wire ends
 within a micrometer of its clamp.
 
-**Only tested:** that the numbers are right. That covers ice, loads, sag, the amount of stretch, each
-clearance and a violation's least one, and what counts as lifted or broken. Random storms on random
-hills are compared with a separate chain-of-links model, and simple cases with textbook formulas.
-Nothing has been compared with field measurements. Also only tested are that the solver finds a
-balance, which input is refused, and the C++ wrapper, which test/hosts.sh builds and runs.
+**Only tested:** that the numbers are right, and so that the pylons carry all of the weight and wind.
+Random storms, on random hills and wires, are compared with a separate model for their ice, loads,
+sag, swing, stretch and clearances, and simple cases with textbook formulas. That model has the same
+constants, and nothing has been compared with field measurements. Also only tested are that the
+solver finds a balance, and the C++ wrapper, which test/hosts.sh builds and runs.

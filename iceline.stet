@@ -137,7 +137,7 @@ export fn Line.step(edit self, weather: [Weather], shed: [Int] = []) -> Report f
     any Line.balance(_, sleeves, _) returned some(_) { (old self).has_new_ice(weather, sleeves) }
   }
 
-  // Every balance stretches the wires as far as it demands, and only a balance breaks one.
+  // Every balance stretches the wires at least as far as it demands, and only a balance breaks one.
   claim every Line.balance(_, _, _) returned found {
     if found is some(shape) { @has_yielded_to(shape) }
   }
@@ -145,7 +145,7 @@ export fn Line.step(edit self, weather: [Weather], shed: [Int] = []) -> Report f
   claim @is_broken
     == (old @is_broken or any Line.balance(_, _, _) returned some(shape) { @breaks_in(shape) })
 
-  // Any other has a clearance for each point, and is safe just if nothing is wrong.
+  // A balanced step has a clearance for each point, and is safe just if nothing is wrong.
   claim if succeeds and result.verdict is not :unbalanced {
     result.clearances.size == @ground.size
       and (result.verdict is :safe)
@@ -175,7 +175,7 @@ export fn Line.step(edit self, weather: [Weather], shed: [Int] = []) -> Report f
   claim if succeeds { @has_watched((old self).watch, result) }
   claim if succeeds { @watch.ends_just(result.violations, now - 1) }
 
-  // So are the clearances that it has read, and a run's least clearance is the least of those.
+  // It has read the reported clearances, and a run's least clearance is the least of those.
   claim if succeeds { @has_read((old self).watch, result) }
   claim if succeeds { (old self).watch.gives_least(result.violations) }
 

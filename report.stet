@@ -27,8 +27,8 @@ pub data Report {
 pub type Verdict =
   // No balance was found, so nothing is known of this hour's loads or clearances.
   | unbalanced
-  // A wire has been pulled to its breaking strength, in this step or an earlier one. The numbers
-  // are for a wire that held.
+  // A wire has been pulled to its breaking strength, in this step or an earlier one. That may
+  // have been under ice that has since dropped. The numbers are for a wire that held.
   | broken
   // At least one ground point has less than its required clearance.
   | too_low
