@@ -260,6 +260,37 @@ test "ice that's shed in the hour that it grew loads the wire as if it were shed
   expect report == Report { ..expected, tick: 1, violations: [] }
 }
 
+test "ice bears the wind of the hour in which it's lost, though an earlier report showed it" {
+  var line = Line(iced_site(1, 0.05).survey(), Settings { shed_fraction: 0.01 })
+  expect line.step([calm(-2.0)]).verdict != :broken
+  report = if each(true, false) {
+    line.step([Weather { ..calm(-2.0), crosswind: 45.0 }], [0])
+  } else {
+    line.step([Weather { ..calm(2.0), crosswind: 45.0 }])
+  }
+
+  expect report.conditions[0].ice == 0.0 and report.verdict == :broken
+}
+
+test "ice that only an unbalanced step has shown still breaks the wire before it's lost" {
+  var line = Line(iced_site(3, 0.08).survey())
+  expect line.step([Weather { ..calm(-2.0), crosswind: 1e150 }]).verdict == :unbalanced
+  expect line.step([calm(-2.0)], [0, 1, 2]).verdict == :broken
+}
+
+test "rain beyond an anchor doesn't change how far a span stretches" {
+  var site = iced_site(2, 0.03)
+  site.pylons[1] = Pylon { ..site.pylons[0], position: 300.0 }
+  gale = Weather { ..calm(-2.0), crosswind: 35.0 }
+  stretches = [0.0, 1.0].map(rain => {
+    var line = Line(site.survey())
+    _ = line.step([calm(-2.0)])
+    line.step([gale, Weather { ..gale, rain }], [0, 1]).conditions[0].stretch
+  })
+
+  expect stretches[0].is_near(stretches[1], 1e-8)
+}
+
 test "a step is unbalanced if the ice that it dropped can't be balanced" {
   var line = Line(iced_site(2, 0.035).survey(), Settings { max_iterations: 1 })
   expect line.step([calm(15.0)], [0, 1]).verdict == :unbalanced
