@@ -132,9 +132,11 @@ export fn Line.step(edit self, weather: [Weather], shed: [Int] = []) -> Report f
     result.spans.is_empty() and result.pylons.is_empty() and result.clearances.is_empty()
   }
 
-  // Ice that was surveyed or has grown loads the wire, even if it's gone by the end of the hour.
+  // The most ice that each span has in the hour bears its weather, even if it's gone by the end.
   claim if succeeds and result.verdict is not :unbalanced {
-    any Line.balance(_, sleeves, _) returned some(_) { (old self).has_new_ice(weather, sleeves) }
+    any Line.balance(_, sleeves, by_span) returned some(_) {
+      (old self).has_most_ice(sleeves, by_span, weather)
+    }
   }
 
   // Every balance stretches the wires at least as far as it demands, and only a balance breaks one.
@@ -227,15 +229,14 @@ spec fn Line.ice_after(self, weather: [Weather], span: Int) -> Sleeve? {
   @spans[span].ice.after(weather_at(weather, span), @wire, @settings.shed_fraction)
 }
 
-// Whether these sleeves are as thick as any ice that the survey gave or that this weather grows.
-spec fn Line.has_new_ice(self, weather: [Weather], sleeves: [Sleeve]) -> Bool {
+// Whether each span has its own weather, and the most ice that it has at any time in that hour.
+spec fn Line.has_most_ice(self, sleeves: [Sleeve], by_span: [Weather], weather: [Weather]) -> Bool {
   require is_sensible_hour(weather, [], @spans.size)
 
-  sleeves.size == @spans.size and every i, span in @spans {
-    (@watch.next_tick > 0 or sleeves[i].thickness >= span.ice.thickness)
-      and if @ice_after(weather, i) is some(next) and next.thickness > span.ice.thickness {
-        sleeves[i].thickness >= next.thickness
-      }
+  sleeves.size == @spans.size and by_span.size == @spans.size and every i, span in @spans {
+    identical(by_span[i], weather_at(weather, i))
+      and @ice_after(weather, i) is some(next)
+      and sleeves[i].thickness == max(span.ice.thickness, next.thickness)
   }
 }
 

@@ -168,24 +168,18 @@ fn expect_balance(site: Site, hour: Hour, edit stretches: List<F64>) {
   expect checked.size == site.ground.size
 }
 
-// No report shows the line under ice that comes and goes within an hour. So this strings a twin
-// with the hour's heaviest ice, in dry weather that loads it alike and leaves its ice alone.
-// Returns none if no new ice was lost.
-fn hour_of_passing_ice(site: Site, hour: Hour, before: [Condition]) -> Hour? {
-  var twin = copy site, weather = List<Weather>(), has_lost_new_ice = false
+// No report shows the line under ice that's lost within the hour. So this strings a twin with the
+// hour's heaviest ice, in dry weather that loads it alike and leaves its ice alone.
+fn hour_of_heaviest_ice(site: Site, hour: Hour, before: [Condition]) -> Hour {
+  var twin = copy site, weather = List<Weather>()
   for i, real in hour.weather {
     ice = max(before[i].ice, weathered(site, before[i].ice, real))
-    shown =
-      max(hour.report.conditions[i].ice, if hour.report.tick > 0 { before[i].ice } else { 0.0 })
-    if ice > shown + 1e-12 { has_lost_new_ice = true }
-
     twin.spans[i].condition = Condition { ice, stretch: before[i].stretch }
     temperature = if ice > 0.0 { min(real.temperature, 0.0) } else { real.temperature }
     crosswind = real.crosswind * ((273.15 + temperature) / (273.15 + real.temperature)).sqrt()
     weather.push(Weather { temperature, crosswind, rain: 0.0 })
   }
 
-  if not has_lost_new_ice { return none }
   var line = Line(twin.survey())
   report = line.step(weather)
   Hour { weather, shed: [], report }
@@ -198,9 +192,7 @@ test "every hour of a storm balances as a chain of links would" (seed: Int) {
   var line = Line(site.survey()), stretches = site.spans.map(span => span.condition.stretch)
   var before = site.spans.map(span => span.condition), peak_tension = 0.0
   for hour in run_storm(edit line, site.spans.size, edit rng) {
-    passing = hour_of_passing_ice(site, hour, before)
-    hours: List<Hour> = if passing is some(first) { [first, hour] } else { [hour] }
-    for loaded in hours {
+    for loaded in [hour_of_heaviest_ice(site, hour, before), hour] {
       expect loaded.report.verdict != :unbalanced
       expect_balance(site, loaded, edit stretches)
       for span in loaded.report.spans { peak_tension = max(peak_tension, span.peak_tension) }
@@ -208,6 +200,24 @@ test "every hour of a storm balances as a chain of links would" (seed: Int) {
 
     expect (hour.report.verdict == :broken) == (peak_tension >= site.wire.breaking_strength)
     before = hour.report.conditions
+  }
+}
+
+test "a line that's strung afresh from a report goes on as the old one does" (seed: Int) {
+  var rng = random.new(seed), site = hilly_site(edit rng)
+
+  // A report doesn't say how much of the ice has melted, so here that mustn't matter.
+  settings = Settings { shed_fraction: 1.0 }
+  var line = Line(site.survey(), settings)
+  for hour in run_storm(edit line, site.spans.size, edit rng) {
+    var fresh = Line(site.survey(), settings)
+    report = fresh.step(hour.weather, hour.shed)
+    for i, condition in hour.report.conditions {
+      expect report.conditions[i].ice == condition.ice
+      expect report.conditions[i].stretch.is_near(condition.stretch, 1e-7)
+      expect report.spans[i].sag.is_near(hour.report.spans[i].sag, 1e-3)
+      site.spans[i].condition = condition
+    }
   }
 }
 
