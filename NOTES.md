@@ -11,11 +11,10 @@
   breaking strength, or that lifts an insulator, isn't safe however high it hangs.
 - **What makes ice drop?** Here a span sheds all of it once a share that the caller chooses has
   melted, or in any hour that the caller names the span.
-- **Does ice load the wire if it's gone by the end of the hour?** Here it does, if it was surveyed
-  or grew since the last report. The line is first balanced with each span's heaviest ice of that
-  hour, in that hour's weather, and keeps any stretch or break. If that balance fails, the step is
-  unbalanced. Its loads and clearances aren't reported, and start no violation. Ice that an earlier
-  report showed doesn't call for this, so it may miss the wind of the hour in which it drops.
+- **Does ice load the wire if it's gone by the end of the hour?** Here it does. The line is first
+  balanced with each span's heaviest ice of that hour, in that hour's weather, and keeps any stretch
+  or break. If that balance fails, the step is unbalanced. Its loads and clearances aren't reported,
+  and start no violation.
 - **Can the row turn a corner?** Here it's straight, so a position is one distance along the line.
 - **How much rain or wind makes no sense?** Here there's no limit but the arithmetic's. An hour is
   refused if it would leave more ice than a number can hold. A code for missing data, such as 9999,
@@ -31,7 +30,7 @@
    each wire reaches from one insulator to the next.
 6. Ice never grows in a thaw, and never melts in a frost.
 7. Input that makes no sense is refused with a reason, and changes nothing.
-8. Ice that was surveyed or grew loads the wire before it's lost, unless that step is unbalanced.
+8. Ice loads the wire in the weather of the hour in which it's lost, unless that step is unbalanced.
 
 ## Other rules
 - A tick is one accepted step, counted from 0. Its report is of the end of that hour.

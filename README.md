@@ -79,9 +79,9 @@ records, and put them in the next survey's spans.
   stretch. Pylons are rigid.
 - **Ice** grows by Jones's simple model of freezing rain, and melts by the heat of the air. It drops
   once `Settings::shed_fraction` of its thickness has melted (0.2 by default), or when you say.
-- **Loads and clearances** are those at the end of each hour. If ice that was surveyed or has just
-  grown is lost before then, the line is first balanced with it on, so it still stretches or breaks
-  the wire. A wire that was only too low during the hour isn't reported.
+- **Loads and clearances** are those at the end of each hour. If ice melts or drops before then,
+  the line is first balanced with it on, in that hour's wind, so it still stretches or breaks the
+  wire. A wire that was only too low during the hour isn't reported.
 - **Left out:** the bounce after shedding, galloping, gusts, snow and rime, heating by sun or
   current, slow creep, corners, and wind or ice on the pylons and insulators.
 
@@ -105,8 +105,8 @@ A year of hours on 1,000 spans with 30,000 ground points takes about 20 seconds 
 - **Ice** is always finite and never negative. It never grows in a thaw, and a frost takes none
   unless you shed the span. A span that you shed starts afresh, and any other is iced with its own
   weather and your `shed_fraction`. How much grows or melts, and when it drops, is only tested.
-- **Ice that was surveyed or grew** is on the wire in one of that step's balances, unless the step is
-  flagged. The load that it makes is only tested.
+- **The most ice that each span has in an hour** is on the wire in one of that step's balances, with
+  that span's weather, unless the step is flagged. The load that they make is only tested.
 - **Input** is accepted exactly when it meets the rules in sensible.stet, each span can be strung,
   and the hour's ice doesn't overflow. When those last two hold is only tested, and so is the reason
   that's given. A refused step changes nothing.

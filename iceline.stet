@@ -90,9 +90,8 @@ export fn Line.new(survey: Survey, settings: Settings = Settings {}) -> Line fai
 
 // Passes one hour, and balances the line as it is at the end of it. `weather` has one item for the
 // whole line, or one for each span. The spans listed in `shed` lose all their ice, whatever the
-// weather. Ice that was surveyed or grew, and is lost before a report shows it, first stretches or
-// breaks the wire as its weight would. A call that fails changes nothing, and doesn't use up a
-// tick.
+// weather. Ice that's lost in the hour first stretches or breaks the wire, as it would in that
+// hour's wind. A call that fails changes nothing, and doesn't use up a tick.
 export fn Line.step(edit self, weather: [Weather], shed: [Int] = []) -> Report fails Problem {
   spec now = old @watch.next_tick
   claim succeeds == (is_sensible_hour(weather, shed, @spans.size) and (old self).can_ice(weather))
@@ -341,20 +340,18 @@ fn Line.change_ice(edit self, weathered: [Sleeve], shed: [Int]) {
   for i in shed { @spans[i].ice = ice.bare }
 }
 
-// Returns the heaviest ice that each span has had in this hour, if some of it is gone again without
-// having been there at the end of any hour. Otherwise that ice would never load the wire.
+// Returns the heaviest ice that each span has had in this hour, if any span has lost some of it.
 fn Line.passing_ice(self, before: [Sleeve], weathered: [Sleeve]) -> List<Sleeve>? {
   require before.size == @spans.size, weathered.size == @spans.size
 
   claim if result is some(heaviest) {
     heaviest.size == @spans.size and every i, sleeve in heaviest {
-      sleeve.thickness >= before[i].thickness and sleeve.thickness >= weathered[i].thickness
+      sleeve.thickness == max(before[i].thickness, weathered[i].thickness)
     }
   }
 
   claim (result is none) == every i, span in @spans {
-    (@watch.next_tick > 0 or span.ice.thickness >= before[i].thickness)
-      and weathered[i].thickness <= max(before[i].thickness, span.ice.thickness)
+    span.ice.thickness >= max(before[i].thickness, weathered[i].thickness)
   }
 
   heaviest = List.filled_by(@spans.size, i => {
@@ -362,8 +359,7 @@ fn Line.passing_ice(self, before: [Sleeve], weathered: [Sleeve]) -> List<Sleeve>
   })
 
   for i, sleeve in heaviest {
-    is_new = @watch.next_tick == 0 or sleeve.thickness > before[i].thickness
-    if is_new and sleeve.thickness > @spans[i].ice.thickness { return heaviest }
+    if sleeve.thickness > @spans[i].ice.thickness { return heaviest }
   }
 
   none

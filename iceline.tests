@@ -129,8 +129,10 @@ test "an unbalanced step is flagged, gives no loads and stretches nothing, but i
   expect report.clearances.is_empty()
   expect report.conditions.all(condition => condition.stretch == 0.0 and condition.ice > 0.036)
 
-  next = line.step([calm(15.0)], [0, 1])
-  expect next.tick == 1 and next.verdict == :safe
+  // The ice is no easier to balance in the hour that it drops, but the bare wire then is.
+  expect line.step([calm(15.0)], [0, 1]).verdict == :unbalanced
+  next = line.step([calm(15.0)])
+  expect next.tick == 2 and next.verdict == :safe
 }
 
 test "a refused step changes nothing" {
