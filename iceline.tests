@@ -438,6 +438,11 @@ test "weather that overflows the arithmetic is flagged as unbalanced" {
   expect line.step([weather]).verdict == :unbalanced
 }
 
+test "a step that can't balance is flagged, even with no real limit on its corrections" {
+  var line = Line(flat_site(3).survey(), Settings { max_iterations: Int.max_value() })
+  expect line.step([Weather { ..calm(-2.0), crosswind: 1e9 }]).verdict == :unbalanced
+}
+
 test "freezing rain that would leave infinite ice is refused, and changes nothing" {
   var line = Line(flat_site(2).survey())
   (drizzle, shed) = (Weather { ..calm(-1.0), rain: 1.0 }, List.filled(each(0, 1), 1))
