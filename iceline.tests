@@ -381,10 +381,11 @@ test "an unbalanced step doesn't split a violation" {
 }
 
 // Every step has to return, even if the caller sets no real limit on its corrections.
-fn any_patience() -> Settings { Settings { max_iterations: each(100, Int.max_value()) } }
+fn any_limit() -> Settings { Settings { max_iterations: each(100, Int.max_value()) } }
 
 test "however wild the weather, a safe step has only finite numbers" (hours: List<Weather>) {
-  var line = Line(flat_site(2).survey(), any_patience())
+  set_time_limit(120s)
+  var line = Line(flat_site(2).survey(), any_limit())
   for weather in hours + [calm(15.0)] {
     report = line.step([weather, calm(0.0)]) catch _ { continue }
     expect report.conditions.all(it => it.stretch.is_finite() and it.ice.is_finite())
@@ -424,7 +425,7 @@ fn site_with(value: F64) -> Site {
 test "however wild the survey, what a step reports is finite, and can go in the next survey" {
   var site = site_with(each(5e-324, 1e-150, 1e-9, 19.0, 1e9, 1e150, 1.7e308) * each(1.0, -1.0))
   site.spans[1].strung_tension = each(28e3, 80e3)
-  var line = Line(site.survey(), any_patience()) catch _ { return }
+  var line = Line(site.survey(), any_limit()) catch _ { return }
   for weather in [calm(5.0), Weather { temperature: -5.0, crosswind: 9.0, rain: 9.0 }, calm(30.0)] {
     report = line.step([weather])
     expect report.spans.all(span => span.pull > 0.0 and span.peak_tension.is_finite())
@@ -442,8 +443,9 @@ test "weather that overflows the arithmetic is flagged as unbalanced" {
 }
 
 test "a step that can't balance is flagged, even with no real limit on its corrections" {
-  var line = Line(flat_site(3).survey(), Settings { max_iterations: Int.max_value() })
-  expect line.step([Weather { ..calm(-2.0), crosswind: 1e9 }]).verdict == :unbalanced
+  var line = Line(flat_site(each(2, 3)).survey(), Settings { max_iterations: Int.max_value() })
+  (crosswind, rain) = each((1e9, 0.0), (9.97e36, 0.0), (1e50, 1.0))
+  expect line.step([Weather { ..calm(-2.0), crosswind, rain }]).verdict == :unbalanced
 }
 
 test "freezing rain that would leave infinite ice is refused, and changes nothing" {

@@ -37,6 +37,10 @@ pub data Row { wire: Wire, pylons: [Pylon], spans: [LoadedSpan] }
 // A row is balanced when every wire ends within this many meters of its clamp.
 pub const tolerance = 1e-6
 
+// With enormous numbers, corrections can be lost in rounding, or gain next to nothing, without end.
+// So the search gives up if this many of them don't halve the widest gap.
+const max_stalls = 100
+
 // Returns the row's shape at rest, or none if this many corrections to `start` don't find it.
 pub fn Row.balance(self, start: [Vector], max_iterations: Int) -> Shape? {
   require start.size == @spans.size
@@ -50,8 +54,13 @@ pub fn Row.balance(self, start: [Vector], max_iterations: Int) -> Shape? {
 
   var shape = @shape(start)
   var leans = shape.insulators.map(insulator => insulator.direction)
-  for _ in 0..max_iterations {
+  var goal = F64.infinity(), last_gain = 0
+  for iteration in 0..max_iterations {
     if shape.is_balanced() { break }
+    gap = shape.widest_gap()
+    if gap < goal { (goal, last_gain) = (gap / 2.0, iteration) }
+    if iteration - last_gain >= max_stalls { break }
+
     step = try @newton_step(shape, leans)
     leans = next_leans(shape, leans, step)
     shape = try @follow(shape, step)
@@ -61,6 +70,12 @@ pub fn Row.balance(self, start: [Vector], max_iterations: Int) -> Shape? {
 }
 
 pub fn Shape.is_balanced(self) -> Bool { @gaps.all(gap => gap.length() <= tolerance) }
+
+fn Shape.widest_gap(self) -> F64 {
+  var widest = 0.0
+  for gap in @gaps { widest = max(widest, gap.length()) }
+  widest
+}
 
 fn Row.shape(self, pulls: [Vector]) -> Shape {
   require pulls.size == @spans.size
