@@ -38,6 +38,7 @@ pub data Settings {
 }
 
 // Why input was refused. `index` is the position of the item at fault, or 0 if it isn't in a list.
+// But for `no_such_span` it's the number that was given, so don't look it up in any list.
 pub data Problem { fault: Fault, index: Int = 0 }
 
 pub type Fault =

@@ -85,7 +85,8 @@ test "an hour has one weather or one for each span, and sheds only spans that ex
     ..,
   }
 
-  expect check_hour([mild], [each(-1, 3)], 3) fails Problem { fault: :no_such_span, .. }
+  expect check_hour([mild], [0, -1], 3) fails Problem { fault: :no_such_span, index: -1 }
+  expect check_hour([mild], [0, 3], 3) fails Problem { fault: :no_such_span, index: 3 }
 }
 
 test "impossible weather is refused" {
