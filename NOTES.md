@@ -1,24 +1,32 @@
 # Notes
 
 ## Open questions about the spec
+- **Is a tick the end of an hour, or all of it?** Here it's the end. Loads, clearances and lifted
+  insulators under ice that's lost in the hour aren't reported. So a wire that's surveyed 2 m too
+  low, and sheds in the first hour, is safe and has no violation. The alternative is to report and
+  judge that ice's balance too. Most violations that end as ice is lost would then end a tick later.
+- **What weather makes no sense?** Here there's no limit but absolute zero and the arithmetic's, so
+  a code for missing data is taken as real. A temperature of 99.9 or 9999 drops the ice, and the
+  frost after it is safe. A wind of 999.9 or rain of 9999 breaks the wire, and leaves stretch that
+  never shrinks. The alternative is to refuse weather outside limits that the owner gives.
+- **Should a report's conditions be enough to resume a run?** Here they hold only ice and stretch.
+  A line that's strung from them forgets a break, so it may be safe. It also forgets how much ice
+  has melted, so it sheds later. The alternative is to add both to the asset records.
 - **Is a violation one ground point, or a stretch of ground?** Here it's one point, continuous in
   time. Two neighboring points that are both too close give two violations.
 - **Does a step that fails to balance break a violation in two?** Here it doesn't. Nothing is known
   about that hour, so it neither starts nor ends one, and it counts as part of one that's under way.
 - **Should the steps after an unbalanced one be trusted?** Here they are. That hour's ice is kept,
-  but its tension is unknown, so any stretch or break that only it would have caused is missed.
+  but its tension is unknown, so any stretch or break that only it would have caused is missed. The
+  alternative is that no later step of that run is safe.
 - **Does "safe" mean more than clearance?** Here it does. A wire that has been pulled to its
   breaking strength, or that lifts an insulator, isn't safe however high it hangs.
 - **What makes ice drop?** Here a span sheds all of it once a share that the caller chooses has
   melted, or in any hour that the caller names the span.
 - **Does ice load the wire if it's gone by the end of the hour?** Here it does. The line is first
   balanced with each span's heaviest ice of that hour, in that hour's weather, and keeps any stretch
-  or break. If that balance fails, the step is unbalanced. Its loads and clearances aren't reported,
-  and start no violation.
+  or break. If that balance fails, the step is unbalanced.
 - **Can the row turn a corner?** Here it's straight, so a position is one distance along the line.
-- **How much rain or wind makes no sense?** Here there's no limit but the arithmetic's. An hour is
-  refused if it would leave more ice than a number can hold. A code for missing data, such as 9999,
-  is taken as real weather.
 
 ## Rules that must always hold
 1. Permanent stretch in a wire never shrinks.
@@ -37,6 +45,9 @@
 - Clearance is vertical, from the underside of the wire or its ice, over ground that's level across
   the line. Exactly the required clearance is enough. The ground doesn't hold the wire up, so a
   clearance may be negative.
+- The underside is one radius below the wire's center, even on a slope. With 30 mm of ice on a
+  slope of 0.4, that's about 3 mm too high.
+- A balance is given up once 100 corrections don't halve its error, whatever `max_iterations` is.
 - A line may have no ground points. One that's beyond the end pylons is refused.
 - The first and last pylons have to be anchors. An anchor is never counted as lifted.
 - A hinged insulator is lifted when the wires bear down on it with 1 N or less.

@@ -69,7 +69,10 @@ A step's verdict is the first of these that applies. Treat all but the last as u
 | `safe` | None of those. |
 
 To carry stretch from one storm to the next, keep the last report's `conditions` in your asset
-records, and put them in the next survey's spans.
+records, and put them in the next survey's spans. They don't say that a wire broke, or how much of
+its ice has melted, so record a `broken` verdict yourself, and keep one line through a whole thaw.
+
+Take codes for missing data out of your weather first. One such as 9999 is taken as real.
 
 ## The model
 
@@ -81,11 +84,12 @@ records, and put them in the next survey's spans.
   once `Settings::shed_fraction` of its thickness has melted (0.2 by default), or when you say.
 - **Loads and clearances** are those at the end of each hour. If ice melts or drops before then,
   the line is first balanced with it on, in that hour's wind, so it still stretches or breaks the
-  wire. A wire that was only too low during the hour isn't reported.
+  wire. That balance's loads and clearances aren't reported, so a wire that was only too low during
+  the hour gives no violation, and the step may be `safe`.
 - **Left out:** the bounce after shedding, galloping, gusts, snow and rime, heating by sun or
   current, slow creep, corners, and wind or ice on the pylons and insulators.
 
-A year of hours on 1,000 spans with 30,000 ground points takes about 20 seconds and 7 MB.
+A year of hours on 1,000 spans with 30,000 ground points takes about 10 seconds and 7 MB.
 
 ## What's proved
 
@@ -120,4 +124,4 @@ within a micrometer of its clamp.
 Random storms, on random hills and wires, are compared with a separate model for their ice, loads,
 sag, swing, stretch and clearances, and simple cases with textbook formulas. That model has the same
 constants, and nothing has been compared with field measurements. Also only tested are that the
-solver finds a balance, and the C++ wrapper, which test/hosts.sh builds and runs.
+solver finds a balance or soon gives up, and the C++ wrapper, which test/hosts.sh builds and runs.
