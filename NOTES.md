@@ -12,21 +12,6 @@
 - **Should a report's conditions be enough to resume a run?** Here they hold only ice and stretch.
   A line that's strung from them forgets a break, so it may be safe. It also forgets how much ice
   has melted, so it sheds later. The alternative is to add both to the asset records.
-- **Is a violation one ground point, or a stretch of ground?** Here it's one point, continuous in
-  time. Two neighboring points that are both too close give two violations.
-- **Does a step that fails to balance break a violation in two?** Here it doesn't. Nothing is known
-  about that hour, so it neither starts nor ends one, and it counts as part of one that's under way.
-- **Should the steps after an unbalanced one be trusted?** Here they are. That hour's ice is kept,
-  but its tension is unknown, so any stretch or break that only it would have caused is missed. The
-  alternative is that no later step of that run is safe.
-- **Does "safe" mean more than clearance?** Here it does. A wire that has been pulled to its
-  breaking strength, or that lifts an insulator, isn't safe however high it hangs.
-- **What makes ice drop?** Here a span sheds all of it once a share that the caller chooses has
-  melted, or in any hour that the caller names the span.
-- **Does ice load the wire if it's gone by the end of the hour?** Here it does. The line is first
-  balanced with each span's heaviest ice of that hour, in that hour's weather, and keeps any stretch
-  or break. If that balance fails, the step is unbalanced.
-- **Can the row turn a corner?** Here it's straight, so a position is one distance along the line.
 
 ## Rules that must always hold
 1. Permanent stretch in a wire never shrinks.
@@ -42,6 +27,10 @@
 
 ## Other rules
 - A tick is one accepted step, counted from 0. Its report is of the end of that hour.
+- A violation is of one ground point, continuous in time. Two neighboring points that are both too
+  close give two violations.
+- An unbalanced step counts as part of a violation that's under way.
+- The row is straight, so a position is one distance along the line.
 - Clearance is vertical, from the underside of the wire or its ice, over ground that's level across
   the line. Exactly the required clearance is enough. The ground doesn't hold the wire up, so a
   clearance may be negative.

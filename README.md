@@ -68,6 +68,9 @@ A step's verdict is the first of these that applies. Treat all but the last as u
 | `lifted` | An insulator is slack, or is being pulled upward. |
 | `safe` | None of those. |
 
+The steps after an `unbalanced` one are trusted. That hour's ice is kept, but its tension is unknown,
+so **any stretch or break that it caused may be missed,** and a later step may still be `safe`.
+
 To carry stretch from one storm to the next, keep the last report's `conditions` in your asset
 records, and put them in the next survey's spans. They don't say that a wire broke, or how much of
 its ice has melted, so record a `broken` verdict yourself, and keep one line through a whole thaw.
