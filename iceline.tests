@@ -370,6 +370,47 @@ test "a violation runs from the hour that ice brings the wire too low until it's
     == [Violation { point: 1, first_tick: 4, last_tick: 4, least_clearance: hot }]
 }
 
+// Three spans whose ice holds them at 9.13 m, where 10 m is required.
+fn sagging_site() -> Site {
+  var site = iced_site(3, 0.035)
+  for edit point in site.ground { point.required_clearance = 10.0 }
+  site
+}
+
+const frosty_breeze = Weather { temperature: -2.0, crosswind: 5.0, rain: 0.0 }
+
+test "a wire is too low in the hour that it sheds, even if that's the first" {
+  var line = Line(sagging_site().survey())
+  last = each(0, 2)
+  for tick in 0..=last {
+    report = line.step([frosty_breeze], [0, 1, 2].filter(_ => tick == last))
+    expect report.verdict == :too_low and report.violations.is_empty()
+  }
+
+  after = line.step([frosty_breeze])
+  expect after.verdict == :safe
+  expect after.violations.map(it => (it.point, it.first_tick, it.last_tick))
+    == [(0, 0, last), (1, 0, last), (2, 0, last)]
+  expect after.violations.all(it => it.least_clearance.is_near(9.13, 0.005))
+  expect line.finish().is_empty()
+}
+
+// The ice on span 2 pulls the wire tight over pylon 1, which is in a dip.
+fn dipping_site() -> Site {
+  var site = flat_site(3)
+  site.ground.clear()
+  for i, height in [36.0, 23.0, 39.0, 36.0] { site.pylons[i].height = height }
+  site.spans[2].condition.ice = 0.035
+  site
+}
+
+test "an insulator is lifted in the hour that the ice which lifts it is shed" {
+  var line = Line(dipping_site().survey())
+  report = line.step([calm(-2.0)], [2])
+  expect report.verdict == :lifted and not report.pylons[1].is_lifted
+  expect line.step([calm(-2.0)], [2]).verdict == :safe
+}
+
 test "an unbalanced step doesn't split a violation" {
   var site = flat_site(2)
   site.ground[0].required_clearance = 15.0
