@@ -172,6 +172,13 @@ export fn Line.step(edit self, weather: [Weather], shed: [Int] = []) -> Report f
     every span in result.spans { span.peak_tension < @wire.breaking_strength }
   }
 
+  // No step is safe if a point was too low, or an insulator lifted, in any of its balances.
+  claim if succeeds and result.verdict is :safe {
+    every Line.balance(_, sleeves, _) returned found {
+      found is some(shape) and @clears_ground(shape, sleeves) and @weighs_on_insulators(shape)
+    }
+  }
+
   // The watch's history is what the reports have shown, and each run in it is reported as it ends.
   claim if succeeds { @has_watched((old self).watch, result) }
   claim if succeeds { @watch.ends_just(result.violations, now - 1) }
@@ -276,6 +283,27 @@ spec fn Line.shows_clearances(self, shape: Shape, report: Report) -> Bool {
         clearance.is_under(point, clamps, span) and identical(report.clearances[i], height)
       }
     }
+}
+
+// Whether the wire and this ice leave every point its required clearance, whatever was reported.
+spec fn Line.clears_ground(self, shape: Shape, sleeves: [Sleeve]) -> Bool {
+  if shape.spans.size != @spans.size or sleeves.size != @spans.size { return false }
+
+  clamps = range_list(0, @pylons.size).map(i => @pylons[i].hinge() + shape.insulators[i].reach())
+  every point in @ground {
+    any span in 0..@spans.size {
+      radius = (@wire.diameter + 2.0 * sleeves[span].thickness) / 2.0
+      height = clearance.height_over(point, clamps[span], shape.spans[span], radius)
+      clearance.is_under(point, clamps, span) and height >= point.required_clearance
+    }
+  }
+}
+
+// Whether the wires bear down on every hinged insulator with more than a newton.
+spec fn Line.weighs_on_insulators(self, shape: Shape) -> Bool {
+  shape.insulators.size == @pylons.size and every i, pylon in @pylons {
+    if pylon.insulator_length > 0.0 { shape.insulators[i].wire_force.z < -1.0 }
+  }
 }
 
 spec fn Line.is_all_clear(self, report: Report) -> Bool {

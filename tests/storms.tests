@@ -15,6 +15,7 @@ import ../violations { Violation }
 
 const g = 9.80665
 const links = 1000
+const required_clearance = 13.0
 
 fn any_wire(usual: Wire, edit rng: Rng) -> Wire {
   Wire {
@@ -38,7 +39,7 @@ fn hilly_site(edit rng: Rng) -> Site {
       (run, slope) = (60.0 + 400.0 * rng.float(), 0.08 * rng.normal())
       for share in [rng.float(), 0.5, 0.9999] {
         (along, height) = (position + run * share, level + run * slope * share)
-        site.ground.push(GroundPoint { position: along, height, required_clearance: 13.0 })
+        site.ground.push(GroundPoint { position: along, height, required_clearance })
       }
 
       (position, level) = (position + run, level + run * slope)
@@ -192,13 +193,23 @@ test "every hour of a storm balances as a chain of links would" (seed: Int) {
   var line = Line(site.survey()), stretches = site.spans.map(span => span.condition.stretch)
   var before = site.spans.map(span => span.condition), peak_tension = 0.0
   for hour in run_storm(edit line, site.spans.size, edit rng) {
+    var is_low = false, is_lifted = false
     for loaded in [hour_of_heaviest_ice(site, hour, before), hour] {
       expect loaded.report.verdict != :unbalanced
       expect_balance(site, loaded, edit stretches)
       for span in loaded.report.spans { peak_tension = max(peak_tension, span.peak_tension) }
+      if loaded.report.clearances.any(height => height < required_clearance) { is_low = true }
+      if loaded.report.pylons.any(pylon => pylon.is_lifted) { is_lifted = true }
     }
 
-    expect (hour.report.verdict == :broken) == (peak_tension >= site.wire.breaking_strength)
+    is_broken = peak_tension >= site.wire.breaking_strength
+    expect hour.report.verdict == match (is_broken, is_low, is_lifted) {
+      (true, _, _) => :broken
+      (_, true, _) => :too_low
+      (_, _, true) => :lifted
+      else => :safe
+    }
+
     before = hour.report.conditions
   }
 }
