@@ -8,7 +8,7 @@ import ./physics/balance { Row, Shape }
 import ./physics/ice { Sleeve, Weather }
 import ./physics/pylon { Pylon }
 import ./physics/wire { Wire }
-import ./report { Report, judge, pylon_loads, span_loads }
+import ./report { Loads, Report, judge, pylon_loads, span_loads }
 import ./sensible { is_sensible_hour, is_sensible_settings, is_sensible_survey }
 import ./span_state { SpanState }
 import ./survey { Condition, GroundPoint, Problem, Settings, Survey, check_hour }
@@ -192,12 +192,13 @@ export fn Line.step(edit self, weather: [Weather], shed: [Int] = []) -> Report f
   by_span = if weather.size == 1 { List.filled(@spans.size, weather[0]) } else { copy weather }
   before = @ice()
   @change_ice(weathered, shed)
-  if @passing_ice(before, weathered) is some(heaviest) {
-    _ = @bear(heaviest, by_span) else return @report_unbalanced()
+  under_lost_ice = match @passing_ice(before, weathered) {
+    some(heaviest) => @bear(heaviest, by_span) else return @report_unbalanced()
+    none => Loads {}
   }
 
-  shape = @bear(@ice(), by_span) else return @report_unbalanced()
-  @report_balanced(shape)
+  at_end = @bear(@ice(), by_span) else return @report_unbalanced()
+  @report_balanced(at_end, under_lost_ice)
 }
 
 // Ends the run, and returns the violations that were still under way at its last tick.
@@ -393,12 +394,14 @@ fn Line.passing_ice(self, before: [Sleeve], weathered: [Sleeve]) -> List<Sleeve>
   none
 }
 
-// Balances the line under this ice, and keeps any stretch or break that it causes.
-fn Line.bear(edit self, sleeves: [Sleeve], weather: [Weather]) -> Shape? {
+// Balances the line under this ice, keeps any stretch or break that it causes, and measures it.
+fn Line.bear(edit self, sleeves: [Sleeve], weather: [Weather]) -> Loads? {
   require sleeves.size == @spans.size, weather.size == @spans.size
 
-  claim if result is some(shape) {
-    @has_yielded_to(shape) and (@is_broken or not @breaks_in(shape))
+  claim every Line.balance(_, _, _) returned found {
+    if found is some(shape) {
+      @has_yielded_to(shape) and (@is_broken or not @breaks_in(shape))
+    }
   }
 
   shape = try @balance(sleeves, weather)
@@ -407,7 +410,7 @@ fn Line.bear(edit self, sleeves: [Sleeve], weather: [Weather]) -> Shape? {
     @is_broken = true
   }
 
-  shape
+  @measure(shape, sleeves)
 }
 
 fn Line.balance(self, sleeves: [Sleeve], weather: [Weather]) -> Shape? {
@@ -425,34 +428,35 @@ fn Line.balance(self, sleeves: [Sleeve], weather: [Weather]) -> Shape? {
   row.balance(@spans.map(span => span.pull), @settings.max_iterations)
 }
 
-fn Line.report_unbalanced(edit self) -> Report {
-  tick = @watch.next_tick
-  violations = @watch.observe(List.filled(@ground.size, Reading.unknown))
-  Report { tick, verdict: :unbalanced, conditions: @conditions(), violations }
-}
-
-fn Line.report_balanced(edit self, shape: Shape) -> Report {
-  require shape.spans.size == @spans.size
+fn Line.measure(self, shape: Shape, sleeves: [Sleeve]) -> Loads {
+  require shape.spans.size == @spans.size, sleeves.size == @spans.size
 
   claim result.spans.size == @spans.size and every i, span in result.spans {
     identical(span.peak_tension, shape.spans[i].curve.peak_tension())
   }
 
   pylons = pylon_loads(@pylons, shape)
-  radii = @spans.map(span => span.ice.diameter(@wire) / 2.0)
+  radii = sleeves.map(sleeve => sleeve.diameter(@wire) / 2.0)
   clearances = clearance.measure(@ground, shape, pylons.map(pylon => pylon.clamp), radii)
-  readings = clearance.readings(@ground, clearances)
+  Loads { spans: span_loads(shape), pylons, clearances }
+}
+
+fn Line.report_unbalanced(edit self) -> Report {
+  tick = @watch.next_tick
+  violations = @watch.observe(List.filled(@ground.size, Reading.unknown))
+  Report { tick, verdict: :unbalanced, conditions: @conditions(), violations }
+}
+
+fn Line.report_balanced(edit self, take at_end: Loads, take under_lost_ice: Loads) -> Report {
+  require at_end.clearances.size == @ground.size
+
+  readings = clearance.readings(@ground, at_end.clearances)
+  verdict = judge(@is_broken, readings, at_end.pylons)
   tick = @watch.next_tick
   violations = @watch.observe(readings)
-  Report {
-    tick,
-    verdict: judge(@is_broken, readings, pylons),
-    conditions: @conditions(),
-    spans: span_loads(shape),
-    pylons,
-    clearances,
-    violations,
-  }
+  Loads { spans, pylons, clearances } = take at_end
+  conditions = @conditions()
+  Report { tick, verdict, conditions, spans, pylons, clearances, violations, under_lost_ice }
 }
 
 fn Line.ice(self) -> List<Sleeve> { @spans.map(span => span.ice) }

@@ -259,7 +259,9 @@ test "ice that's shed in the hour that it grew loads the wire as if it were shed
   expect (report.verdict == :broken) == (rain == 250.0)
 
   // The hour under the ice has no report of its own, so no violation of its own.
-  expect report == Report { ..expected, tick: 1, violations: [] }
+  lost = report.under_lost_ice
+  expect report == Report { ..expected, tick: 1, violations: [], under_lost_ice: lost }
+  expect lost == expected.under_lost_ice
 }
 
 test "ice bears the wind of the hour in which it's lost, though an earlier report showed it" {
@@ -379,6 +381,34 @@ fn sagging_site() -> Site {
 
 const frosty_breeze = Weather { temperature: -2.0, crosswind: 5.0, rain: 0.0 }
 
+test "the loads under lost ice are reported apart from those at the end of the hour" {
+  var line = Line(sagging_site().survey())
+  report = line.step([frosty_breeze], [0, 1, 2])
+  lost = report.under_lost_ice
+  for i in 0..3 {
+    expect lost.clearances[i].is_near(9.13, 0.005) and report.clearances[i].is_near(12.24, 0.005)
+    expect lost.spans[i].peak_tension.is_near(81.0e3, 50.0)
+    expect report.spans[i].peak_tension.is_near(23.3e3, 50.0)
+  }
+
+  // A bare span has no ice to lose.
+  expect line.step([frosty_breeze], List.filled(each(0, 1), 1)).under_lost_ice == Loads {}
+}
+
+test "a step gives no loads from its first balance if its second fails" {
+  // The wire hangs as strung under a trace of ice at 0 °C, and then warms to 40 °C without it.
+  var site = iced_site(1, 1e-12)
+  site.spans[0].strung_temperature = 0.0
+  site.ground[0].required_clearance = 15.0
+  var line = Line(site.survey(), Settings { max_iterations: 1 })
+  expect line.step([calm(0.0)]).verdict == :too_low
+
+  line = Line(site.survey(), Settings { max_iterations: 1 })
+  expect line.step([calm(40.0)])
+    == Report { tick: 0, verdict: :unbalanced, conditions: [Condition {}] }
+  expect line.finish().is_empty()
+}
+
 test "a wire is too low in the hour that it sheds, even if that's the first" {
   var line = Line(sagging_site().survey())
   last = each(0, 2)
@@ -407,7 +437,8 @@ fn dipping_site() -> Site {
 test "an insulator is lifted in the hour that the ice which lifts it is shed" {
   var line = Line(dipping_site().survey())
   report = line.step([calm(-2.0)], [2])
-  expect report.verdict == :lifted and not report.pylons[1].is_lifted
+  expect report.under_lost_ice.pylons[1].is_lifted and not report.pylons[1].is_lifted
+  expect report.verdict == :lifted
   expect line.step([calm(-2.0)], [2]).verdict == :safe
 }
 
@@ -469,9 +500,10 @@ test "however wild the survey, what a step reports is finite, and can go in the 
   var line = Line(site.survey(), any_limit()) catch _ { return }
   for weather in [calm(5.0), Weather { temperature: -5.0, crosswind: 9.0, rain: 9.0 }, calm(30.0)] {
     report = line.step([weather])
-    expect report.spans.all(span => span.pull > 0.0 and span.peak_tension.is_finite())
-    expect report.pylons.all(pylon => pylon.force.is_finite() and pylon.clamp.is_finite())
-    expect report.clearances.all(clearance => clearance.is_finite())
+    lost = report.under_lost_ice
+    expect (report.spans + lost.spans).all(it => it.pull > 0.0 and it.peak_tension.is_finite())
+    expect (report.pylons + lost.pylons).all(it => it.force.is_finite() and it.clamp.is_finite())
+    expect (report.clearances + lost.clearances).all(clearance => clearance.is_finite())
     for i, condition in report.conditions { site.spans[i].condition = condition }
     expect Line(site.survey()) succeeds
   }

@@ -14,13 +14,24 @@ pub data Report {
   verdict: Verdict,
   // Each span's ice and stretch at the end of the hour.
   conditions: List<Condition>,
-  // These follow the survey's order. They're empty if the step is unbalanced.
+  // These are at the end of the hour too, in the survey's order. They're empty if the step is
+  // unbalanced.
   spans: List<SpanLoad> = [],
   pylons: List<PylonLoad> = [],
   // How far the underside of the wire or its ice is above each ground point, in meters.
   clearances: List<F64> = [],
   // The violations that this tick has ended, whose last tick was the one before it.
   violations: List<Violation> = [],
+  // If any span lost ice in the hour, the line with each span's heaviest ice, in the hour's
+  // weather. Its lists are empty if no ice was lost, or if the step is unbalanced.
+  under_lost_ice: Loads = Loads {},
+}
+
+// What one balance shows. The lists mean the same as those of a Report.
+pub data Loads {
+  spans: List<SpanLoad> = [],
+  pylons: List<PylonLoad> = [],
+  clearances: List<F64> = [],
 }
 
 // The first of these that applies. A report that C has only zeroed reads as unbalanced.

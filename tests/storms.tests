@@ -8,7 +8,7 @@ import ../iceline { Line }
 import ../physics/catenary { Vector }
 import ../physics/ice { Weather }
 import ../physics/wire { Wire }
-import ../report { Report }
+import ../report { Loads, Report }
 import ../sites { Site, flat_site }
 import ../survey { Condition, GroundPoint, Settings }
 import ../violations { Violation }
@@ -100,13 +100,16 @@ fn as_strung(site: Site, i: Int) -> (F64, F64) {
   (length, mean_length(link_forces(force, vec3(0.0, 0.0, -weight * length))))
 }
 
+// The loads that a report gives for this ice and weather on each span.
+data Balance { ice: List<F64>, weather: List<Weather>, loads: Loads }
+
 // Walks from the first pylon to the last with only the reported forces, and expects to pass through
 // each reported clamp, sag and clearance, and to have no force left at the end.
-fn expect_balance(site: Site, hour: Hour, edit stretches: List<F64>) {
-  (wire, report) = (site.wire, hour.report)
+fn expect_balance(site: Site, balance: Balance, edit stretches: List<F64>) {
+  (wire, loads) = (site.wire, balance.loads)
   var force = Vector.zero(), checked = Set<Int>()
   for i, pylon in site.pylons {
-    load = report.pylons[i]
+    load = loads.pylons[i]
     force += load.force + vec3(0.0, 0.0, pylon.insulator_mass * g)
     reach = load.clamp - vec3(pylon.position, 0.0, pylon.height)
     on_clamp = load.force + vec3(0.0, 0.0, pylon.insulator_mass * g / 2.0)
@@ -122,7 +125,7 @@ fn expect_balance(site: Site, hour: Hour, edit stretches: List<F64>) {
 
     if i == site.spans.size { break }
 
-    (weather, ice) = (hour.weather[i], report.conditions[i].ice)
+    (weather, ice) = (balance.weather[i], balance.ice[i])
     (strung_length, strung_tension) = as_strung(site, i)
     radius = wire.diameter / 2.0 + ice
     mass = wire.mass + 900.0 * pi * (radius.powi(2) - wire.diameter.powi(2) / 4.0)
@@ -130,8 +133,8 @@ fn expect_balance(site: Site, hour: Hour, edit stretches: List<F64>) {
     drag = air * weather.crosswind * weather.crosswind.abs() * radius
     span_load = vec3(0.0, drag, -mass * g) * strung_length
     forces = link_forces(force, span_load)
-    expect report.spans[i].pull.is_near(force.x, 1e-6)
-    expect report.spans[i].peak_tension.is_near(
+    expect loads.spans[i].pull.is_near(force.x, 1e-6)
+    expect loads.spans[i].peak_tension.is_near(
       max(force.length(), (force - span_load).length()),
       1e-6,
     )
@@ -139,19 +142,18 @@ fn expect_balance(site: Site, hour: Hour, edit stretches: List<F64>) {
 
     tension = mean_length(forces)
     stretches[i] = max(stretches[i], (tension - wire.elastic_limit) / wire.hardening)
-    expect report.conditions[i].stretch.is_near(stretches[i], 1e-8)
 
     temperature = if ice > 0.0 and weather.temperature > 0.0 { 0.0 } else { weather.temperature }
     was = 1.0 + wire.expansion * site.spans[i].strung_temperature + strung_tension / wire.stiffness
     now = 1.0 + wire.expansion * temperature + tension / wire.stiffness + stretches[i]
-    halfway = (load.clamp + report.pylons[i + 1].clamp) * 0.5
+    halfway = (load.clamp + loads.pylons[i + 1].clamp) * 0.5
     var at = load.clamp, sag = F64.nan()
     for link_force in forces {
       link = link_force * (strung_length * now / was / F64(links) / link_force.length())
       for p, point in site.ground {
         if not -1e-3 <= point.position - at.x <= link.x + 1e-3 { continue }
         height = at.z + link.z * (point.position - at.x) / link.x
-        if report.clearances[p].is_near(height - radius - point.height, 2e-3) { checked.add(p) }
+        if loads.clearances[p].is_near(height - radius - point.height, 2e-3) { checked.add(p) }
       }
 
       if at.x <= halfway.x {
@@ -161,29 +163,32 @@ fn expect_balance(site: Site, hour: Hour, edit stretches: List<F64>) {
       at += link
     }
 
-    expect report.spans[i].sag.is_near(sag, 1e-3)
-    expect (at - report.pylons[i + 1].clamp).length() < 1e-3
+    expect loads.spans[i].sag.is_near(sag, 1e-3)
+    expect (at - loads.pylons[i + 1].clamp).length() < 1e-3
   }
 
   expect force.length() < 1e-6
   expect checked.size == site.ground.size
 }
 
-// No report shows the line under ice that's lost within the hour. So this strings a twin with the
-// hour's heaviest ice, in dry weather that loads it alike and leaves its ice alone.
-fn hour_of_heaviest_ice(site: Site, hour: Hour, before: [Condition]) -> Hour {
-  var twin = copy site, weather = List<Weather>()
-  for i, real in hour.weather {
-    ice = max(before[i].ice, weathered(site, before[i].ice, real))
-    twin.spans[i].condition = Condition { ice, stretch: before[i].stretch }
-    temperature = if ice > 0.0 { min(real.temperature, 0.0) } else { real.temperature }
-    crosswind = real.crosswind * ((273.15 + temperature) / (273.15 + real.temperature)).sqrt()
-    weather.push(Weather { temperature, crosswind, rain: 0.0 })
+// Returns the balance under each span's heaviest ice, if any was lost, and then the hour's last.
+fn balances_in(site: Site, hour: Hour, before: [Condition]) -> List<Balance> {
+  (weather, report) = (hour.weather, hour.report)
+  ice = report.conditions.map(condition => condition.ice)
+  loads = Loads { spans: report.spans, pylons: report.pylons, clearances: report.clearances }
+  heaviest = List.filled_by(ice.size, i => {
+    max(before[i].ice, weathered(site, before[i].ice, weather[i]))
+  })
+
+  if every i in 0..ice.size { ice[i].is_near(heaviest[i], 1e-15) } {
+    expect report.under_lost_ice == Loads {}
+    return [Balance { ice, weather, loads }]
   }
 
-  var line = Line(twin.survey())
-  report = line.step(weather)
-  Hour { weather, shed: [], report }
+  [
+    Balance { ice: heaviest, weather, loads: report.under_lost_ice },
+    Balance { ice, weather, loads },
+  ]
 }
 
 test "every hour of a storm balances as a chain of links would" (seed: Int) {
@@ -193,13 +198,17 @@ test "every hour of a storm balances as a chain of links would" (seed: Int) {
   var line = Line(site.survey()), stretches = site.spans.map(span => span.condition.stretch)
   var before = site.spans.map(span => span.condition), peak_tension = 0.0
   for hour in run_storm(edit line, site.spans.size, edit rng) {
+    expect hour.report.verdict != :unbalanced
     var is_low = false, is_lifted = false
-    for loaded in [hour_of_heaviest_ice(site, hour, before), hour] {
-      expect loaded.report.verdict != :unbalanced
-      expect_balance(site, loaded, edit stretches)
-      for span in loaded.report.spans { peak_tension = max(peak_tension, span.peak_tension) }
-      if loaded.report.clearances.any(height => height < required_clearance) { is_low = true }
-      if loaded.report.pylons.any(pylon => pylon.is_lifted) { is_lifted = true }
+    for balance in balances_in(site, hour, before) {
+      expect_balance(site, balance, edit stretches)
+      for span in balance.loads.spans { peak_tension = max(peak_tension, span.peak_tension) }
+      if balance.loads.clearances.any(height => height < required_clearance) { is_low = true }
+      if balance.loads.pylons.any(pylon => pylon.is_lifted) { is_lifted = true }
+    }
+
+    for i, stretch in stretches {
+      expect hour.report.conditions[i].stretch.is_near(stretch, 1e-8)
     }
 
     is_broken = peak_tension >= site.wire.breaking_strength

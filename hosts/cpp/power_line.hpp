@@ -41,16 +41,25 @@ enum class Verdict : iceline_Verdict {
   safe = iceline_Verdict_safe,
 };
 
+struct Loads {
+  std::vector<SpanLoad> spans;
+  std::vector<PylonLoad> pylons;
+  std::vector<double> clearances;
+};
+
 struct Report {
   int64_t tick = 0;
   Verdict verdict = Verdict::unbalanced;
   std::vector<Condition> conditions;
-  // These are empty if the step is unbalanced.
+  // These are at the end of the hour. They're empty if the step is unbalanced.
   std::vector<SpanLoad> spans;
   std::vector<PylonLoad> pylons;
   std::vector<double> clearances;
   // The violations that this tick has ended. Line::finish returns the rest.
   std::vector<Violation> violations;
+  // The line with each span's heaviest ice of the hour. Its lists are empty if no ice was lost, or
+  // if the step is unbalanced.
+  Loads under_lost_ice;
 };
 
 namespace detail {
@@ -118,6 +127,9 @@ class Line {
         .pylons = detail::to_vector(report.pylons),
         .clearances = detail::to_vector(report.clearances),
         .violations = detail::to_vector(report.violations),
+        .under_lost_ice = {.spans = detail::to_vector(report.under_lost_ice.spans),
+                           .pylons = detail::to_vector(report.under_lost_ice.pylons),
+                           .clearances = detail::to_vector(report.under_lost_ice.clearances)},
     };
   }
 

@@ -55,6 +55,21 @@ static void shedding_pulls_the_wire_toward_the_iced_spans() {
   EXPECT(report.pylons[2].force.x > 0 && report.pylons[2].clamp.x > 600.1);
 }
 
+static void the_loads_under_lost_ice_are_reported_apart() {
+  Line line(iced_line(3, 0.035));
+  Weather breeze = {.temperature = -2, .crosswind = 5, .rain = 0};
+  Report report = line.step({breeze}, {0, 1, 2});
+  Loads lost = report.under_lost_ice;
+  EXPECT(lost.spans.size() == 3 && lost.pylons.size() == 4 && lost.clearances.size() == 3);
+  EXPECT(std::abs(lost.clearances[1] - 9.13) < 0.005 && std::abs(report.clearances[1] - 12.24) < 0.005);
+  EXPECT(std::abs(lost.spans[1].peak_tension - 81.0e3) < 50);
+  EXPECT(std::abs(report.spans[1].peak_tension - 23.3e3) < 50);
+  EXPECT(lost.pylons[1].force.z < 4 * report.pylons[1].force.z);
+
+  lost = line.step({breeze}).under_lost_ice;
+  EXPECT(lost.spans.empty() && lost.pylons.empty() && lost.clearances.empty());
+}
+
 static void bad_input_is_refused_with_a_reason() {
   Survey survey = flat_line(2);
   survey.ground[1].position = 601;
@@ -148,6 +163,7 @@ static void lines_on_different_threads_agree() {
 int main() {
   a_line_outlives_its_survey_and_hangs_as_strung();
   shedding_pulls_the_wire_toward_the_iced_spans();
+  the_loads_under_lost_ice_are_reported_apart();
   bad_input_is_refused_with_a_reason();
   an_unbalanced_step_is_flagged();
   a_break_and_a_lifted_insulator_have_their_own_verdicts();
