@@ -1,10 +1,6 @@
 # Notes
 
 ## Open questions about the spec
-- **Is a tick the end of an hour, or all of it?** Here it's the end. Loads, clearances and lifted
-  insulators under ice that's lost in the hour aren't reported. So a wire that's surveyed 2 m too
-  low, and sheds in the first hour, is safe and has no violation. The alternative is to report and
-  judge that ice's balance too. Most violations that end as ice is lost would then end a tick later.
 - **What weather makes no sense?** Here there's no limit but absolute zero and the arithmetic's, so
   a code for missing data is taken as real. A temperature of 99.9 or 9999 drops the ice, and the
   frost after it is safe. A wind of 999.9 or rain of 9999 breaks the wire, and leaves stretch that
@@ -24,9 +20,13 @@
 6. Ice never grows in a thaw, and never melts in a frost.
 7. Input that makes no sense is refused with a reason, and changes nothing.
 8. Ice loads the wire in the weather of the hour in which it's lost, unless that step is unbalanced.
+9. No step is safe if a point was too low, or an insulator lifted, in either of its balances.
 
 ## Other rules
-- A tick is one accepted step, counted from 0. Its report is of the end of that hour.
+- A tick is one accepted step, counted from 0.
+- A violation's least clearance is the least of both balances, over all of its ticks.
+- If only an hour's second balance fails, the first one's stretch or break is kept. Its clearances
+  start no violation.
 - A violation is of one ground point, continuous in time. Two neighboring points that are both too
   close give two violations.
 - An unbalanced step counts as part of a violation that's under way.

@@ -17,9 +17,10 @@ wire toward themselves, and sink. This is part of what it prints:
     hour  ice (mm) by span  uneven pull      swing   clearance
        8   24 24 24 24 24          0 N    4.4 deg      8.39 m  safe
        9   28 28 28 28 28          0 N    4.2 deg      7.71 m  TOO LOW
-      12   28 28  0 28 28       1392 N    6.8 deg      6.83 m  TOO LOW
-      17    0  0  0  0  0          0 N    0.9 deg     10.08 m  safe
-    At 450 m the wire was too low from hour 9 to hour 16, down to 6.83 m.
+      12   28 28  0 28 28       1392 N    6.8 deg      6.83 m  TOO LOW (7.45 m under lost ice)
+      17    0  0  0  0  0          0 N    0.9 deg     10.08 m  TOO LOW (7.26 m under lost ice)
+      18    0  0  0  0  0          0 N    0.9 deg     10.08 m  safe
+    At 450 m the wire was too low from hour 9 to hour 17, down to 6.81 m.
 
 ## Call it
 
@@ -47,6 +48,9 @@ int main() {
   iceline::Report report = line.step({{.temperature = -2, .crosswind = 5, .rain = 0}}, {0});
   if (report.verdict == iceline::Verdict::unbalanced) return 1;  // There are no loads to read.
   std::printf("Uneven pull: %.0f N\n", report.pylons[1].force.x);
+  for (iceline::SpanLoad span : report.under_lost_ice.spans) {
+    std::printf("Tension before the shedding: %.0f N\n", span.peak_tension);
+  }
 
   // A violation is in the report of the step that ends it, or else comes from finish().
   for (auto violations : {report.violations, line.finish()}) {
@@ -58,11 +62,17 @@ int main() {
 }
 ```
 
-A step's verdict is the first of these that applies. Treat all but the last as unsafe.
+A tick is all of its hour. A report's `spans`, `pylons` and `clearances` are those at the hour's end.
+If any ice melts or drops in the hour, the line is first balanced with each span's heaviest ice, in
+that hour's weather, and `under_lost_ice` has the same three lists for that balance. Otherwise they're
+empty. So look in both for an hour's peak tension or least clearance.
+
+A point is too low in a tick if it's too low in either balance. A step's verdict is the first of
+these that applies to either. Treat all but the last as unsafe.
 
 | Verdict | Meaning |
 |-|-|
-| `unbalanced` | No balance was found. The report has ice and stretch, but no loads or clearances. |
+| `unbalanced` | A balance wasn't found. The report has conditions, but no loads or clearances from either. |
 | `broken` | A wire has reached its breaking strength, now or earlier in this run. |
 | `too_low` | A ground point has less than its required clearance. |
 | `lifted` | An insulator is slack, or is being pulled upward. |
@@ -85,10 +95,6 @@ Take codes for missing data out of your weather first. One such as 9999 is taken
   stretch. Pylons are rigid.
 - **Ice** grows by Jones's simple model of freezing rain, and melts by the heat of the air. It drops
   once `Settings::shed_fraction` of its thickness has melted (0.2 by default), or when you say.
-- **Loads and clearances** are those at the end of each hour. If ice melts or drops before then,
-  the line is first balanced with it on, in that hour's wind, so it still stretches or breaks the
-  wire. That balance's loads and clearances aren't reported, so a wire that was only too low during
-  the hour gives no violation, and the step may be `safe`.
 - **Left out:** the bounce after shedding, galloping, gusts, snow and rime, heating by sun or
   current, slow creep, corners, and wind or ice on the pylons and insulators.
 

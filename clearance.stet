@@ -38,11 +38,13 @@ pub spec fn height_over(point: GroundPoint, near: Vector, span: HangingSpan, rad
   near.z + span.point_at(point.position - near.x).z - radius - point.height
 }
 
-// A clearance that isn't a number counts as too low.
-pub fn readings(ground: [GroundPoint], clearances: [F64]) -> List<Reading> {
-  require clearances.size == ground.size
+// Reads each point at the lower of its clearances in an hour. `earlier` is empty if the hour had
+// only one balance. A clearance that isn't a number counts as too low.
+pub fn readings(ground: [GroundPoint], at_end: [F64], earlier: [F64]) -> List<Reading> {
+  require at_end.size == ground.size, earlier.is_empty() or earlier.size == ground.size
 
   List.filled_by(ground.size, i => {
-    if clearances[i] >= ground[i].required_clearance { :clear } else { :too_low(clearances[i]) }
+    least = if earlier.is_empty() { at_end[i] } else { min(earlier[i], at_end[i]) }
+    if least >= ground[i].required_clearance { :clear } else { :too_low(least) }
   })
 }

@@ -8,7 +8,7 @@ import ./physics/balance { Row, Shape }
 import ./physics/ice { Sleeve, Weather }
 import ./physics/pylon { Pylon }
 import ./physics/wire { Wire }
-import ./report { Loads, Report, judge, pylon_loads, span_loads }
+import ./report { Loads, PylonLoad, Report, judge, pylon_loads, span_loads }
 import ./sensible { is_sensible_hour, is_sensible_settings, is_sensible_survey }
 import ./span_state { SpanState }
 import ./survey { Condition, GroundPoint, Problem, Settings, Survey, check_hour }
@@ -90,8 +90,8 @@ export fn Line.new(survey: Survey, settings: Settings = Settings {}) -> Line fai
 
 // Passes one hour, and balances the line as it is at the end of it. `weather` has one item for the
 // whole line, or one for each span. The spans listed in `shed` lose all their ice, whatever the
-// weather. Ice that's lost in the hour first stretches or breaks the wire, as it would in that
-// hour's wind. A call that fails changes nothing, and doesn't use up a tick.
+// weather. If any ice is lost, the line is first balanced with it on, and that balance counts as
+// much as the last. A call that fails changes nothing, and doesn't use up a tick.
 export fn Line.step(edit self, weather: [Weather], shed: [Int] = []) -> Report fails Problem {
   spec now = old @watch.next_tick
   claim succeeds == (is_sensible_hour(weather, shed, @spans.size) and (old self).can_ice(weather))
@@ -128,7 +128,10 @@ export fn Line.step(edit self, weather: [Weather], shed: [Int] = []) -> Report f
   }
 
   claim if succeeds and result.verdict is :unbalanced {
-    result.spans.is_empty() and result.pylons.is_empty() and result.clearances.is_empty()
+    result.spans.is_empty()
+      and result.pylons.is_empty()
+      and result.clearances.is_empty()
+      and is_blank(result.under_lost_ice)
   }
 
   // The most ice that each span has in the hour bears its weather, even if it's gone by the end.
@@ -152,14 +155,28 @@ export fn Line.step(edit self, weather: [Weather], shed: [Int] = []) -> Report f
       and (result.verdict is :safe)
         == (@is_all_clear(result)
           and not @is_broken
-          and not result.pylons.any(pylon => pylon.is_lifted))
+          and not result.pylons.any(pylon => pylon.is_lifted)
+          and not result.under_lost_ice.pylons.any(pylon => pylon.is_lifted))
   }
 
   // Each clearance is its own point's, in the balance of the ice that the hour ends with.
   claim if succeeds and result.verdict is not :unbalanced {
     last Line.balance(_, sleeves, by_span) returned some(shape)
       and @ends_with(sleeves, by_span, weather)
-      and @shows_clearances(shape, result)
+      and @shows_clearances(shape, sleeves, result.pylons, result.clearances)
+  }
+
+  // So is each one under lost ice, in the balance of the most ice. There are none if none was lost.
+  claim if succeeds and result.verdict is not :unbalanced {
+    lost = result.under_lost_ice
+    if (old self).keeps_all_ice(weather, result) {
+      is_blank(lost)
+    } else {
+      any Line.balance(_, sleeves, by_span) returned some(shape) {
+        (old self).has_most_ice(sleeves, by_span, weather)
+          and @shows_clearances(shape, sleeves, lost.pylons, lost.clearances)
+      }
+    }
   }
 
   // A break comes before a low wire, and that before a lifted insulator.
@@ -169,7 +186,8 @@ export fn Line.step(edit self, weather: [Weather], shed: [Int] = []) -> Report f
   }
 
   claim if succeeds and result.verdict is :safe {
-    every span in result.spans { span.peak_tension < @wire.breaking_strength }
+    (every span in result.spans { span.peak_tension < @wire.breaking_strength })
+      and every span in result.under_lost_ice.spans { span.peak_tension < @wire.breaking_strength }
   }
 
   // No step is safe if a point was too low, or an insulator lifted, in any of its balances.
@@ -247,6 +265,20 @@ spec fn Line.has_most_ice(self, sleeves: [Sleeve], by_span: [Weather], weather: 
   }
 }
 
+// Whether each span ends the hour with all the ice that it had, and all that grew on it.
+spec fn Line.keeps_all_ice(self, weather: [Weather], report: Report) -> Bool {
+  require is_sensible_hour(weather, [], @spans.size)
+
+  report.conditions.size == @spans.size and every i, span in @spans {
+    @ice_after(weather, i) is some(next)
+      and report.conditions[i].ice >= max(span.ice.thickness, next.thickness)
+  }
+}
+
+spec fn is_blank(loads: Loads) -> Bool {
+  loads.spans.is_empty() and loads.pylons.is_empty() and loads.clearances.is_empty()
+}
+
 spec fn Line.has_yielded_to(self, shape: Shape) -> Bool {
   shape.spans.size == @spans.size and every i, span in shape.spans {
     not @spans[i].stretch < (span.curve.mean_tension() - @wire.elastic_limit) / @wire.hardening
@@ -272,16 +304,23 @@ spec fn Line.ends_with(self, sleeves: [Sleeve], by_span: [Weather], weather: [We
 }
 
 // Whether each clearance is from its point to the span whose reported clamps it's between.
-spec fn Line.shows_clearances(self, shape: Shape, report: Report) -> Bool {
-  clamps = report.pylons.map(pylon => pylon.clamp)
+spec fn Line.shows_clearances(
+  self,
+  shape: Shape,
+  sleeves: [Sleeve],
+  pylons: [PylonLoad],
+  clearances: [F64],
+) -> Bool {
+  clamps = pylons.map(pylon => pylon.clamp)
   shape.spans.size == @spans.size
+    and sleeves.size == @spans.size
     and clamps.size == @pylons.size
-    and report.clearances.size == @ground.size
+    and clearances.size == @ground.size
     and every i, point in @ground {
       any span in 0..@spans.size {
-        radius = (@wire.diameter + 2.0 * @spans[span].ice.thickness) / 2.0
+        radius = (@wire.diameter + 2.0 * sleeves[span].thickness) / 2.0
         height = clearance.height_over(point, clamps[span], shape.spans[span], radius)
-        clearance.is_under(point, clamps, span) and identical(report.clearances[i], height)
+        clearance.is_under(point, clamps, span) and identical(clearances[i], height)
       }
     }
 }
@@ -308,8 +347,14 @@ spec fn Line.weighs_on_insulators(self, shape: Shape) -> Bool {
 }
 
 spec fn Line.is_all_clear(self, report: Report) -> Bool {
-  report.clearances.size == @ground.size
-    and every i, point in @ground { report.clearances[i] >= point.required_clearance }
+  every i, point in @ground { is_clear(report, i, point.required_clearance) }
+}
+
+// Whether the report gives this point enough clearance, both at the end and under any lost ice.
+spec fn is_clear(report: Report, point: Int, required: F64) -> Bool {
+  report.clearances.get(point) is some(at_end)
+    and at_end >= required
+    and if report.under_lost_ice.clearances.get(point) is some(earlier) { earlier >= required }
 }
 
 // Whether the watch has kept its past, and added the tick of this report.
@@ -318,7 +363,7 @@ spec fn Line.has_watched(self, before: Watch, report: Report) -> Bool {
     is_low = if report.verdict is :unbalanced {
       before.is_low(i, report.tick - 1)
     } else {
-      not (i < report.clearances.size and report.clearances[i] >= point.required_clearance)
+      not is_clear(report, i, point.required_clearance)
     }
 
     @watch.is_low(i, report.tick) == is_low
@@ -329,9 +374,11 @@ spec fn Line.has_watched(self, before: Watch, report: Report) -> Bool {
 // Whether the watch has kept its readings, and added those of this report.
 spec fn Line.has_read(self, before: Watch, report: Report) -> Bool {
   every i, point in @ground {
-    reading: Reading = match report.clearances.get(i) {
-      none => :unknown
-      some(height) => if height >= point.required_clearance { :clear } else { :too_low(height) }
+    reading: Reading = match (report.under_lost_ice.clearances.get(i), report.clearances.get(i)) {
+      (_, none) => :unknown
+      _ if is_clear(report, i, point.required_clearance) => :clear
+      (none, some(at_end)) => :too_low(at_end)
+      (some(earlier), some(at_end)) => :too_low(min(earlier, at_end))
     }
 
     identical(@watch.readings(i), before.readings(i) + [reading])
@@ -449,9 +496,11 @@ fn Line.report_unbalanced(edit self) -> Report {
 
 fn Line.report_balanced(edit self, take at_end: Loads, take under_lost_ice: Loads) -> Report {
   require at_end.clearances.size == @ground.size
+  require under_lost_ice.clearances.is_empty() or under_lost_ice.clearances.size == @ground.size
 
-  readings = clearance.readings(@ground, at_end.clearances)
-  verdict = judge(@is_broken, readings, at_end.pylons)
+  readings = clearance.readings(@ground, at_end.clearances, under_lost_ice.clearances)
+  verdict =
+    judge(@is_broken, readings, at_end.lifts_insulator() or under_lost_ice.lifts_insulator())
   tick = @watch.next_tick
   violations = @watch.observe(readings)
   Loads { spans, pylons, clearances } = take at_end

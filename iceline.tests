@@ -360,16 +360,19 @@ test "a violation runs from the hour that ice brings the wire too low until it's
     line.step([downpour]),
     line.step([downpour]),
     line.step([calm(-1.0)], [0]),
+    line.step([calm(-1.0)]),
     line.step([calm(60.0)]),
   ]
 
-  expect reports.map(report => report.verdict) == [:safe, :too_low, :too_low, :safe, :too_low]
-  expect reports.map(report => report.violations.size) == [0, 0, 0, 1, 0]
-  (iced, hot) = (reports[2].clearances[1], reports[4].clearances[1])
-  expect reports[3].violations[0]
-    == Violation { point: 1, first_tick: 1, last_tick: 2, least_clearance: iced }
+  expect reports.map(report => report.verdict)
+    == [:safe, :too_low, :too_low, :too_low, :safe, :too_low]
+  expect reports.map(report => report.violations.size) == [0, 0, 0, 0, 1, 0]
+  iced = min(reports[2].clearances[1], reports[3].under_lost_ice.clearances[1])
+  hot = reports[5].clearances[1]
+  expect reports[4].violations[0]
+    == Violation { point: 1, first_tick: 1, last_tick: 3, least_clearance: iced }
   expect line.finish()
-    == [Violation { point: 1, first_tick: 4, last_tick: 4, least_clearance: hot }]
+    == [Violation { point: 1, first_tick: 5, last_tick: 5, least_clearance: hot }]
 }
 
 // Three spans whose ice holds them at 9.13 m, where 10 m is required.

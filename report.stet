@@ -34,9 +34,10 @@ pub data Loads {
   clearances: List<F64> = [],
 }
 
-// The first of these that applies. A report that C has only zeroed reads as unbalanced.
+// The first of these that applies, at the end of the hour or under ice that was lost in it. A
+// report that C has only zeroed reads as unbalanced.
 pub type Verdict =
-  // No balance was found, so nothing is known of this hour's loads or clearances.
+  // A balance wasn't found, so the report has no loads or clearances.
   | unbalanced
   // A wire has been pulled to its breaking strength, in this step or an earlier one. That may
   // have been under ice that has since dropped. The numbers are for a wire that held.
@@ -94,9 +95,11 @@ fn pylon_load(pylon: Pylon, insulator: Insulator) -> PylonLoad {
   }
 }
 
+pub fn Loads.lifts_insulator(self) -> Bool { @pylons.any(pylon => pylon.is_lifted) }
+
 // Judges a step that has balanced.
-pub fn judge(is_broken: Bool, readings: [Reading], pylons: [PylonLoad]) -> Verdict {
+pub fn judge(is_broken: Bool, readings: [Reading], is_lifted: Bool) -> Verdict {
   if is_broken { return :broken }
   if readings.any(reading => reading is not :clear) { return :too_low }
-  if pylons.any(pylon => pylon.is_lifted) { :lifted } else { :safe }
+  if is_lifted { :lifted } else { :safe }
 }

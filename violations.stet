@@ -6,7 +6,7 @@ pub data Violation {
   point: Int,
   first_tick: Int,
   last_tick: Int,
-  // In meters.
+  // In meters. It may have been under ice that was lost before the end of its hour.
   least_clearance: F64,
 }
 

@@ -29,10 +29,22 @@ test "a clearance that isn't a number is a violation, and no later one hides it"
   var watch = Watch(1)
   point = GroundPoint { position: 0.0, height: 0.0, required_clearance: 8.0 }
   for height in [5.0, F64.nan(), 3.0] {
-    expect watch.observe(clearance.readings([point], [height])).is_empty()
+    expect watch.observe(clearance.readings([point], [height], [])).is_empty()
   }
 
   expect watch.unfinished().map(it => (it.first_tick, it.least_clearance.is_nan())) == [(0, true)]
+}
+
+test "an hour is read at the lower of its two clearances, whichever comes first" {
+  point = GroundPoint { position: 0.0, height: 0.0, required_clearance: 8.0 }
+  is_first = each(true, false)
+  (lower, higher) = (each(5.0, 8.0, F64.nan()), each(8.0, 9.0))
+  (earlier, at_end) = if is_first { (lower, higher) } else { (higher, lower) }
+  match clearance.readings([point], [at_end], [earlier])[0] {
+    :too_low(least) => expect least == 5.0 or (least.is_nan() and lower.is_nan())
+    :clear => expect lower == 8.0
+    :unknown => panic("both clearances are known")
+  }
 }
 
 test "an unknown tick neither starts a violation nor ends one" {

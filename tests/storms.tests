@@ -277,7 +277,11 @@ test "each span's ice follows its own weather, even if some steps fail" (seed: I
 fn violations_in(site: Site, reports: [Report]) -> List<Violation> {
   var violations = List<Violation>()
   for point, ground in site.ground {
-    clearance = reports.map(report => report.clearances.get(point) else F64.nan())
+    clearance = reports.map(report => {
+      both = [report.under_lost_ice.clearances.get(point), report.clearances.get(point)]
+      both.filter_map(it => it).min() else F64.nan()
+    })
+
     var tick = 0
     while tick < reports.size {
       if clearance[tick] < ground.required_clearance {

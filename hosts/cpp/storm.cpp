@@ -44,8 +44,12 @@ static void print_hour(const Report &report) {
     uneven_pull = std::max(uneven_pull, std::abs(report.pylons[i].force.x));
     swing = std::max(swing, report.pylons[i].swing);
   }
-  std::printf("  %9.0f N  %5.1f deg  %8.2f m  %s\n", uneven_pull, swing,
+  std::printf("  %9.0f N  %5.1f deg  %8.2f m  %s", uneven_pull, swing,
               std::ranges::min(report.clearances), name(report.verdict));
+
+  const std::vector<double> &earlier = report.under_lost_ice.clearances;
+  if (!earlier.empty()) std::printf(" (%.2f m under lost ice)", std::ranges::min(earlier));
+  std::puts("");
 }
 
 int main() {

@@ -9,15 +9,15 @@ hour  ice (mm) by span  uneven pull      swing   clearance
    7   21 21 21 21 21          0 N    4.6 deg      9.08 m  safe
    8   24 24 24 24 24          0 N    4.4 deg      8.39 m  safe
    9   28 28 28 28 28          0 N    4.2 deg      7.71 m  TOO LOW
-  10   28 28 26 28 28        258 N    1.2 deg      7.54 m  TOO LOW
-  11   28 28 24 28 28        475 N    1.8 deg      7.45 m  TOO LOW
-  12   28 28  0 28 28       1392 N    6.8 deg      6.83 m  TOO LOW
+  10   28 28 26 28 28        258 N    1.2 deg      7.54 m  TOO LOW (7.63 m under lost ice)
+  11   28 28 24 28 28        475 N    1.8 deg      7.45 m  TOO LOW (7.54 m under lost ice)
+  12   28 28  0 28 28       1392 N    6.8 deg      6.83 m  TOO LOW (7.45 m under lost ice)
   13   28 28  0 28 28       1392 N    6.8 deg      6.83 m  TOO LOW
   14   28 28  0 28 28       1392 N    6.8 deg      6.83 m  TOO LOW
-  15   26 26  0 26 26       1244 N    6.5 deg      7.03 m  TOO LOW
-  16   24 24  0 24 24       1107 N    6.1 deg      7.26 m  TOO LOW
-  17    0  0  0  0  0          0 N    0.9 deg     10.08 m  safe
+  15   26 26  0 26 26       1244 N    6.5 deg      7.03 m  TOO LOW (6.81 m under lost ice)
+  16   24 24  0 24 24       1107 N    6.1 deg      7.26 m  TOO LOW (7.03 m under lost ice)
+  17    0  0  0  0  0          0 N    0.9 deg     10.08 m  TOO LOW (7.26 m under lost ice)
   18    0  0  0  0  0          0 N    0.9 deg     10.08 m  safe
   19    0  0  0  0  0          0 N    0.9 deg     10.08 m  safe
-At 450 m the wire was too low from hour 9 to hour 16, down to 6.83 m.
+At 450 m the wire was too low from hour 9 to hour 17, down to 6.81 m.
 Span 1 is left 158 mm longer for good.

@@ -129,14 +129,15 @@ static void each_violation_is_reported_once() {
   EXPECT(line.step({frost}).verdict == Verdict::safe);
   EXPECT(line.step({frost}, {1}).verdict == Verdict::too_low);
   EXPECT(line.step({frost}).violations.empty());
+  EXPECT(line.step({frost}, {0}).violations.empty());
 
-  std::vector<Violation> ended = line.step({frost}, {0}).violations;
+  std::vector<Violation> ended = line.step({frost}).violations;
   EXPECT(ended.size() == 1 && ended[0].point == 0);
-  EXPECT(ended[0].first_tick == 1 && ended[0].last_tick == 2);
+  EXPECT(ended[0].first_tick == 1 && ended[0].last_tick == 3);
 
   std::vector<Violation> rest = line.finish();
   EXPECT(rest.size() == 1 && rest[0].point == 2);
-  EXPECT(rest[0].first_tick == 1 && rest[0].last_tick == 3);
+  EXPECT(rest[0].first_tick == 1 && rest[0].last_tick == 4);
 }
 
 static void a_line_can_be_moved_but_only_finished_once() {
