@@ -142,6 +142,21 @@ test "a refused step changes nothing" {
   expect report.tick == 0 and report.conditions[0].ice == 0.0
 }
 
+test "a code for missing data is refused, and leaves the line as it was" {
+  site = iced_site(3, each(0.0, 0.035))
+  var line = Line(site.survey()), untouched = Line(site.survey())
+  code = each(
+    calm(99.9),
+    calm(-99.9),
+    Weather { ..calm(-2.0), crosswind: 999.9 },
+    Weather { ..calm(-2.0), rain: 9999.0 },
+  )
+
+  expect line.step([code]) fails Problem { fault: :bad_weather, index: 0 }
+  expect line.step([calm(-2.0), code, code]) fails Problem { fault: :bad_weather, index: 1 }
+  expect line.step([calm(-2.0)]) == untouched.step([calm(-2.0)])
+}
+
 test "a wire that's strung above its elastic limit starts with the stretch that this caused" {
   var site = flat_site(1)
   site.spans[0].strung_tension = 80e3
