@@ -61,9 +61,9 @@ spec fn is_sensible_point(point: GroundPoint, first: Pylon, last: Pylon) -> Bool
 }
 
 spec fn is_sensible_weather(weather: Weather) -> Bool {
-  is_above(weather.temperature, -273.15)
-    and weather.crosswind.is_finite()
-    and is_at_least(weather.rain, 0.0)
+  -90.0 <= weather.temperature <= 60.0
+    and -90.0 <= weather.crosswind <= 90.0
+    and 0.0 <= weather.rain <= 400.0
 }
 
 spec fn is_above(x: F64, limit: F64) -> Bool { x.is_finite() and x > limit }
