@@ -1,10 +1,6 @@
 # Notes
 
 ## Open questions about the spec
-- **What weather makes no sense?** Here there's no limit but absolute zero and the arithmetic's, so
-  a code for missing data is taken as real. A temperature of 99.9 or 9999 drops the ice, and the
-  frost after it is safe. A wind of 999.9 or rain of 9999 breaks the wire, and leaves stretch that
-  never shrinks. The alternative is to refuse weather outside limits that the owner gives.
 - **Should a report's conditions be enough to resume a run?** Here they hold only ice and stretch.
   A line that's strung from them forgets a break, so it may be safe. It also forgets how much ice
   has melted, so it sheds later. The alternative is to add both to the asset records.
@@ -40,6 +36,7 @@
 - A line may have no ground points. One that's beyond the end pylons is refused.
 - The first and last pylons have to be anchors. An anchor is never counted as lifted.
 - A hinged insulator is lifted when the wires bear down on it with 1 N or less.
+- A strung temperature only has to be finite and above absolute zero.
 - Rain freezes at or below 0 °C. Above that, ice melts and holds its wire at 0 °C.
 - The share that has melted is measured from the thickest that the ice has been since the span was
   last bare. For ice that the survey gave, that starts as the given thickness.

@@ -85,7 +85,10 @@ To carry stretch from one storm to the next, keep the last report's `conditions`
 records, and put them in the next survey's spans. They don't say that a wire broke, or how much of
 its ice has melted, so record a `broken` verdict yourself, and keep one line through a whole thaw.
 
-Take codes for missing data out of your weather first. One such as 9999 is taken as real.
+A step is refused as `bad_weather`, naming the first item at fault, unless each item has a temperature
+from -90 to 60 °C, a crosswind from -90 to 90 m/s, and rain from 0 to 400 mm. The ends are allowed.
+**A code for missing data that's inside these limits is still taken as real,** such as rain of 99.9,
+so take those out first.
 
 ## The model
 

@@ -385,7 +385,8 @@ spec fn Line.has_read(self, before: Watch, report: Report) -> Bool {
   }
 }
 
-// Returns the ice that this weather would leave on each span.
+// Returns the ice that this weather would leave on each span. Weather within the limits can't make
+// it overflow, but that's only tested, and the proof that ice is finite rests on the check here.
 fn Line.weathered_ice(self, weather: [Weather]) -> List<Sleeve> fails Problem {
   proved require is_sensible_hour(weather, [], @spans.size)
 

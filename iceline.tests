@@ -104,7 +104,8 @@ test "ice drops once the caller's share of it has melted, or by default a fifth"
 
 test "a span that has shed, by thaw or on request, forgets how thick its ice was" {
   var line = Line(iced_site(1, 0.02).survey())
-  _ = if each(true, false) { line.step([calm(-1.0)], [0]) } else { line.step([calm(90.0)]) }
+  hot_wind = Weather { ..calm(40.0), crosswind: 5.0 }
+  _ = if each(true, false) { line.step([calm(-1.0)], [0]) } else { line.step([hot_wind]) }
   expect line.step([Weather { ..calm(-1.0), rain: 28.3 }]).conditions[0].ice.is_near(0.01, 1e-4)
   expect hours_until_bare(edit line) == 7
 }
@@ -292,8 +293,11 @@ test "ice bears the wind of the hour in which it's lost, though an earlier repor
 }
 
 test "ice that only an unbalanced step has shown still breaks the wire before it's lost" {
-  var line = Line(iced_site(3, 0.08).survey())
-  expect line.step([Weather { ..calm(-2.0), crosswind: 1e150 }]).verdict == :unbalanced
+  var site = iced_site(3, 0.02)
+  site.wire.breaking_strength = 50e3
+  var line = Line(site.survey(), Settings { max_iterations: 6 })
+  gales = [90.0, 0.0, -90.0].map(crosswind => Weather { ..calm(-2.0), crosswind })
+  expect line.step(gales).verdict == :unbalanced
   expect line.step([calm(-2.0)], [0, 1, 2]).verdict == :broken
 }
 
@@ -486,6 +490,24 @@ test "however wild the weather, a safe step has only finite numbers" (hours: Lis
   }
 }
 
+test "weather at its limits is accepted and balances, hour after hour" {
+  weather = Weather {
+    temperature: each(-90.0, 0.0, 15.0, 60.0),
+    crosswind: each(-90.0, 0.0, 90.0),
+    rain: each(0.0, 400.0),
+  }
+
+  var line = Line(flat_site(3).survey())
+  for hour in [
+    [weather, weather, weather],
+    [weather, calm(0.0), weather],
+    List.filled(3, calm(15.0)),
+  ] {
+    report = line.step(hour)
+    expect report.verdict != :unbalanced and report.pylons.all(pylon => pylon.force.is_finite())
+  }
+}
+
 // Returns a survey of two spans in which one number, chosen from all 17 kinds, has this value.
 fn site_with(value: F64) -> Site {
   var site = flat_site(2)
@@ -527,16 +549,20 @@ test "however wild the survey, what a step reports is finite, and can go in the 
   }
 }
 
-test "weather that overflows the arithmetic is flagged as unbalanced" {
-  var line = Line(flat_site(2).survey())
-  weather = each(Weather { ..calm(-1.0), rain: 1e150 }, Weather { ..calm(1.0), crosswind: 1e300 })
-  expect line.step([weather]).verdict == :unbalanced
+test "a load that overflows the arithmetic is flagged as unbalanced" {
+  var site = flat_site(2)
+  (ice, diameter) = each((1e150, site.wire.diameter), (0.0, 1e300))
+  (site.spans[0].condition.ice, site.wire.diameter) = (ice, diameter)
+  var line = Line(site.survey())
+  expect line.step([Weather { ..calm(-1.0), crosswind: 90.0 }]).verdict == :unbalanced
 }
 
 test "a step that can't balance is flagged, even with no real limit on its corrections" {
-  var line = Line(flat_site(each(2, 3)).survey(), Settings { max_iterations: Int.max_value() })
-  (crosswind, rain) = each((1e9, 0.0), (9.97e36, 0.0), (1e50, 1.0))
-  expect line.step([Weather { ..calm(-2.0), crosswind, rain }]).verdict == :unbalanced
+  (diameter, ice) = each((3.5e12, 0.0), (3.5e68, 0.0), (1e143, 1e-140))
+  var site = iced_site(each(2, 3), ice)
+  site.wire.diameter = diameter
+  var line = Line(site.survey(), Settings { max_iterations: Int.max_value() })
+  expect line.step([Weather { ..calm(-2.0), crosswind: 90.0 }]).verdict == :unbalanced
 }
 
 test "freezing rain that would leave infinite ice is refused, and changes nothing" {

@@ -71,7 +71,8 @@ export fn Problem.message(self) -> Text {
       "ground point {@index} has a number that isn't finite, or a negative clearance"
     :ground_off_line => "ground point {@index} isn't between the first and last pylons"
     :weather_count => "give one weather for the whole line, or one for each span"
-    :bad_weather => "weather {@index} has an impossible temperature, wind or rain"
+    :bad_weather => "weather {@index} must have a temperature from -90 to 60 °C, "
+      + "a crosswind from -90 to 90 m/s, and rain from 0 to 400 mm"
     :no_such_span => "there's no span {@index} to shed"
   }
 }
@@ -151,8 +152,11 @@ fn is_possible_point(point: GroundPoint) -> Bool {
   point.position.is_finite() and point.height.is_finite() and is_amount(point.required_clearance)
 }
 
+// These limits keep out codes for missing data, such as 99.9 and 9999.
 fn is_possible_weather(weather: Weather) -> Bool {
-  is_temperature(weather.temperature) and weather.crosswind.is_finite() and is_amount(weather.rain)
+  -90.0 <= weather.temperature <= 60.0
+    and weather.crosswind.abs() <= 90.0
+    and 0.0 <= weather.rain <= 400.0
 }
 
 fn is_positive(x: F64) -> Bool { x.is_finite() and x > 0.0 }

@@ -94,9 +94,16 @@ test "impossible weather is refused" {
     Weather { ..mild, temperature: -9999.0 },
     Weather { ..mild, crosswind: F64.nan() },
     Weather { ..mild, rain: -0.1 },
+    Weather { ..mild, temperature: each(-90.1, 60.1, F64.nan()) },
+    Weather { ..mild, crosswind: each(-90.1, 90.1) },
+    Weather { ..mild, rain: each(400.1, F64.nan()) },
   )
 
   expect check_hour([mild, bad], [], 2) fails Problem { fault: :bad_weather, index: 1 }
+}
+
+test "the weather's limits don't apply to the temperature that a span was strung at" {
+  expect problem_after((edit site) => site.spans[1].strung_temperature = each(-273.0, 99.9)) is none
 }
 
 test "each fault has its own message, which names the item if it's in a list" {

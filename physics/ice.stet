@@ -7,11 +7,12 @@ import ./wire { Wire, gravity }
 
 // The weather at a span, for one hour.
 pub data Weather {
-  // Of the air, in degrees Celsius.
+  // Of the air, in degrees Celsius, from -90 to 60.
   temperature: F64,
-  // The wind's part across the line, in meters a second. It's positive if it blows to the left.
+  // The wind's part across the line, in meters a second, from -90 to 90. It's positive if it blows
+  // to the left.
   crosswind: F64,
-  // In millimeters. It freezes onto the wire at or below 0 °C, so leave out snow.
+  // In millimeters, from 0 to 400. It freezes onto the wire at or below 0 °C, so leave out snow.
   rain: F64,
 }
 

@@ -62,6 +62,13 @@ test "the thickest ice that a number can hold is still a number after a thaw" {
   expect next.thickness == F64.max_value()
 }
 
+expect bare.after(weather_of(-1.0, rain: 1e300), drake, 0.2) is none
+
+test "the worst freezing rain that a step accepts can't overflow the thickest ice" {
+  next = Sleeve(F64.max_value()).later(weather_of(-5.0, each(90.0, -90.0), 400.0), 0.2)
+  expect next.thickness == F64.max_value()
+}
+
 test "half an inch of ice adds a pound to each foot of Drake, and catches more wind" {
   load = Sleeve(0.0127).load(weather_of(0.0, -20.0), drake)
   expect load.x == 0.0 and load.y.is_near(-13.835, 0.001) and load.z.is_near(-30.333, 0.001)

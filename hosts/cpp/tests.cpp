@@ -82,6 +82,10 @@ static void bad_input_is_refused_with_a_reason() {
   EXPECT(refusal([&] { line.step({mild, gap}); }).starts_with("weather 1 "));
   Weather flood = {.temperature = -1, .crosswind = 0, .rain = 1e300};
   EXPECT(refusal([&] { line.step({mild, flood}); }).starts_with("weather 1 "));
+  Weather code = {.temperature = 15, .crosswind = 999.9, .rain = 0};
+  EXPECT(refusal([&] { line.step({code}); }) ==
+         "weather 0 must have a temperature from -90 to 60 °C, a crosswind from -90 to 90 m/s, "
+         "and rain from 0 to 400 mm");
   EXPECT(refusal([&] { line.step({}); }).starts_with("give one weather"));
   EXPECT(refusal([&] { line.step({mild}, {-1}); }) == "there's no span -1 to shed");
   EXPECT(line.step({mild}).tick == 0);
