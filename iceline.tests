@@ -123,6 +123,43 @@ test "heavy ice leaves the wire longer for good, and a new line can start from t
   expect resumed.step([calm(15.0)]).spans[0].pull.is_near(after.spans[0].pull, 0.1)
 }
 
+// Returns the site as the asset records would have it after this report.
+fn recorded(take site: Site, report: Report) -> Site {
+  for i, condition in report.conditions { site.spans[i].condition = condition }
+  site
+}
+
+test "a broken wire is still broken on a new line from its records" {
+  var site = flat_site(2)
+  site.pylons[1] = Pylon { ..site.pylons[0], position: 300.0 }
+  site.spans[0].condition.ice = 0.05
+  for edit point in site.ground { point.required_clearance = 5.0 }
+  var line = Line(site.survey())
+  gale = line.step([Weather { ..calm(-2.0), crosswind: 45.0 }], [0])
+  expect gale.verdict == :broken
+
+  site = recorded(site, gale)
+  line = Line(site.survey())
+  expect line.step([calm(-2.0)]).verdict == :broken
+}
+
+const thaw = Weather { temperature: 2.0, crosswind: 3.0, rain: 0.0 }
+
+test "a thaw drops the ice in the same hour, even if a new line is strung for each" {
+  var site = iced_site(3, 0.02), line = Line(site.survey())
+  is_restarted = each(false, true)
+  for hour in 1..=7 {
+    if is_restarted { line = Line(site.survey()) }
+    report = line.step([thaw])
+    site = recorded(site, report)
+    if hour == 6 {
+      expect report.conditions.all(it => it.ice.is_near(0.01651, 5e-6))
+    }
+
+    if hour == 7 { expect report.conditions.all(it => it.ice == 0.0) }
+  }
+}
+
 test "an unbalanced step is flagged, gives no loads and stretches nothing, but its ice grows" {
   var line = Line(iced_site(2, 0.035).survey(), Settings { max_iterations: 1 })
   report = line.step([Weather { ..calm(-5.0), rain: 5.0 }])
