@@ -53,6 +53,24 @@ pub fn SpanState.condition(self) -> Condition {
   Condition { ice: @ice.thickness, stretch: @stretch }
 }
 
+// A span that's strung from its condition is the same span, apart from where its next search
+// starts. So any state that's added to a span has to be added to its condition too.
+pub proof fn resumes(wire: Wire, span: Span, near: Pylon, far: Pylon, now: SpanState) {
+  require span.condition.stretch >= 0.0, span.condition.ice.is_finite(), span.condition.ice >= 0.0
+  require SpanState.strung(wire, span, near, far) is some(first) and now.may_follow(first)
+
+  claim SpanState.strung(wire, Span { ..span, condition: now.condition() }, near, far) is some(next)
+    and identical(next, SpanState { ..now, pull: next.pull })
+}
+
+// Whether this is the same length of wire, with at least as much stretch.
+spec fn SpanState.may_follow(self, first: SpanState) -> Bool {
+  identical(@strung_length, first.strung_length)
+    and identical(@rest_length, first.rest_length)
+    and first.stretch <= @stretch
+    and @stretch.is_finite()
+}
+
 pub fn SpanState.loaded(self, wire: Wire, sleeve: Sleeve, weather: Weather) -> LoadedSpan {
   LoadedSpan {
     rest_length: @rest_length,

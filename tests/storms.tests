@@ -171,11 +171,15 @@ fn expect_balance(site: Site, balance: Balance, edit stretches: List<F64>) {
   expect checked.size == site.ground.size
 }
 
+fn loads_at_end(report: Report) -> Loads {
+  Loads { spans: report.spans, pylons: report.pylons, clearances: report.clearances }
+}
+
 // Returns the balance under each span's heaviest ice, if any was lost, and then the hour's last.
 fn balances_in(site: Site, hour: Hour, before: [Condition]) -> List<Balance> {
   (weather, report) = (hour.weather, hour.report)
   ice = report.conditions.map(condition => condition.ice)
-  loads = Loads { spans: report.spans, pylons: report.pylons, clearances: report.clearances }
+  loads = loads_at_end(report)
   heaviest = List.filled_by(ice.size, i => {
     max(before[i].ice, weathered(site, before[i].ice, weather[i]))
   })
@@ -225,20 +229,34 @@ test "every hour of a storm balances as a chain of links would" (seed: Int) {
 
 test "a line that's strung afresh from a report goes on as the old one does" (seed: Int) {
   var rng = random.new(seed), site = hilly_site(edit rng)
-
-  // A report doesn't say how much of the ice has melted, so here that mustn't matter.
-  settings = Settings { shed_fraction: 1.0 }
+  site.wire.breaking_strength *= each(0.5, 1.0)
+  settings = Settings { shed_fraction: each(1.0, 1.0 - rng.float()) }
   var line = Line(site.survey(), settings)
   for hour in run_storm(edit line, site.spans.size, edit rng) {
     var fresh = Line(site.survey(), settings)
-    report = fresh.step(hour.weather, hour.shed)
-    for i, condition in hour.report.conditions {
-      expect report.conditions[i].ice == condition.ice
+    (report, expected) = (fresh.step(hour.weather, hour.shed), hour.report)
+    expect report.verdict == expected.verdict
+    for i, condition in expected.conditions {
+      // Only the stretch comes from the solver, whose last digits depend on where it starts.
+      expect Condition { ..report.conditions[i], stretch: condition.stretch } == condition
       expect report.conditions[i].stretch.is_near(condition.stretch, 1e-7)
-      expect report.spans[i].sag.is_near(hour.report.spans[i].sag, 1e-3)
       site.spans[i].condition = condition
     }
+
+    expect_same_loads(loads_at_end(report), loads_at_end(expected))
+    expect_same_loads(report.under_lost_ice, expected.under_lost_ice)
   }
+}
+
+fn expect_same_loads(loads: Loads, expected: Loads) {
+  expect loads.spans.size == expected.spans.size
+  for i, span in expected.spans {
+    expect loads.spans[i].sag.is_near(span.sag, 1e-3)
+    expect loads.spans[i].peak_tension.is_near(span.peak_tension, 2.0)
+  }
+
+  for i, pylon in expected.pylons { expect (loads.pylons[i].force - pylon.force).length() < 2.0 }
+  for i, height in expected.clearances { expect loads.clearances[i].is_near(height, 1e-3) }
 }
 
 // Returns the thickness after an hour's freezing or melting, before any of it drops.
