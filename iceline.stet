@@ -22,7 +22,6 @@ pub unique type Line {
   settings: Settings,
   spans: List<SpanState>,
   watch: Watch,
-  is_broken: Bool = false,
 }
   claim @spans.size >= 1 and @pylons.size == @spans.size + 1
   claim @watch.point_count() == @ground.size
@@ -30,15 +29,17 @@ pub unique type Line {
   claim every method {
     identical(@ground, old @ground) and @spans.size == old @spans.size
   }
-  claim every method {
-    identical(@wire, old @wire) and (@is_broken or not old @is_broken)
-  }
+  claim every method { identical(@wire, old @wire) }
   claim every method {
     identical(@pylons, old @pylons) and identical(@settings, old @settings)
   }
   // Permanent stretch never shrinks.
   claim every method {
     every i in 0..@spans.size { @spans[i].stretch >= (old @spans)[i].stretch }
+  }
+  // A span that's marked as broken stays so.
+  claim every method {
+    every i in 0..@spans.size { @spans[i].is_broken or not (old @spans)[i].is_broken }
   }
 
 // Returns settings that suit most lines.
@@ -57,12 +58,12 @@ export fn Line.new(survey: Survey, settings: Settings = Settings {}) -> Line fai
     identical(result.wire, survey.wire)
       and identical(result.pylons[..], survey.pylons)
       and identical(result.settings, settings)
-      and not result.is_broken
   }
 
   claim if succeeds {
     result.spans.size == survey.spans.size and every i, span in survey.spans {
       result.spans[i].stretch >= span.condition.stretch
+        and result.spans[i].is_broken == span.condition.is_broken
         and result.spans[i].ice.thickness == span.condition.ice
         and result.spans[i].ice.thickest == span.condition.ice
     }
@@ -146,15 +147,18 @@ export fn Line.step(edit self, weather: [Weather], shed: [Int] = []) -> Report f
     if found is some(shape) { @has_yielded_to(shape) }
   }
 
-  claim @is_broken
-    == (old @is_broken or any Line.balance(_, _, _) returned some(shape) { @breaks_in(shape) })
+  claim every i, span in @spans {
+    span.is_broken
+      == ((old @spans)[i].is_broken
+        or any Line.balance(_, _, _) returned some(shape) { @breaks_in(shape, i) })
+  }
 
   // A balanced step has a clearance for each point, and is safe just if nothing is wrong.
   claim if succeeds and result.verdict is not :unbalanced {
     result.clearances.size == @ground.size
       and (result.verdict is :safe)
         == (@is_all_clear(result)
-          and not @is_broken
+          and not shows_break(result)
           and not result.pylons.any(pylon => pylon.is_lifted)
           and not result.under_lost_ice.pylons.any(pylon => pylon.is_lifted))
   }
@@ -181,8 +185,8 @@ export fn Line.step(edit self, weather: [Weather], shed: [Int] = []) -> Report f
 
   // A break comes before a low wire, and that before a lifted insulator.
   claim if succeeds and result.verdict is not :unbalanced {
-    (result.verdict is :broken) == @is_broken
-      and (result.verdict is :too_low) == (not @is_broken and not @is_all_clear(result))
+    (result.verdict is :broken) == shows_break(result)
+      and (result.verdict is :too_low) == (not shows_break(result) and not @is_all_clear(result))
   }
 
   claim if succeeds and result.verdict is :safe {
@@ -285,13 +289,20 @@ spec fn Line.has_yielded_to(self, shape: Shape) -> Bool {
   }
 }
 
-spec fn Line.breaks_in(self, shape: Shape) -> Bool {
-  any span in shape.spans { not span.curve.peak_tension() < @wire.breaking_strength }
+spec fn Line.breaks_in(self, shape: Shape, span: Int) -> Bool {
+  shape.spans.get(span) is some(hanging)
+    and not hanging.curve.peak_tension() < @wire.breaking_strength
+}
+
+spec fn shows_break(report: Report) -> Bool {
+  any condition in report.conditions { condition.is_broken }
 }
 
 spec fn Line.shows_conditions(self, report: Report) -> Bool {
   report.conditions.size == @spans.size and every i, span in @spans {
-    report.conditions[i].stretch == span.stretch and report.conditions[i].ice == span.ice.thickness
+    report.conditions[i].stretch == span.stretch
+      and report.conditions[i].is_broken == span.is_broken
+      and report.conditions[i].ice == span.ice.thickness
   }
 }
 
@@ -447,17 +458,17 @@ fn Line.bear(edit self, sleeves: [Sleeve], weather: [Weather]) -> Loads? {
   require sleeves.size == @spans.size, weather.size == @spans.size
 
   claim every Line.balance(_, _, _) returned found {
-    if found is some(shape) {
-      @has_yielded_to(shape) and (@is_broken or not @breaks_in(shape))
-    }
+    if found is some(shape) { @has_yielded_to(shape) }
+  }
+
+  claim every i, span in @spans {
+    span.is_broken
+      == ((old @spans)[i].is_broken
+        or any Line.balance(_, _, _) returned some(shape) { @breaks_in(shape, i) })
   }
 
   shape = try @balance(sleeves, weather)
   for i, hanging in shape.spans { @spans[i].settle(@wire, hanging) }
-  if not shape.spans.all(span => span.curve.peak_tension() < @wire.breaking_strength) {
-    @is_broken = true
-  }
-
   @measure(shape, sleeves)
 }
 
@@ -500,8 +511,8 @@ fn Line.report_balanced(edit self, take at_end: Loads, take under_lost_ice: Load
   require under_lost_ice.clearances.is_empty() or under_lost_ice.clearances.size == @ground.size
 
   readings = clearance.readings(@ground, at_end.clearances, under_lost_ice.clearances)
-  verdict =
-    judge(@is_broken, readings, at_end.lifts_insulator() or under_lost_ice.lifts_insulator())
+  is_lifted = at_end.lifts_insulator() or under_lost_ice.lifts_insulator()
+  verdict = judge(@spans.any(span => span.is_broken), readings, is_lifted)
   tick = @watch.next_tick
   violations = @watch.observe(readings)
   Loads { spans, pylons, clearances } = take at_end

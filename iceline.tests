@@ -129,18 +129,34 @@ fn recorded(take site: Site, report: Report) -> Site {
   site
 }
 
-test "a broken wire is still broken on a new line from its records" {
+test "a broken span is marked, and stays broken on a new line until its mark is cleared" {
   var site = flat_site(2)
   site.pylons[1] = Pylon { ..site.pylons[0], position: 300.0 }
   site.spans[0].condition.ice = 0.05
   for edit point in site.ground { point.required_clearance = 5.0 }
   var line = Line(site.survey())
   gale = line.step([Weather { ..calm(-2.0), crosswind: 45.0 }], [0])
-  expect gale.verdict == :broken
+  expect gale.verdict == :broken and gale.conditions.map(it => it.is_broken) == [true, false]
 
   site = recorded(site, gale)
   line = Line(site.survey())
-  expect line.step([calm(-2.0)]).verdict == :broken
+  resumed = line.step([calm(-2.0)])
+  expect resumed.tick == 0 and resumed.verdict == :broken and resumed.conditions == gale.conditions
+
+  site.spans[0].condition.is_broken = false
+  line = Line(site.survey())
+  replaced = line.step([calm(-2.0)])
+  expect replaced.verdict == :safe and replaced.clearances[0].is_near(7.55, 0.005)
+}
+
+test "an unbalanced step keeps a surveyed mark, though that isn't its verdict" {
+  var site = flat_site(2)
+  site.spans[1].condition.is_broken = true
+  var line = Line(site.survey(), Settings { max_iterations: 1 })
+  report = line.step([calm(-40.0)])
+  expect report.verdict == :unbalanced
+    and report.conditions.map(it => it.is_broken) == [false, true]
+  expect line.step([calm(15.0)]).verdict == :broken
 }
 
 const thaw = Weather { temperature: 2.0, crosswind: 3.0, rain: 0.0 }
@@ -289,7 +305,7 @@ test "surveyed ice stretches and breaks the wire, even if it drops in the first 
   }
 
   expect report.verdict == verdict and stretch > 0.0005
-  expect report.conditions[1] == Condition { ice: 0.0, stretch }
+  expect report.conditions[1] == Condition { ice: 0.0, stretch, is_broken: verdict == :broken }
 }
 
 test "surveyed ice loads the wire in full, even if some of it melts in the first hour" {

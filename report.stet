@@ -12,7 +12,7 @@ pub data Report {
   // The first step is tick 0.
   tick: Int,
   verdict: Verdict,
-  // Each span's ice and stretch at the end of the hour.
+  // Each span's condition at the end of the hour. A new survey can resume from these.
   conditions: List<Condition>,
   // These are at the end of the hour too, in the survey's order. They're empty if the step is
   // unbalanced.
@@ -39,8 +39,8 @@ pub data Loads {
 pub type Verdict =
   // A balance wasn't found, so the report has no loads or clearances.
   | unbalanced
-  // A wire has been pulled to its breaking strength, in this step or an earlier one. That may
-  // have been under ice that has since dropped. The numbers are for a wire that held.
+  // A span has been pulled to its breaking strength, in this run or according to the survey, and
+  // its condition is marked. The numbers are for a wire that held.
   | broken
   // At least one ground point has less than its required clearance.
   | too_low

@@ -13,6 +13,7 @@ pub type SpanState {
   strung_length: F64,
   rest_length: F64,
   pub readonly stretch: F64,
+  pub readonly is_broken: Bool,
   pub ice: Sleeve,
   // The pull at the last balance, which the next search starts from.
   pub readonly pull: Vector,
@@ -44,13 +45,14 @@ pub fn SpanState.strung(wire: Wire, span: Span, near: Pylon, far: Pylon) -> Span
     strung_length,
     rest_length: strung_length / growth,
     stretch,
+    is_broken: span.condition.is_broken,
     ice: Sleeve(span.condition.ice),
     pull,
   }
 }
 
 pub fn SpanState.condition(self) -> Condition {
-  Condition { ice: @ice.thickness, stretch: @stretch }
+  Condition { ice: @ice.thickness, stretch: @stretch, is_broken: @is_broken }
 }
 
 // A span that's strung from its condition is the same span, apart from where its next search
@@ -80,10 +82,11 @@ pub fn SpanState.loaded(self, wire: Wire, sleeve: Sleeve, weather: Weather) -> L
   }
 }
 
-// Keeps the pull of a balance, and any stretch that it caused.
+// Keeps the pull of a balance, and any stretch or break that it caused.
 pub fn SpanState.settle(edit self, wire: Wire, hanging: HangingSpan) {
   claim @stretch >= old @stretch
 
   @stretch = wire.stretch_after(@stretch, hanging.curve.mean_tension())
+  if not hanging.curve.peak_tension() < wire.breaking_strength { @is_broken = true }
   @pull = hanging.pull
 }

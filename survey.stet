@@ -23,6 +23,8 @@ pub data Condition {
   ice: F64 = 0.0,
   // Permanent stretch, as a fraction of the wire's length when new.
   stretch: F64 = 0.0,
+  // Whether the span has reached its breaking strength. Clear this when its wire is replaced.
+  is_broken: Bool = false,
 }
 
 // A place under the line. All three are in meters, and the points may come in any order.

@@ -54,6 +54,7 @@ fn hilly_site(edit rng: Rng) -> Site {
     span.strung_temperature = 5.0 + 20.0 * rng.float()
     span.condition.ice = max(0.02 * rng.normal(), 0.0)
     span.condition.stretch = max(0.0005 * rng.normal(), 0.0)
+    span.condition.is_broken = rng.chance(0.02)
   }
 
   site.wire = any_wire(site.wire, edit rng)
@@ -200,13 +201,13 @@ test "every hour of a storm balances as a chain of links would" (seed: Int) {
   var rng = random.new(seed)
   site = hilly_site(edit rng)
   var line = Line(site.survey()), stretches = site.spans.map(span => span.condition.stretch)
-  var before = site.spans.map(span => span.condition), peak_tension = 0.0
+  var before = site.spans.map(span => span.condition), peaks = site.spans.map(_ => 0.0)
   for hour in run_storm(edit line, site.spans.size, edit rng) {
     expect hour.report.verdict != :unbalanced
     var is_low = false, is_lifted = false
     for balance in balances_in(site, hour, before) {
       expect_balance(site, balance, edit stretches)
-      for span in balance.loads.spans { peak_tension = max(peak_tension, span.peak_tension) }
+      for i, span in balance.loads.spans { peaks[i] = max(peaks[i], span.peak_tension) }
       if balance.loads.clearances.any(height => height < required_clearance) { is_low = true }
       if balance.loads.pylons.any(pylon => pylon.is_lifted) { is_lifted = true }
     }
@@ -215,8 +216,12 @@ test "every hour of a storm balances as a chain of links would" (seed: Int) {
       expect hour.report.conditions[i].stretch.is_near(stretch, 1e-8)
     }
 
-    is_broken = peak_tension >= site.wire.breaking_strength
-    expect hour.report.verdict == match (is_broken, is_low, is_lifted) {
+    marks = List.filled_by(peaks.size, i => {
+      site.spans[i].condition.is_broken or peaks[i] >= site.wire.breaking_strength
+    })
+
+    expect hour.report.conditions.map(condition => condition.is_broken) == marks
+    expect hour.report.verdict == match (marks.has(true), is_low, is_lifted) {
       (true, _, _) => :broken
       (_, true, _) => :too_low
       (_, _, true) => :lifted

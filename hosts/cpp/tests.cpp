@@ -126,6 +126,16 @@ static void stretch_carries_over_to_the_next_survey() {
   EXPECT(std::abs(next.spans[0].sag - first.spans[0].sag) < 1e-4);
 }
 
+static void a_break_carries_over_until_its_mark_is_cleared() {
+  Survey survey = iced_line(1, 0.08);
+  survey.ground.clear();
+  survey.spans[0].condition = Line(survey).step({frost}, {0}).conditions[0];
+  EXPECT(survey.spans[0].condition.is_broken);
+  EXPECT(Line(survey).step({frost}).verdict == Verdict::broken);
+  survey.spans[0].condition.is_broken = false;
+  EXPECT(Line(survey).step({frost}).verdict == Verdict::safe);
+}
+
 static void each_violation_is_reported_once() {
   Survey survey = iced_line(3, 0.02);
   for (GroundPoint &point : survey.ground) point.required_clearance = 11.5;
@@ -174,6 +184,7 @@ int main() {
   a_break_and_a_lifted_insulator_have_their_own_verdicts();
   the_settings_say_when_ice_drops();
   stretch_carries_over_to_the_next_survey();
+  a_break_carries_over_until_its_mark_is_cleared();
   each_violation_is_reported_once();
   a_line_can_be_moved_but_only_finished_once();
   lines_on_different_threads_agree();
