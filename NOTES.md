@@ -1,9 +1,7 @@
 # Notes
 
 ## Open questions about the spec
-- **Should a report's conditions be enough to resume a run?** Here they hold only ice and stretch.
-  A line that's strung from them forgets a break, so it may be safe. It also forgets how much ice
-  has melted, so it sheds later. The alternative is to add both to the asset records.
+None.
 
 ## Rules that must always hold
 1. Permanent stretch in a wire never shrinks.
@@ -17,6 +15,8 @@
 7. Input that makes no sense is refused with a reason, and changes nothing.
 8. Ice loads the wire in the weather of the hour in which it's lost, unless that step is unbalanced.
 9. No step is safe if a point was too low, or an insulator lifted, in either of its balances.
+10. A line that's strung from a report's conditions goes on with the same ice, stretch, breaks and
+    loads as the line that made the report.
 
 ## Other rules
 - A tick is one accepted step, counted from 0.
@@ -39,8 +39,9 @@
 - A strung temperature only has to be finite and above absolute zero.
 - Rain freezes at or below 0 °C. Above that, ice melts and holds its wire at 0 °C.
 - The share that has melted is measured from the thickest that the ice has been since the span was
-  last bare. For ice that the survey gave, that starts as the given thickness.
+  last bare. A surveyed thickest that's negative or not finite is refused as a bad span.
 - Wind has a drag coefficient of 1, in sea-level air at the hour's temperature.
 - A span that would break at its strung tension, or stretch without end, is refused. One that was
   strung above its elastic limit starts with the stretch that this caused.
-- After a wire breaks, the numbers go on as if it had held. A new line starts unbroken.
+- After a wire breaks, the numbers go on as if it had held. Only the spans that broke are marked,
+  and a mark stays for the run.

@@ -37,8 +37,8 @@ int main() {
                .elastic_limit = 60e3, .hardening = 20e6, .breaking_strength = 140e3},
       // Position, height, and the insulator's length and mass. A length of 0 makes an anchor.
       .pylons = {{0, 20, 0, 0}, {300, 23, 3, 90}, {600, 20, 0, 0}},
-      // Tension and temperature as strung, and today's ice and permanent stretch.
-      .spans = {{28e3, 15, {0.02, 0}}, {28e3, 15, {0.02, 0}}},
+      // Tension and temperature as strung, and today's condition. What's left out of that is zero.
+      .spans = {{28e3, 15, {.ice = 0.02}}, {28e3, 15, {.ice = 0.02}}},
       // Position, height and required clearance.
       .ground = {{150, 0, 8}, {450, 4, 8}},
   };
@@ -73,7 +73,7 @@ these that applies to either. Treat all but the last as unsafe.
 | Verdict | Meaning |
 |-|-|
 | `unbalanced` | A balance wasn't found. The report has conditions, but no loads or clearances from either. |
-| `broken` | A wire has reached its breaking strength, now or earlier in this run. |
+| `broken` | A span has reached its breaking strength, in this run or according to the survey. |
 | `too_low` | A ground point has less than its required clearance. |
 | `lifted` | An insulator is slack, or is being pulled upward. |
 | `safe` | None of those. |
@@ -81,9 +81,16 @@ these that applies to either. Treat all but the last as unsafe.
 The steps after an `unbalanced` one are trusted. That hour's ice is kept, but its tension is unknown,
 so **any stretch or break that it caused may be missed,** and a later step may still be `safe`.
 
-To carry stretch from one storm to the next, keep the last report's `conditions` in your asset
-records, and put them in the next survey's spans. They don't say that a wire broke, or how much of
-its ice has melted, so record a `broken` verdict yourself, and keep one line through a whole thaw.
+To resume a run, keep the last report's `conditions` in your asset records, and put them in the next
+survey's spans. With the same settings, the new line goes on with the same ice, stretch, breaks and
+loads, but counts its ticks and violations afresh. A condition holds:
+
+| Field | Meaning |
+|-|-|
+| `ice` | The radial thickness of the span's ice. |
+| `stretch` | Its permanent stretch, as a fraction of its length when new. |
+| `is_broken` | Whether this span has reached its breaking strength. Clear it when you replace the wire. |
+| `thickest_ice` | The thickest that its ice has been since it was last bare, which says when it drops. In a survey, a value below `ice` counts as `ice`, and on a bare span it counts as zero. |
 
 A step is refused as `bad_weather`, naming the first item at fault, unless each item has a temperature
 from -90 to 60 °C, a crosswind from -90 to 90 m/s, and rain from 0 to 400 mm. The ends are allowed.

@@ -65,7 +65,7 @@ export fn Line.new(survey: Survey, settings: Settings = Settings {}) -> Line fai
       result.spans[i].stretch >= span.condition.stretch
         and result.spans[i].is_broken == span.condition.is_broken
         and result.spans[i].ice.thickness == span.condition.ice
-        and result.spans[i].ice.thickest == span.condition.ice
+        and result.spans[i].ice.thickest == thickest_on_record(span.condition)
     }
   }
 
@@ -239,6 +239,11 @@ spec fn can_be_strung(survey: Survey) -> Bool {
   }
 }
 
+spec fn thickest_on_record(condition: Condition) -> F64 {
+  if condition.ice == 0.0 { return 0.0 }
+  if condition.thickest_ice < condition.ice { condition.ice } else { condition.thickest_ice }
+}
+
 spec fn weather_at(weather: [Weather], span: Int) -> Weather {
   require weather.size == 1 or 0 <= span < weather.size
 
@@ -303,6 +308,7 @@ spec fn Line.shows_conditions(self, report: Report) -> Bool {
     report.conditions[i].stretch == span.stretch
       and report.conditions[i].is_broken == span.is_broken
       and report.conditions[i].ice == span.ice.thickness
+      and report.conditions[i].thickest_ice == span.ice.thickest
   }
 }
 

@@ -173,7 +173,28 @@ test "a thaw drops the ice in the same hour, even if a new line is strung for ea
     }
 
     if hour == 7 { expect report.conditions.all(it => it.ice == 0.0) }
+    expect report.conditions.all(it => it.thickest_ice == if hour < 7 { 0.02 } else { 0.0 })
   }
+}
+
+test "surveyed ice drops by its thickest on record, which counts as no less than the ice" {
+  (thickest_ice, is_dropped) = each((0.02, true), (0.0, false), (0.01, false))
+  var site = flat_site(3)
+  for edit span in site.spans { span.condition = Condition { ice: 0.01651, thickest_ice } }
+  var line = Line(site.survey())
+  for condition in line.step([thaw]).conditions {
+    expect (condition.ice == 0.0) == is_dropped
+    expect condition.thickest_ice == if is_dropped { 0.0 } else { 0.01651 }
+  }
+}
+
+test "a bare span's thickest on record counts as zero, so it doesn't drop new ice early" {
+  var site = flat_site(1)
+  site.spans[0].condition.thickest_ice = 0.05
+  var line = Line(site.survey())
+  grown = line.step([Weather { ..calm(-1.0), rain: 28.3 }]).conditions[0]
+  expect grown.ice.is_near(0.01, 1e-4) and grown.thickest_ice == grown.ice
+  expect hours_until_bare(edit line) == 7
 }
 
 test "an unbalanced step is flagged, gives no loads and stretches nothing, but its ice grows" {
@@ -561,10 +582,10 @@ test "weather at its limits is accepted and balances, hour after hour" {
   }
 }
 
-// Returns a survey of two spans in which one number, chosen from all 17 kinds, has this value.
+// Returns a survey of two spans in which one number, chosen from all 18 kinds, has this value.
 fn site_with(value: F64) -> Site {
   var site = flat_site(2)
-  match each(0..17) {
+  match each(0..18) {
     0 => site.wire.diameter = value
     1 => site.wire.mass = value
     2 => site.wire.stiffness = value
@@ -580,7 +601,8 @@ fn site_with(value: F64) -> Site {
     12 => site.spans[0].strung_temperature = value
     13 => site.spans[0].condition.ice = value
     14 => site.spans[0].condition.stretch = value
-    15 => site.ground[0].height = value
+    15 => site.spans[0].condition = Condition { ice: 0.01, thickest_ice: value }
+    16 => site.ground[0].height = value
     else => site.ground[0].required_clearance = value
   }
 

@@ -51,6 +51,7 @@ spec fn is_sensible_span(span: Span) -> Bool {
     and is_above(span.strung_temperature, -273.15)
     and is_at_least(span.condition.ice, 0.0)
     and is_at_least(span.condition.stretch, 0.0)
+    and is_at_least(span.condition.thickest_ice, 0.0)
 }
 
 spec fn is_sensible_point(point: GroundPoint, first: Pylon, last: Pylon) -> Bool {

@@ -24,6 +24,7 @@ pub type SpanState {
 // Returns none if it would break, or stretch without end.
 pub fn SpanState.strung(wire: Wire, span: Span, near: Pylon, far: Pylon) -> SpanState? {
   require span.condition.stretch >= 0.0, span.condition.ice.is_finite(), span.condition.ice >= 0.0
+  require span.condition.thickest_ice.is_finite()
 
   claim if result is some(state) { state.stretch >= span.condition.stretch }
 
@@ -46,19 +47,25 @@ pub fn SpanState.strung(wire: Wire, span: Span, near: Pylon, far: Pylon) -> Span
     rest_length: strung_length / growth,
     stretch,
     is_broken: span.condition.is_broken,
-    ice: Sleeve(span.condition.ice),
+    ice: Sleeve(span.condition.ice, span.condition.thickest_ice),
     pull,
   }
 }
 
 pub fn SpanState.condition(self) -> Condition {
-  Condition { ice: @ice.thickness, stretch: @stretch, is_broken: @is_broken }
+  Condition {
+    ice: @ice.thickness,
+    stretch: @stretch,
+    is_broken: @is_broken,
+    thickest_ice: @ice.thickest,
+  }
 }
 
 // A span that's strung from its condition is the same span, apart from where its next search
 // starts. So any state that's added to a span has to be added to its condition too.
 pub proof fn resumes(wire: Wire, span: Span, near: Pylon, far: Pylon, now: SpanState) {
   require span.condition.stretch >= 0.0, span.condition.ice.is_finite(), span.condition.ice >= 0.0
+  require span.condition.thickest_ice.is_finite()
   require SpanState.strung(wire, span, near, far) is some(first) and now.may_follow(first)
 
   claim SpanState.strung(wire, Span { ..span, condition: now.condition() }, near, far) is some(next)

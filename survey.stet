@@ -25,6 +25,9 @@ pub data Condition {
   stretch: F64 = 0.0,
   // Whether the span has reached its breaking strength. Clear this when its wire is replaced.
   is_broken: Bool = false,
+  // The thickest that the ice has been since the span was last bare, in meters. In a survey, a
+  // value below `ice` counts as `ice`, and on a bare span it counts as zero.
+  thickest_ice: F64 = 0.0,
 }
 
 // A place under the line. All three are in meters, and the points may come in any order.
@@ -148,6 +151,7 @@ fn is_possible_span(span: Span) -> Bool {
     and is_temperature(span.strung_temperature)
     and is_amount(span.condition.ice)
     and is_amount(span.condition.stretch)
+    and is_amount(span.condition.thickest_ice)
 }
 
 fn is_possible_point(point: GroundPoint) -> Bool {

@@ -56,6 +56,11 @@ test "a size that's impossible is refused" {
     == (:bad_ground_point, 0)
 }
 
+test "the thickest ice has to be finite and not negative, even where it wouldn't count" {
+  condition = Condition { ice: each(0.0, 0.01651), thickest_ice: each(-0.001, each(not_finite)) }
+  expect problem_after((edit site) => site.spans[1].condition = condition) == (:bad_span, 1)
+}
+
 test "the pylons have to make a row between two anchors" {
   end = each(0, 3)
   expect flat_site(0).survey().check() fails Problem { fault: :span_count, .. }

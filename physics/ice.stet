@@ -30,14 +30,15 @@ pub type Sleeve {
   pub readonly thickest: F64,
 }
   claim 0.0 <= @thickness <= @thickest and @thickest.is_finite()
+  claim @thickness > 0.0 or @thickest == 0.0
 
 pub const bare = Sleeve { thickness: 0.0, thickest: 0.0 }
 
-// Returns a sleeve of which nothing has melted yet.
-pub fn Sleeve.new(thickness: F64) -> Sleeve {
-  require thickness.is_finite(), thickness >= 0.0
+// Returns a sleeve that has melted from `thickest`. If that's no thicker, nothing has melted yet.
+pub fn Sleeve.new(thickness: F64, thickest: F64 = 0.0) -> Sleeve {
+  require thickness.is_finite(), thickness >= 0.0, thickest.is_finite()
 
-  Sleeve { thickness, thickest: thickness }
+  Sleeve { thickness, thickest: if thickness > 0.0 { max(thickness, thickest) } else { 0.0 } }
 }
 
 // Returns the sleeve an hour later, or none if it would grow past what a number can hold. In a

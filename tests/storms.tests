@@ -55,6 +55,7 @@ fn hilly_site(edit rng: Rng) -> Site {
     span.condition.ice = max(0.02 * rng.normal(), 0.0)
     span.condition.stretch = max(0.0005 * rng.normal(), 0.0)
     span.condition.is_broken = rng.chance(0.02)
+    span.condition.thickest_ice = max(0.02 * rng.normal(), 0.0)
   }
 
   site.wire = any_wire(site.wire, edit rng)
@@ -286,12 +287,15 @@ test "each span's ice follows its own weather, even if some steps fail" (seed: I
   hours = run_storm(edit line, site.spans.size, edit rng)
   for i, span in site.spans {
     var since_bare: List<F64> = [span.condition.ice]
+    if span.condition.ice > 0.0 { since_bare.insert(0, span.condition.thickest_ice) }
     for hour in hours {
       ice = weathered(site, since_bare[since_bare.size - 1], hour.weather[i])
       has_dropped = hour.weather[i].temperature > 0.0
         and since_bare.any(earlier => earlier - ice >= earlier * settings.shed_fraction)
       since_bare = if has_dropped or hour.shed.has(i) { [0.0] } else { since_bare + [ice] }
       expect hour.report.conditions[i].ice.is_near(since_bare[since_bare.size - 1], 1e-12)
+      thickest = since_bare.max() else panic("it has this hour's ice")
+      expect hour.report.conditions[i].thickest_ice.is_near(thickest, 1e-12)
     }
   }
 }

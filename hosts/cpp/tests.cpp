@@ -136,6 +136,16 @@ static void a_break_carries_over_until_its_mark_is_cleared() {
   EXPECT(Line(survey).step({frost}).verdict == Verdict::safe);
 }
 
+static void a_thaw_carries_over_to_the_next_survey() {
+  Survey survey = iced_line(1, 0.02);
+  Condition &record = survey.spans[0].condition;
+  Weather thaw = {.temperature = 2, .crosswind = 3, .rain = 0};
+  for (int hour = 0; hour < 6; hour++) record = Line(survey).step({thaw}).conditions[0];
+  EXPECT(std::abs(record.ice - 0.01651) < 5e-6 && record.thickest_ice == 0.02);
+  record = Line(survey).step({thaw}).conditions[0];
+  EXPECT(record.ice == 0 && record.thickest_ice == 0);
+}
+
 static void each_violation_is_reported_once() {
   Survey survey = iced_line(3, 0.02);
   for (GroundPoint &point : survey.ground) point.required_clearance = 11.5;
@@ -185,6 +195,7 @@ int main() {
   the_settings_say_when_ice_drops();
   stretch_carries_over_to_the_next_survey();
   a_break_carries_over_until_its_mark_is_cleared();
+  a_thaw_carries_over_to_the_next_survey();
   each_violation_is_reported_once();
   a_line_can_be_moved_but_only_finished_once();
   lines_on_different_threads_agree();
