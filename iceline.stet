@@ -488,6 +488,13 @@ fn Line.balance(self, sleeves: [Sleeve], weather: [Weather]) -> Shape? {
     every gap in shape.gaps { gap.length() <= 1e-6 }
   }
 
+  // However long the line is, the solver is given every span with its own ice and weather.
+  claim before Row.balance(given, _, _) {
+    given.spans.size == @spans.size and every i, span in @spans {
+      identical(given.spans[i], span.loaded(@wire, sleeves[i], weather[i]))
+    }
+  }
+
   spans = List.filled_by(@spans.size, i => @spans[i].loaded(@wire, sleeves[i], weather[i]))
   row = Row { wire: @wire, pylons: @pylons, spans }
   row.balance(@spans.map(span => span.pull), @settings.max_iterations)

@@ -65,6 +65,13 @@ test "when one span sheds, its neighbors pull the wire toward themselves" {
   expect uneven.spans[1].sag > even.spans[1].sag + 0.5
 }
 
+test "the pylons of a long line carry the ice on all of its spans" {
+  var line = Line(iced_site(40, 0.02).survey())
+  report = line.step([calm(-2.0)])
+  expect report.pylons.sum(pylon => -pylon.force.z).is_near(546.7e3, 50.0)
+  expect report.clearances.size == 40 and report.clearances.all(it => it.is_near(12.01, 0.005))
+}
+
 test "an anchor keeps a shedding from the spans beyond it" {
   var site = iced_site(4, 0.02)
   site.pylons[2] = Pylon { ..site.pylons[0], position: 600.0 }

@@ -31,8 +31,8 @@ fn any_wire(usual: Wire, edit rng: Rng) -> Wire {
 
 fn about_one(edit rng: Rng) -> F64 { 0.7 + 0.6 * rng.float() }
 
-fn hilly_site(edit rng: Rng) -> Site {
-  var site = flat_site(rng.between(1, 5)), position = -500.0, level = 100.0
+fn hilly_site(edit rng: Rng, min_spans: Size = 1, max_spans: Size = 5) -> Site {
+  var site = flat_site(rng.between(min_spans, max_spans)), position = -500.0, level = 100.0
   site.ground.clear()
   for i, edit pylon in site.pylons {
     if i > 0 {
@@ -65,8 +65,8 @@ fn hilly_site(edit rng: Rng) -> Site {
 
 data Hour { weather: List<Weather>, shed: List<Int>, report: Report }
 
-fn run_storm(edit line: Line, span_count: Size, edit rng: Rng) -> List<Hour> {
-  List.filled_by(12, _ => {
+fn run_storm(edit line: Line, span_count: Size, edit rng: Rng, hours: Size = 12) -> List<Hour> {
+  List.filled_by(hours, _ => {
     (temperature, wind) = (8.0 * rng.normal() - 3.0, 12.0 * rng.normal())
     weather = List.filled_by(span_count, _ => Weather {
       temperature: temperature + rng.normal(),
@@ -149,10 +149,14 @@ fn expect_balance(site: Site, balance: Balance, edit stretches: List<F64>) {
     was = 1.0 + wire.expansion * site.spans[i].strung_temperature + strung_tension / wire.stiffness
     now = 1.0 + wire.expansion * temperature + tension / wire.stiffness + stretches[i]
     halfway = (load.clamp + loads.pylons[i + 1].clamp) * 0.5
+    (start, end) = (load.clamp.x - 1.0, loads.pylons[i + 1].clamp.x + 1.0)
+    nearby =
+      List.filled_by(site.ground.size, p => p).filter(p => start <= site.ground[p].position <= end)
     var at = load.clamp, sag = F64.nan()
     for link_force in forces {
       link = link_force * (strung_length * now / was / F64(links) / link_force.length())
-      for p, point in site.ground {
+      for p in nearby {
+        point = site.ground[p]
         if not -1e-3 <= point.position - at.x <= link.x + 1e-3 { continue }
         height = at.z + link.z * (point.position - at.x) / link.x
         if loads.clearances[p].is_near(height - radius - point.height, 2e-3) { checked.add(p) }
@@ -197,13 +201,10 @@ fn balances_in(site: Site, hour: Hour, before: [Condition]) -> List<Balance> {
   ]
 }
 
-test "every hour of a storm balances as a chain of links would" (seed: Int) {
-  set_time_limit(120s)
-  var rng = random.new(seed)
-  site = hilly_site(edit rng)
+fn expect_storm_balances(site: Site, hours: Size, edit rng: Rng) {
   var line = Line(site.survey()), stretches = site.spans.map(span => span.condition.stretch)
   var before = site.spans.map(span => span.condition), peaks = site.spans.map(_ => 0.0)
-  for hour in run_storm(edit line, site.spans.size, edit rng) {
+  for hour in run_storm(edit line, site.spans.size, edit rng, hours) {
     expect hour.report.verdict != :unbalanced
     var is_low = false, is_lifted = false
     for balance in balances_in(site, hour, before) {
@@ -231,6 +232,20 @@ test "every hour of a storm balances as a chain of links would" (seed: Int) {
 
     before = hour.report.conditions
   }
+}
+
+test "every hour of a storm balances as a chain of links would" (seed: Int) {
+  set_time_limit(120s)
+  var rng = random.new(seed)
+  site = hilly_site(edit rng)
+  expect_storm_balances(site, 12, edit rng)
+}
+
+test "a long line balances as a chain of links would, right to its last span" (seed: Int) {
+  set_time_limit(120s)
+  var rng = random.new(seed)
+  site = hilly_site(edit rng, 6, 80)
+  expect_storm_balances(site, 2, edit rng)
 }
 
 test "a line that's strung afresh from a report goes on as the old one does" (seed: Int) {

@@ -1,5 +1,5 @@
 // Runs 1,000 spans over hills, with 30,000 ground points, through a storm every ten days. It takes
-// the number of hours, and fails if any of them doesn't balance.
+// the number of hours, and fails if any of them doesn't balance, or its pylons don't carry the weight.
 #include <cmath>
 #include <cstdio>
 #include <cstdlib>
@@ -19,6 +19,23 @@ static Weather weather_at(int hour, int span) {
           .rain = std::cos(phase) < -0.9 ? 1.5 : 0};
 }
 
+// Returns the weight of the insulators, the wires and their ice, in newtons.
+static double weight_of(const Survey &survey, const std::vector<Condition> &conditions) {
+  const double g = 9.80665;
+  const Wire &wire = survey.wire;
+  double mass = 0;
+  for (const Pylon &pylon : survey.pylons) mass += pylon.insulator_mass;
+  for (int i = 0; i < span_count; i++) {
+    const Pylon &near = survey.pylons[i], &far = survey.pylons[i + 1];
+    double rise = far.height - far.insulator_length - near.height + near.insulator_length;
+    double scale = 2 * survey.spans[i].strung_tension / (wire.mass * g);
+    double length = std::hypot(rise, scale * std::sinh((far.position - near.position) / scale));
+    double ice = conditions[i].ice;
+    mass += length * (wire.mass + 900 * M_PI * ice * (wire.diameter + ice));
+  }
+  return mass * g;
+}
+
 int main(int argc, char **argv) {
   int hours = argc > 1 ? std::atoi(argv[1]) : 240;
   Survey survey = flat_line(span_count);
@@ -36,6 +53,12 @@ int main(int argc, char **argv) {
     Report report = line.step(weather);
     if (report.verdict == Verdict::unbalanced || report.clearances.size() != survey.ground.size()) {
       std::printf("Hour %d didn't balance.\n", hour);
+      return 1;
+    }
+    double carried = 0;
+    for (const PylonLoad &pylon : report.pylons) carried -= pylon.force.z;
+    if (!(std::abs(carried - weight_of(survey, report.conditions)) < 0.01)) {
+      std::printf("In hour %d the pylons didn't carry the weight.\n", hour);
       return 1;
     }
     violations += report.violations.size();
