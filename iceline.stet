@@ -197,7 +197,9 @@ export fn Line.step(edit self, weather: [Weather], shed: [Int] = []) -> Report f
   // No step is safe if a point was too low, or an insulator lifted, in any of its balances.
   claim if succeeds and result.verdict is :safe {
     every Line.balance(_, sleeves, _) returned found {
-      found is some(shape) and @clears_ground(shape, sleeves) and @weighs_on_insulators(shape)
+      found is some(shape)
+        and clears_ground(shape, sleeves, @wire, @pylons, @ground)
+        and weighs_on_insulators(shape, @pylons)
     }
   }
 
@@ -343,13 +345,20 @@ spec fn Line.shows_clearances(
 }
 
 // Whether the wire and this ice leave every point its required clearance, whatever was reported.
-spec fn Line.clears_ground(self, shape: Shape, sleeves: [Sleeve]) -> Bool {
-  if shape.spans.size != @spans.size or sleeves.size != @spans.size { return false }
+spec fn clears_ground(
+  shape: Shape,
+  sleeves: [Sleeve],
+  wire: Wire,
+  pylons: [Pylon],
+  ground: [GroundPoint],
+) -> Bool {
+  opaque
+  if sleeves.size != shape.spans.size or pylons.size != shape.insulators.size { return false }
 
-  clamps = range_list(0, @pylons.size).map(i => @pylons[i].hinge() + shape.insulators[i].reach())
-  every point in @ground {
-    any span in 0..@spans.size {
-      radius = (@wire.diameter + 2.0 * sleeves[span].thickness) / 2.0
+  clamps = range_list(0, pylons.size).map(i => pylons[i].hinge() + shape.insulators[i].reach())
+  every point in ground {
+    any span in 0..sleeves.size {
+      radius = (wire.diameter + 2.0 * sleeves[span].thickness) / 2.0
       height = clearance.height_over(point, clamps[span], shape.spans[span], radius)
       clearance.is_under(point, clamps, span) and height >= point.required_clearance
     }
@@ -357,8 +366,9 @@ spec fn Line.clears_ground(self, shape: Shape, sleeves: [Sleeve]) -> Bool {
 }
 
 // Whether the wires bear down on every hinged insulator with more than a newton.
-spec fn Line.weighs_on_insulators(self, shape: Shape) -> Bool {
-  shape.insulators.size == @pylons.size and every i, pylon in @pylons {
+spec fn weighs_on_insulators(shape: Shape, pylons: [Pylon]) -> Bool {
+  opaque
+  shape.insulators.size == pylons.size and every i, pylon in pylons {
     if pylon.insulator_length > 0.0 { shape.insulators[i].wire_force.z < -1.0 }
   }
 }
@@ -473,6 +483,12 @@ fn Line.bear(edit self, sleeves: [Sleeve], weather: [Weather]) -> Loads? {
         or any Line.balance(_, _, _) returned some(shape) { @breaks_in(shape, i) })
   }
 
+  claim if result is some(loads) {
+    loads.spans.size == @spans.size and every i, span in loads.spans {
+      span.peak_tension < @wire.breaking_strength or @spans[i].is_broken
+    }
+  }
+
   shape = try @balance(sleeves, weather)
   for i, hanging in shape.spans { @spans[i].settle(@wire, hanging) }
   @measure(shape, sleeves)
@@ -506,6 +522,13 @@ fn Line.measure(self, shape: Shape, sleeves: [Sleeve]) -> Loads {
   claim result.spans.size == @spans.size and every i, span in result.spans {
     identical(span.peak_tension, shape.spans[i].curve.peak_tension())
   }
+
+  claim @shows_clearances(shape, sleeves, result.pylons, result.clearances)
+  claim if (every i, point in @ground { result.clearances[i] >= point.required_clearance }) {
+    clears_ground(shape, sleeves, @wire, @pylons, @ground)
+  }
+
+  claim if not result.lifts_insulator() { weighs_on_insulators(shape, @pylons) }
 
   pylons = pylon_loads(@pylons, shape)
   radii = sleeves.map(sleeve => sleeve.diameter(@wire) / 2.0)

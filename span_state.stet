@@ -69,7 +69,8 @@ pub proof fn resumes(wire: Wire, span: Span, near: Pylon, far: Pylon, now: SpanS
   require SpanState.strung(wire, span, near, far) is some(first) and now.may_follow(first)
 
   claim SpanState.strung(wire, Span { ..span, condition: now.condition() }, near, far) is some(next)
-    and identical(next, SpanState { ..now, pull: next.pull })
+    and next.ice == now.ice
+    and identical(next, SpanState { ..now, ice: next.ice, pull: next.pull })
 }
 
 // Whether this is the same length of wire, with at least as much stretch.
