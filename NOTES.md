@@ -1,7 +1,12 @@
 # Notes
 
 ## Open questions about the spec
-None.
+- **Must a resumed line match to the last digit?** Today it matches to the solver's tolerance,
+  because the point that the solver starts from isn't in a condition. With the default settings,
+  96,000 random steps differed by at most 0.06 N on a pylon, and never in a verdict, ice or mark.
+  With `max_iterations` lowered to 20, about one step in 200 was `unbalanced` on only one of the two
+  lines. An exact match needs either each span's pull in your records, or every balance to start
+  afresh, which is about 30% slower.
 
 ## Rules that must always hold
 1. Permanent stretch in a wire never shrinks.

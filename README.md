@@ -37,8 +37,8 @@ int main() {
                .elastic_limit = 60e3, .hardening = 20e6, .breaking_strength = 140e3},
       // Position, height, and the insulator's length and mass. A length of 0 makes an anchor.
       .pylons = {{0, 20, 0, 0}, {300, 23, 3, 90}, {600, 20, 0, 0}},
-      // Tension and temperature as strung, and today's condition. What's left out of that is zero.
-      .spans = {{28e3, 15, {.ice = 0.02}}, {28e3, 15, {.ice = 0.02}}},
+      // Tension and temperature as strung, and today's ice, stretch, break and thickest ice.
+      .spans = {{28e3, 15, {0.02, 0, false, 0.02}}, {28e3, 15, {0.02, 0, false, 0.02}}},
       // Position, height and required clearance.
       .ground = {{150, 0, 8}, {450, 4, 8}},
   };
@@ -62,10 +62,10 @@ int main() {
 }
 ```
 
-A tick is all of its hour. A report's `spans`, `pylons` and `clearances` are those at the hour's end.
-If any ice melts or drops in the hour, the line is first balanced with each span's heaviest ice, in
-that hour's weather, and `under_lost_ice` has the same three lists for that balance. Otherwise they're
-empty. So look in both for an hour's peak tension or least clearance.
+A tick is all of its hour. A report's `spans`, `pylons` and `clearances` are those at the hour's
+end. If any ice melts or drops in the hour, the line is first balanced with each span's heaviest
+ice, in that hour's weather, and `under_lost_ice` has the same three lists for that balance.
+Otherwise they're empty. So look in both for an hour's peak tension or least clearance.
 
 A point is too low in a tick if it's too low in either balance. A step's verdict is the first of
 these that applies to either. Treat all but the last as unsafe.
@@ -78,8 +78,9 @@ these that applies to either. Treat all but the last as unsafe.
 | `lifted` | An insulator is slack, or is being pulled upward. |
 | `safe` | None of those. |
 
-The steps after an `unbalanced` one are trusted. That hour's ice is kept, but its tension is unknown,
-so **any stretch or break that it caused may be missed,** and a later step may still be `safe`.
+The steps after an `unbalanced` one are trusted. That hour's ice is kept, but its tension is
+unknown, so **any stretch or break that it caused may be missed,** and a later step may still be
+`safe`.
 
 To resume a run, keep the last report's `conditions` in your asset records, and put them in the next
 survey's spans. With the same settings, the new line goes on with the same ice, stretch, breaks and
@@ -92,10 +93,14 @@ loads, but counts its ticks and violations afresh. A condition holds:
 | `is_broken` | Whether this span has reached its breaking strength. Clear it when you replace the wire. |
 | `thickest_ice` | The thickest that its ice has been since it was last bare, which says when it drops. In a survey, a value below `ice` counts as `ice`, and on a bare span it counts as zero. |
 
-A step is refused as `bad_weather`, naming the first item at fault, unless each item has a temperature
-from -90 to 60 °C, a crosswind from -90 to 90 m/s, and rain from 0 to 400 mm. The ends are allowed.
-**A code for missing data that's inside these limits is still taken as real,** such as rain of 99.9,
-so take those out first.
+The records don't hold the point that the solver starts from. So a resumed line's numbers are the
+same only to the solver's tolerance, which comes to well under a newton on lines like the demo's.
+And if you lower `max_iterations`, a step may be `unbalanced` on one line and not on the other.
+
+A step is refused as `bad_weather`, naming the first item at fault, unless each item has a
+temperature from -90 to 60 °C, a crosswind from -90 to 90 m/s, and rain from 0 to 400 mm. The ends
+are allowed. **A code for missing data that's inside these limits is still taken as real,** such as
+rain of 99.9, so take those out first.
 
 ## The model
 
@@ -108,39 +113,50 @@ so take those out first.
 - **Left out:** the bounce after shedding, galloping, gusts, snow and rime, heating by sun or
   current, slow creep, corners, and wind or ice on the pylons and insulators.
 
-A year of hours on 1,000 spans with 30,000 ground points takes about 10 seconds and 7 MB.
+A year of hours on 1,000 spans with 30,000 ground points takes about 10 seconds and 8 MB.
 
 ## What's proved
 
 - **Stretch** never shrinks from one report to the next, or below what the survey gave. Each balance
   leaves at least the stretch that its tension demands. Working out that tension is only tested.
 - **A step is flagged** `unbalanced` exactly when the solver fails to give a balance that the step
-  asks for. It's then never `safe`, and has no loads or clearances.
-- **Every other step** has a clearance for each ground point. It's measured from that point's own
-  position and height, to the span whose clamps the point is between, less that span's radius with
-  its ice. The height of the curve there is only tested.
-- **Its verdict** follows the table's order, so it's `safe` exactly when the line isn't broken, each
-  clearance is enough and no insulator is reported lifted. A line is broken from the first balance
-  in which a tension reaches the breaking strength, and not before. No safe step reports such a
-  tension. What counts as lifted is only tested.
-- **Each continuous run** of low clearances at a point is reported exactly once, with its first and
-  last tick, and the least clearance reported in it. Unbalanced steps neither start nor end a run.
+  asks for. It's then never `safe`, and has no loads or clearances from either balance.
+- **Every other step** has a clearance for each ground point at the hour's end. If any ice was lost,
+  it has another under the heaviest ice, and if none was, `under_lost_ice` is empty. Each is
+  measured from that point's own position and height, to the span whose clamps the point is between,
+  less that span's radius with that balance's ice. The height of the curve there is only tested.
+- **Its verdict** follows the table's order, so it's `safe` exactly when no span is marked broken,
+  and in both balances each clearance is enough and no insulator is reported lifted. No step is safe
+  if any balance that it made had a point too low, or wires bearing down on a hinged insulator with
+  1 N or less. That no other insulator is reported lifted is only tested.
+- **A span is marked broken** exactly when the survey marked it, or its tension has reached the
+  breaking strength in some balance. The mark stays, and no safe step reports such a tension.
+- **Each continuous run** of ticks in which a point is too low in either balance is reported exactly
+  once, with its first and last tick, and the least clearance reported in it, from both balances.
+  Unbalanced steps neither start nor end a run.
 - **Ice** is always finite and never negative. It never grows in a thaw, and a frost takes none
   unless you shed the span. A span that you shed starts afresh, and any other is iced with its own
   weather and your `shed_fraction`. How much grows or melts, and when it drops, is only tested.
 - **The most ice that each span has in an hour** is on the wire in one of that step's balances, with
-  that span's weather, unless the step is flagged. The load that they make is only tested.
-- **Input** is accepted exactly when it meets the rules in sensible.stet, each span can be strung,
-  and the hour's ice doesn't overflow. When those last two hold is only tested, and so is the reason
-  that's given. A refused step changes nothing.
+  that span's weather, unless the step is flagged. However long the line is, the solver is given
+  every span with its own ice and weather. The load that they make is only tested.
+- **A report's conditions** are the spans' own ice, thickest ice, stretch and marks. A line that's
+  strung from them starts with the same ice, thickest ice and marks, and no less stretch. A span has
+  no other state but its length and the solver's starting point. That a resumed line goes on with
+  the same stretch and loads is only tested.
+- **Input** is accepted exactly when it meets the rules in sensible.stet, which include the limits
+  on weather, each span can be strung, and the hour's ice doesn't overflow. It's only tested which
+  spans can be strung, that weather within the limits never overflows the ice, and that the right
+  reason is given. A refused step changes nothing.
 - **No input** makes this package's own code panic, short of 2^63 steps. Running out of memory still
   ends the process.
 
 **Checked on every step:** the solver only gives a balance if, by its own formulas, each wire ends
 within a micrometer of its clamp.
 
-**Only tested:** that the numbers are right, and so that the pylons carry all of the weight and wind.
-Random storms, on random hills and wires, are compared with a separate model for their ice, loads,
-sag, swing, stretch and clearances, and simple cases with textbook formulas. That model has the same
-constants, and nothing has been compared with field measurements. Also only tested are that the
-solver finds a balance or soon gives up, and the C++ wrapper, which test/hosts.sh builds and runs.
+**Only tested:** that the numbers are right, and so that the pylons carry all of the weight and
+wind. Random storms, on random hills and wires, are compared with a separate model for their ice,
+loads, sag, swing, stretch and clearances, and simple cases with textbook formulas. That model has
+the same constants, and nothing has been compared with field measurements. It's run on lines of up
+to 80 spans, and the total weight is checked on one of 1,000. Also only tested are that the solver
+finds a balance or soon gives up, and the C++ wrapper, which test/hosts.sh builds and runs.
