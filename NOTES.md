@@ -1,12 +1,7 @@
 # Notes
 
 ## Open questions about the spec
-- **Must a resumed line match to the last digit?** Today it matches to the solver's tolerance,
-  because the point that the solver starts from isn't in a condition. With the default settings,
-  96,000 random steps differed by at most 0.06 N on a pylon, and never in a verdict, ice or mark.
-  With `max_iterations` lowered to 20, about one step in 200 was `unbalanced` on only one of the two
-  lines. An exact match needs either each span's pull in your records, or every balance to start
-  afresh, which is about 30% slower.
+None.
 
 ## Rules that must always hold
 1. Permanent stretch in a wire never shrinks.
@@ -19,9 +14,14 @@
 6. Ice never grows in a thaw, and never melts in a frost.
 7. Input that makes no sense is refused with a reason, and changes nothing.
 8. Ice loads the wire in the weather of the hour in which it's lost, unless that step is unbalanced.
-9. No step is safe if a point was too low, or an insulator lifted, in either of its balances.
+9. No step is safe if a point was too low, an insulator lifted, or a pylon was above a rating, in
+   either of its balances.
 10. A line that's strung from a report's conditions goes on with the same ice, stretch, breaks and
-    loads as the line that made the report.
+    loads as the line that made the report, to the solver's tolerance.
+11. A study changes nothing: every later report and violation is exactly what it would have been
+    without it.
+12. A study is safe only if every trial balanced and was safe, and no trial is worse than the worst
+    values that it gives.
 
 ## Other rules
 - A tick is one accepted step, counted from 0.
@@ -50,3 +50,10 @@
   strung above its elastic limit starts with the stretch that this caused.
 - After a wire breaks, the numbers go on as if it had held. Only the spans that broke are marked,
   and a mark stays for the run.
+- A resumed line may differ from the old one in whether it balances within few iterations. So may a
+  trial from its step, which it also matches only to the solver's tolerance.
+- A downward rating doesn't limit an upward force. The greatest downward force is negative for a
+  pylon that's pulled upward in every trial.
+- An anchor's load is the sum from both of its sides, so in a trial it includes the next section's
+  pull. Its swing is zero, so a rating for that never applies.
+- In a trial, a span that isn't told to shed still loses whatever ice the weather takes.
