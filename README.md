@@ -32,11 +32,12 @@ each field. Units are meters, kilograms, newtons and degrees Celsius, with rain 
 #include "power_line.hpp"
 
 int main() {
+  iceline::Ratings ratings = {.along = 3e3, .across = 6e3, .downward = 15e3, .swing = 45};
   iceline::Survey survey = {
       .wire = {.diameter = 0.0281, .mass = 1.628, .stiffness = 34e6, .expansion = 19e-6,
                .elastic_limit = 60e3, .hardening = 20e6, .breaking_strength = 140e3},
-      // Position, height, and the insulator's length and mass. A length of 0 makes an anchor.
-      .pylons = {{0, 20, 0, 0}, {300, 23, 3, 90}, {600, 20, 0, 0}},
+      // Position, height, the insulator's length and mass, and ratings. A length of 0 is an anchor.
+      .pylons = {{0, 20, 0, 0, {}}, {300, 23, 3, 90, ratings}, {600, 20, 0, 0, {}}},
       // Tension and temperature as strung, and today's ice, stretch, break and thickest ice.
       .spans = {{28e3, 15, {0.02, 0, false, 0.02}}, {28e3, 15, {0.02, 0, false, 0.02}}},
       // Position, height and required clearance.
@@ -74,9 +75,15 @@ these that applies to either. Treat all but the last as unsafe.
 |-|-|
 | `unbalanced` | A balance wasn't found. The report has conditions, but no loads or clearances from either. |
 | `broken` | A span has reached its breaking strength, in this run or according to the survey. |
+| `overloaded` | A pylon has a load above its rating. Its loads have `is_overloaded` set. |
 | `too_low` | A ground point has less than its required clearance. |
 | `lifted` | An insulator is slack, or is being pulled upward. |
 | `safe` | None of those. |
+
+Any pylon, even an anchor, may be rated for its force `along` the line and `across` it (both in
+either direction), its `downward` force, and its `swing` in degrees. Zero means unrated, and exactly
+the rating is allowed. A rating that's negative or not finite is refused as a `bad_pylon`. An
+overload leaves no lasting mark.
 
 The steps after an `unbalanced` one are trusted. That hour's ice is kept, but its tension is
 unknown, so **any stretch or break that it caused may be missed,** and a later step may still be

@@ -8,7 +8,7 @@ import ./physics/balance { Row, Shape }
 import ./physics/ice { Sleeve, Weather }
 import ./physics/pylon { Pylon }
 import ./physics/wire { Wire }
-import ./report { Loads, PylonLoad, Report, judge, pylon_loads, span_loads }
+import ./report { Loads, PylonLoad, Report, judge, pylon_load, pylon_loads, span_loads }
 import ./sensible { is_sensible_hour, is_sensible_settings, is_sensible_survey }
 import ./span_state { SpanState }
 import ./survey { Condition, GroundPoint, Problem, Settings, Survey, check_hour }
@@ -159,6 +159,7 @@ export fn Line.step(edit self, weather: [Weather], shed: [Int] = []) -> Report f
       and (result.verdict is :safe)
         == (@is_all_clear(result)
           and not shows_break(result)
+          and not shows_overload(result)
           and not result.pylons.any(pylon => pylon.is_lifted)
           and not result.under_lost_ice.pylons.any(pylon => pylon.is_lifted))
   }
@@ -183,10 +184,18 @@ export fn Line.step(edit self, weather: [Weather], shed: [Int] = []) -> Report f
     }
   }
 
-  // A break comes before a low wire, and that before a lifted insulator.
+  // In both balances, a pylon is marked just if a reported load is above its rating.
+  claim if succeeds {
+    marks_overloads(result.pylons, @pylons)
+      and marks_overloads(result.under_lost_ice.pylons, @pylons)
+  }
+
+  // A break comes first, then an overload, then a low wire, and then a lifted insulator.
   claim if succeeds and result.verdict is not :unbalanced {
     (result.verdict is :broken) == shows_break(result)
-      and (result.verdict is :too_low) == (not shows_break(result) and not @is_all_clear(result))
+      and (result.verdict is :overloaded) == (not shows_break(result) and shows_overload(result))
+      and (result.verdict is :too_low)
+        == (not shows_break(result) and not shows_overload(result) and not @is_all_clear(result))
   }
 
   claim if succeeds and result.verdict is :safe {
@@ -194,12 +203,14 @@ export fn Line.step(edit self, weather: [Weather], shed: [Int] = []) -> Report f
       and every span in result.under_lost_ice.spans { span.peak_tension < @wire.breaking_strength }
   }
 
-  // No step is safe if a point was too low, or an insulator lifted, in any of its balances.
+  // No step is safe if a point was too low, an insulator lifted, or a pylon was above a rating, in
+  // any of its balances.
   claim if succeeds and result.verdict is :safe {
     every Line.balance(_, sleeves, _) returned found {
       found is some(shape)
         and clears_ground(shape, sleeves, @wire, @pylons, @ground)
         and weighs_on_insulators(shape, @pylons)
+        and spares_pylons(shape, @pylons)
     }
   }
 
@@ -305,6 +316,24 @@ spec fn shows_break(report: Report) -> Bool {
   any condition in report.conditions { condition.is_broken }
 }
 
+spec fn shows_overload(report: Report) -> Bool {
+  (any pylon in report.pylons { pylon.is_overloaded })
+    or any pylon in report.under_lost_ice.pylons { pylon.is_overloaded }
+}
+
+spec fn marks_overloads(loads: [PylonLoad], pylons: [Pylon]) -> Bool {
+  loads.size <= pylons.size
+    and every i, load in loads { load.is_overloaded == not is_rated_for(pylons[i], load) }
+}
+
+spec fn is_rated_for(pylon: Pylon, load: PylonLoad) -> Bool {
+  (most, force) = (pylon.ratings, load.force)
+  (most.along == 0.0 or -most.along <= force.x <= most.along)
+    and (most.across == 0.0 or -most.across <= force.y <= most.across)
+    and (most.downward == 0.0 or -most.downward <= force.z)
+    and (most.swing == 0.0 or load.swing <= most.swing)
+}
+
 spec fn Line.shows_conditions(self, report: Report) -> Bool {
   report.conditions.size == @spans.size and every i, span in @spans {
     report.conditions[i].stretch == span.stretch
@@ -371,6 +400,13 @@ spec fn weighs_on_insulators(shape: Shape, pylons: [Pylon]) -> Bool {
   shape.insulators.size == pylons.size and every i, pylon in pylons {
     if pylon.insulator_length > 0.0 { shape.insulators[i].wire_force.z < -1.0 }
   }
+}
+
+// Whether every pylon is rated for what this shape puts on it, whatever was reported.
+spec fn spares_pylons(shape: Shape, pylons: [Pylon]) -> Bool {
+  opaque
+  shape.insulators.size == pylons.size
+    and every i, pylon in pylons { is_rated_for(pylon, pylon_load(pylon, shape.insulators[i])) }
 }
 
 spec fn Line.is_all_clear(self, report: Report) -> Bool {
@@ -529,6 +565,8 @@ fn Line.measure(self, shape: Shape, sleeves: [Sleeve]) -> Loads {
   }
 
   claim if not result.lifts_insulator() { weighs_on_insulators(shape, @pylons) }
+  claim marks_overloads(result.pylons, @pylons)
+  claim if not result.overloads_pylon() { spares_pylons(shape, @pylons) }
 
   pylons = pylon_loads(@pylons, shape)
   radii = sleeves.map(sleeve => sleeve.diameter(@wire) / 2.0)
@@ -548,7 +586,8 @@ fn Line.report_balanced(edit self, take at_end: Loads, take under_lost_ice: Load
 
   readings = clearance.readings(@ground, at_end.clearances, under_lost_ice.clearances)
   is_lifted = at_end.lifts_insulator() or under_lost_ice.lifts_insulator()
-  verdict = judge(@spans.any(span => span.is_broken), readings, is_lifted)
+  is_overloaded = at_end.overloads_pylon() or under_lost_ice.overloads_pylon()
+  verdict = judge(@spans.any(span => span.is_broken), is_overloaded, readings, is_lifted)
   tick = @watch.next_tick
   violations = @watch.observe(readings)
   Loads { spans, pylons, clearances } = take at_end

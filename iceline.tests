@@ -1,3 +1,4 @@
+import ./physics/pylon { Ratings }
 import ./report { Verdict }
 import ./sites { Site, flat_site }
 
@@ -419,19 +420,22 @@ test "frost lifts the insulator of a low pylon, though an anchor there holds" {
   expect held.verdict == :safe and held.pylons[1].force.z > 0.0
 }
 
-test "a break comes before a low wire, and that before a lifted insulator" {
+test "a break comes first, then an overload, then a low wire, and then a lifted insulator" {
   (is_weak, is_low, is_tight) = (each(true, false), each(true, false), each(true, false))
+  is_frail = each(true, false)
   var site = flat_site(2)
+  site.pylons[0].ratings.along = if is_frail { 20e3 } else { 90e3 }
   site.pylons[1].height = if is_tight { 0.0 } else { 23.0 }
   site.wire.breaking_strength = if is_weak { 30e3 } else { 140e3 }
   site.ground = [point(0.0, required_clearance: if is_low { 25.0 } else { 8.0 })]
   var line = Line(site.survey())
   report = line.step([calm(-30.0)])
   expect report.pylons[1].is_lifted == is_tight
-  expect report.verdict == match (is_weak, is_low, is_tight) {
-    (true, _, _) => :broken
-    (_, true, _) => :too_low
-    (_, _, true) => :lifted
+  expect report.verdict == match (is_weak, is_frail, is_low, is_tight) {
+    (true, _, _, _) => :broken
+    (_, true, _, _) => :overloaded
+    (_, _, true, _) => :too_low
+    (_, _, _, true) => :lifted
     else => :safe
   }
 
@@ -543,6 +547,51 @@ test "an insulator is lifted in the hour that the ice which lifts it is shed" {
   expect report.under_lost_ice.pylons[1].is_lifted and not report.pylons[1].is_lifted
   expect report.verdict == :lifted
   expect line.step([calm(-2.0)], [2]).verdict == :safe
+}
+
+test "an overload under lost ice counts for that hour alone, and hides no violation" {
+  var site = iced_site(3, 0.02)
+  site.pylons[1].ratings.downward = 13e3
+  for edit point in site.ground { point.required_clearance = 13.0 }
+  var line = Line(site.survey())
+  report = line.step([calm(-2.0)], [0, 1, 2])
+  (laden, bare) = (report.under_lost_ice.pylons[1], report.pylons[1])
+  expect report.verdict == :overloaded
+  expect laden.is_overloaded and laden.force.z.is_near(-13.69e3, 5.0)
+  expect not bare.is_overloaded and bare.force.z.is_near(-5.68e3, 5.0)
+
+  next = line.step([calm(-2.0)])
+  expect next.verdict == :safe
+  expect next.violations.map(it => (it.point, it.first_tick, it.last_tick))
+    == [(0, 0, 0), (1, 0, 0), (2, 0, 0)]
+  expect next.violations.all(it => it.least_clearance.is_near(12.01, 0.005))
+}
+
+test "a wind from either side can overload a pylon, by its force or its swing" {
+  (ratings, verdict) = each(
+    (Ratings { across: 5000.0 }, Verdict.overloaded),
+    (Ratings { swing: 20.0 }, Verdict.overloaded),
+    (Ratings { across: 5200.0, swing: 22.0 }, Verdict.safe),
+  )
+
+  var site = iced_site(3, 0.02)
+  site.pylons[1].ratings = ratings
+  var line = Line(site.survey())
+  side = each(-1.0, 1.0)
+  report = line.step([Weather { ..calm(-2.0), crosswind: 20.0 * side }])
+  pylon = report.pylons[1]
+  expect pylon.force.y.is_near(5104.0 * side, 0.5) and pylon.swing.is_near(21.0, 0.05)
+  expect report.verdict == verdict
+  expect report.pylons.map(it => it.is_overloaded) == [false, verdict == :overloaded, false, false]
+}
+
+test "an anchor at either end may bear exactly its rating, and no more" {
+  var site = iced_site(2, 0.02), line = Line(site.survey())
+  end = each(0, 2)
+  (shortfall, verdict) = each((0.0, Verdict.safe), (1e-6, Verdict.overloaded))
+  site.pylons[end].ratings.along = line.step([calm(-2.0)]).pylons[end].force.x.abs() - shortfall
+  line = Line(site.survey())
+  expect line.step([calm(-2.0)]).verdict == verdict
 }
 
 test "an unbalanced step doesn't split a violation" {

@@ -42,6 +42,8 @@ pub type Verdict =
   // A span has been pulled to its breaking strength, in this run or according to the survey, and
   // its condition is marked. The numbers are for a wire that held.
   | broken
+  // At least one pylon has a load that's above its rating.
+  | overloaded
   // At least one ground point has less than its required clearance.
   | too_low
   // At least one insulator is slack, or is being pulled upward.
@@ -68,6 +70,8 @@ pub data PylonLoad {
   swing: F64,
   // Whether the wires have stopped bearing down on a hinged insulator.
   is_lifted: Bool,
+  // Whether the force or the swing is above one of the pylon's ratings.
+  is_overloaded: Bool,
 }
 
 pub fn span_loads(shape: Shape) -> List<SpanLoad> {
@@ -84,22 +88,33 @@ pub fn pylon_loads(pylons: [Pylon], shape: Shape) -> List<PylonLoad> {
   List.filled_by(pylons.size, i => pylon_load(pylons[i], shape.insulators[i]))
 }
 
-fn pylon_load(pylon: Pylon, insulator: Insulator) -> PylonLoad {
+pub fn pylon_load(pylon: Pylon, insulator: Insulator) -> PylonLoad {
   is_hinged = pylon.insulator_length > 0.0
   reach = insulator.reach()
+  force = insulator.wire_force - vec3(0.0, 0.0, pylon.insulator_mass * gravity)
+  swing = if is_hinged { reach.xy().length().atan2(-reach.z).to_degrees() } else { 0.0 }
   PylonLoad {
-    force: insulator.wire_force - vec3(0.0, 0.0, pylon.insulator_mass * gravity),
+    force,
     clamp: pylon.hinge() + reach,
-    swing: if is_hinged { reach.xy().length().atan2(-reach.z).to_degrees() } else { 0.0 },
+    swing,
     is_lifted: is_hinged and not insulator.bears_weight(),
+    is_overloaded: not pylon.ratings.allow(force, swing),
   }
 }
 
 pub fn Loads.lifts_insulator(self) -> Bool { @pylons.any(pylon => pylon.is_lifted) }
 
+pub fn Loads.overloads_pylon(self) -> Bool { @pylons.any(pylon => pylon.is_overloaded) }
+
 // Judges a step that has balanced.
-pub fn judge(is_broken: Bool, readings: [Reading], is_lifted: Bool) -> Verdict {
+pub fn judge(
+  is_broken: Bool,
+  is_overloaded: Bool,
+  readings: [Reading],
+  is_lifted: Bool,
+) -> Verdict {
   if is_broken { return :broken }
+  if is_overloaded { return :overloaded }
   if readings.any(reading => reading is not :clear) { return :too_low }
   if is_lifted { :lifted } else { :safe }
 }

@@ -44,6 +44,10 @@ spec fn is_sensible_pylon(pylon: Pylon) -> Bool {
     and pylon.height.is_finite()
     and is_at_least(pylon.insulator_length, 0.0)
     and is_at_least(pylon.insulator_mass, 0.0)
+    and is_at_least(pylon.ratings.along, 0.0)
+    and is_at_least(pylon.ratings.across, 0.0)
+    and is_at_least(pylon.ratings.downward, 0.0)
+    and is_at_least(pylon.ratings.swing, 0.0)
 }
 
 spec fn is_sensible_span(span: Span) -> Bool {

@@ -67,7 +67,8 @@ export fn Problem.message(self) -> Text {
     :bad_wire => "the wire's numbers must be finite, and all but its expansion above zero"
     :bad_settings => "shed_fraction must be above 0 and at most 1, and max_iterations at least 1"
     :span_count => "a line needs at least one span, and one more pylon than spans"
-    :bad_pylon => "pylon {@index} has a number that isn't finite, or a negative length or mass"
+    :bad_pylon =>
+      "pylon {@index} has a number that isn't finite, or a negative length, mass or rating"
     :pylon_out_of_order => "pylon {@index} isn't past the one before it"
     :end_not_anchored => "pylon {@index} ends the line, so its insulator_length must be 0"
     :bad_span => "span {@index} has an impossible tension, temperature, ice or stretch"
@@ -140,10 +141,12 @@ fn is_possible_wire(wire: Wire) -> Bool {
 }
 
 fn is_possible_pylon(pylon: Pylon) -> Bool {
+  ratings = pylon.ratings
   pylon.position.is_finite()
     and pylon.height.is_finite()
     and is_amount(pylon.insulator_length)
     and is_amount(pylon.insulator_mass)
+    and [ratings.along, ratings.across, ratings.downward, ratings.swing].all(is_amount)
 }
 
 fn is_possible_span(span: Span) -> Bool {

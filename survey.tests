@@ -1,3 +1,4 @@
+import ./physics/pylon { Ratings }
 import ./physics/samples { drake }
 import ./sites { Site, flat_site }
 
@@ -54,6 +55,18 @@ test "a size that's impossible is refused" {
   expect problem_after((edit site) => site.spans[0].condition.stretch = -1e-9) == (:bad_span, 0)
   expect problem_after((edit site) => site.ground[0].required_clearance = -1.0)
     == (:bad_ground_point, 0)
+}
+
+test "a rating that's negative or not finite makes a bad pylon, even of an anchor" {
+  (bad, i) = (each(-1.0, each(not_finite)), each(1, 3))
+  ratings = each(
+    Ratings { along: bad },
+    Ratings { across: bad },
+    Ratings { downward: bad },
+    Ratings { swing: bad },
+  )
+
+  expect problem_after((edit site) => site.pylons[i].ratings = ratings) == (:bad_pylon, i)
 }
 
 test "the thickest ice has to be finite and not negative, even where it wouldn't count" {

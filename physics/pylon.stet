@@ -13,7 +13,29 @@ pub data Pylon {
   insulator_length: F64,
   // In kilograms.
   insulator_mass: F64,
+  ratings: Ratings = Ratings {},
 }
+
+// The most that a pylon may bear of each load. Zero leaves that load unrated.
+pub data Ratings {
+  // The force along the line, and the force across it, in newtons in either direction.
+  along: F64 = 0.0,
+  across: F64 = 0.0,
+  // In newtons. It doesn't limit an upward force.
+  downward: F64 = 0.0,
+  // The insulator's angle from plumb, in degrees.
+  swing: F64 = 0.0,
+}
+
+// Exactly the rating is allowed. A rated load that isn't a number is not.
+pub fn Ratings.allow(self, force: Vector, swing: F64) -> Bool {
+  is_within(force.x.abs(), @along)
+    and is_within(force.y.abs(), @across)
+    and is_within(-force.z, @downward)
+    and is_within(swing, @swing)
+}
+
+fn is_within(load: F64, rating: F64) -> Bool { rating == 0.0 or load <= rating }
 
 pub fn Pylon.hinge(self) -> Vector { vec3(@position, 0.0, @height) }
 

@@ -7,6 +7,7 @@ import vectors { vec3 }
 import ../iceline { Line }
 import ../physics/catenary { Vector }
 import ../physics/ice { Weather }
+import ../physics/pylon { Ratings }
 import ../physics/wire { Wire }
 import ../report { Loads, Report }
 import ../sites { Site, flat_site }
@@ -60,7 +61,24 @@ fn hilly_site(edit rng: Rng, min_spans: Size = 1, max_spans: Size = 5) -> Site {
 
   site.wire = any_wire(site.wire, edit rng)
   rng.shuffle(edit site.ground)
+  if rng.chance(0.5) {
+    for edit pylon in site.pylons { pylon.ratings = any_ratings(edit rng) }
+  }
+
   site
+}
+
+fn any_ratings(edit rng: Rng) -> Ratings {
+  Ratings {
+    along: any_rating(40e3, edit rng),
+    across: any_rating(5e3, edit rng),
+    downward: any_rating(25e3, edit rng),
+    swing: any_rating(30.0, edit rng),
+  }
+}
+
+fn any_rating(usual: F64, edit rng: Rng) -> F64 {
+  if rng.chance(0.3) { usual * about_one(edit rng) } else { 0.0 }
 }
 
 data Hour { weather: List<Weather>, shed: List<Int>, report: Report }
@@ -124,6 +142,15 @@ fn expect_balance(site: Site, balance: Balance, edit stretches: List<F64>) {
     expect 0.0 <= load.swing <= 180.0 and drop.is_near(-reach.z, 1e-9)
     on_wire = load.force.z + pylon.insulator_mass * g
     expect load.is_lifted == (pylon.insulator_length > 0.0 and on_wire >= -1.0)
+
+    rated = [
+      (load.force.x.abs(), pylon.ratings.along),
+      (load.force.y.abs(), pylon.ratings.across),
+      (-load.force.z, pylon.ratings.downward),
+      (load.swing, pylon.ratings.swing),
+    ]
+
+    expect load.is_overloaded == rated.any(((borne, rating)) => 0.0 < rating < borne)
 
     if i == site.spans.size { break }
 
@@ -206,12 +233,13 @@ fn expect_storm_balances(site: Site, hours: Size, edit rng: Rng) {
   var before = site.spans.map(span => span.condition), peaks = site.spans.map(_ => 0.0)
   for hour in run_storm(edit line, site.spans.size, edit rng, hours) {
     expect hour.report.verdict != :unbalanced
-    var is_low = false, is_lifted = false
+    var is_overloaded = false, is_low = false, is_lifted = false
     for balance in balances_in(site, hour, before) {
       expect_balance(site, balance, edit stretches)
       for i, span in balance.loads.spans { peaks[i] = max(peaks[i], span.peak_tension) }
       if balance.loads.clearances.any(height => height < required_clearance) { is_low = true }
       if balance.loads.pylons.any(pylon => pylon.is_lifted) { is_lifted = true }
+      if balance.loads.pylons.any(pylon => pylon.is_overloaded) { is_overloaded = true }
     }
 
     for i, stretch in stretches {
@@ -223,10 +251,11 @@ fn expect_storm_balances(site: Site, hours: Size, edit rng: Rng) {
     })
 
     expect hour.report.conditions.map(condition => condition.is_broken) == marks
-    expect hour.report.verdict == match (marks.has(true), is_low, is_lifted) {
-      (true, _, _) => :broken
-      (_, true, _) => :too_low
-      (_, _, true) => :lifted
+    expect hour.report.verdict == match (marks.has(true), is_overloaded, is_low, is_lifted) {
+      (true, _, _, _) => :broken
+      (_, true, _, _) => :overloaded
+      (_, _, true, _) => :too_low
+      (_, _, _, true) => :lifted
       else => :safe
     }
 

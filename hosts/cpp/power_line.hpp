@@ -19,6 +19,7 @@ using Condition = iceline_Condition;
 using GroundPoint = iceline_GroundPoint;
 using Pylon = iceline_Pylon;
 using PylonLoad = iceline_PylonLoad;
+using Ratings = iceline_Ratings;
 using Settings = iceline_Settings;
 using Span = iceline_Span;
 using SpanLoad = iceline_SpanLoad;
@@ -36,6 +37,7 @@ struct Survey {
 enum class Verdict : iceline_Verdict {
   unbalanced = iceline_Verdict_unbalanced,
   broken = iceline_Verdict_broken,
+  overloaded = iceline_Verdict_overloaded,
   too_low = iceline_Verdict_too_low,
   lifted = iceline_Verdict_lifted,
   safe = iceline_Verdict_safe,

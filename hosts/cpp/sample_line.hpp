@@ -23,7 +23,8 @@ inline iceline::Survey flat_line(int span_count) {
     survey.pylons.push_back({.position = 300.0 * i,
                              .height = 20 + length,
                              .insulator_length = length,
-                             .insulator_mass = 30 * length});
+                             .insulator_mass = 30 * length,
+                             .ratings = {}});
   }
   for (int i = 0; i < span_count; i++) {
     survey.spans.push_back({.strung_tension = 28e3, .strung_temperature = 15, .condition = {}});

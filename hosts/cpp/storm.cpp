@@ -23,6 +23,7 @@ static const char *name(Verdict verdict) {
   switch (verdict) {
     case Verdict::unbalanced: return "UNBALANCED";
     case Verdict::broken: return "BROKEN";
+    case Verdict::overloaded: return "OVERLOADED";
     case Verdict::too_low: return "TOO LOW";
     case Verdict::lifted: return "LIFTED";
     case Verdict::safe: return "safe";

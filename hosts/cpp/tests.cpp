@@ -108,6 +108,18 @@ static void a_break_and_a_lifted_insulator_have_their_own_verdicts() {
   EXPECT(report.verdict == Verdict::lifted && report.pylons[1].is_lifted);
 }
 
+static void a_pylon_is_overloaded_above_its_rating() {
+  Survey survey = iced_line(3, 0.02);
+  survey.pylons[1].ratings.downward = 13e3;
+  Report report = Line(survey).step({frost}, {0, 1, 2});
+  EXPECT(report.verdict == Verdict::overloaded);
+  EXPECT(report.under_lost_ice.pylons[1].is_overloaded && !report.pylons[1].is_overloaded);
+
+  survey.pylons[3].ratings.along = -1;
+  EXPECT(refusal([&] { Line line(survey); }) ==
+         "pylon 3 has a number that isn't finite, or a negative length, mass or rating");
+}
+
 static void the_settings_say_when_ice_drops() {
   Weather thaw = {.temperature = 5, .crosswind = 5, .rain = 0};  // It melts 2.2 mm of these 10.
   Survey survey = iced_line(1, 0.01);
@@ -192,6 +204,7 @@ int main() {
   bad_input_is_refused_with_a_reason();
   an_unbalanced_step_is_flagged();
   a_break_and_a_lifted_insulator_have_their_own_verdicts();
+  a_pylon_is_overloaded_above_its_rating();
   the_settings_say_when_ice_drops();
   stretch_carries_over_to_the_next_survey();
   a_break_carries_over_until_its_mark_is_cleared();
