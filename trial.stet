@@ -1,0 +1,50 @@
+// Which patterns of shedding a study tries.
+
+import ./physics/pylon { Pylon }
+
+// The spans from `start` up to `end`, not including `end`. They run between those two pylons.
+pub data SpanRange { start: Int = 0, end: Int = 0 }
+
+// A trial sheds all of `spans`, except for those in `kept`. If it sheds nothing, it's all zeros.
+pub data Trial { spans: SpanRange = SpanRange {}, kept: SpanRange = SpanRange {} }
+
+pub const no_shedding = Trial {}
+
+// Whether this span is in the trial's list to shed.
+export fn Trial.sheds(self, span: Int) -> Bool { @spans.has(span) and not @kept.has(span) }
+
+fn SpanRange.has(self, span: Int) -> Bool { @start <= span < @end }
+
+// Returns the spans from each anchor to the next.
+pub fn sections_of(pylons: [Pylon]) -> List<SpanRange> {
+  var sections = List<SpanRange>(), start = 0
+  for end in 1..pylons.size {
+    if pylons[end].insulator_length == 0.0 {
+      sections.push(SpanRange { start, end })
+      start = end
+    }
+  }
+
+  sections
+}
+
+// Each group has two trials: it sheds, or the rest of its section does.
+pub fn trials_in(section: SpanRange) -> List<Trial> {
+  groups = groups_in(section)
+  groups.map(spans => Trial { spans }) + groups.map(kept => Trial { spans: section, kept })
+}
+
+// Returns each span, each two neighbors, and each longer run that begins with the section's first.
+fn groups_in(section: SpanRange) -> List<SpanRange> {
+  var groups = List<SpanRange>()
+  for last in section.start..section.end {
+    end = last + 1
+    groups.push(SpanRange { start: last, end })
+    if last > section.start {
+      groups.push(SpanRange { start: last - 1, end })
+      if last - 1 > section.start { groups.push(SpanRange { start: section.start, end }) }
+    }
+  }
+
+  groups
+}
