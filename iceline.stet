@@ -3,15 +3,20 @@
 // A panic would end the C++ program.
 must only panic explicitly
 
+part shedding
+
 import ./clearance
 import ./physics/balance { Row, Shape }
+import ./physics/catenary { Vector }
 import ./physics/ice { Sleeve, Weather }
 import ./physics/pylon { Pylon }
 import ./physics/wire { Wire }
 import ./report { Loads, PylonLoad, Report, judge, pylon_load, pylon_loads, span_loads }
 import ./sensible { is_sensible_hour, is_sensible_settings, is_sensible_survey }
 import ./span_state { SpanState }
+import ./study { Outcome, Study, unbalanced_by }
 import ./survey { Condition, GroundPoint, Problem, Settings, Survey, check_hour }
+import ./trial { SpanRange, Trial, no_shedding, sections_of, trials_in }
 import ./violations { Reading, Violation, Watch }
 
 // A line partway through its weather.
@@ -224,7 +229,7 @@ export fn Line.step(edit self, weather: [Weather], shed: [Int] = []) -> Report f
 
   check_hour(weather, shed, @spans.size)
   weathered = @weathered_ice(weather)
-  by_span = if weather.size == 1 { List.filled(@spans.size, weather[0]) } else { copy weather }
+  by_span = @weather_by_span(weather)
   before = @ice()
   @change_ice(weathered, shed)
   under_lost_ice = match @passing_ice(before, weathered) {
@@ -469,6 +474,10 @@ fn Line.weathered_ice(self, weather: [Weather]) -> List<Sleeve> fails Problem {
   sleeves
 }
 
+fn Line.weather_by_span(self, weather: [Weather]) -> List<Weather> {
+  if weather.size == 1 { List.filled(@spans.size, weather[0]) } else { copy weather }
+}
+
 fn Line.change_ice(edit self, weathered: [Sleeve], shed: [Int]) {
   proved require weathered.size == @spans.size, every i in shed { 0 <= i < @spans.size }
 
@@ -494,15 +503,20 @@ fn Line.passing_ice(self, before: [Sleeve], weathered: [Sleeve]) -> List<Sleeve>
     span.ice.thickness >= max(before[i].thickness, weathered[i].thickness)
   }
 
-  heaviest = List.filled_by(@spans.size, i => {
-    if weathered[i].thickness > before[i].thickness { weathered[i] } else { before[i] }
-  })
-
+  heaviest = heavier_ice(before, weathered)
   for i, sleeve in heaviest {
     if sleeve.thickness > @spans[i].ice.thickness { return heaviest }
   }
 
   none
+}
+
+fn heavier_ice(before: [Sleeve], weathered: [Sleeve]) -> List<Sleeve> {
+  require before.size == weathered.size
+
+  List.filled_by(before.size, i => {
+    if weathered[i].thickness > before[i].thickness { weathered[i] } else { before[i] }
+  })
 }
 
 // Balances the line under this ice, keeps any stretch or break that it causes, and measures it.

@@ -1,14 +1,8 @@
 import ./physics/pylon { Ratings }
 import ./report { Verdict }
-import ./sites { Site, flat_site }
+import ./sites { Site, flat_site, iced_site }
 
 fn calm(temperature: F64) -> Weather { Weather { temperature, crosswind: 0.0, rain: 0.0 } }
-
-fn iced_site(span_count: Size, ice: F64) -> Site {
-  var site = flat_site(span_count)
-  for edit span in site.spans { span.condition.ice = ice }
-  site
-}
 
 test "in the weather that it was strung in, a line hangs as strung, even on a hillside" {
   var site = flat_site(3)

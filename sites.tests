@@ -31,3 +31,9 @@ pub fn flat_site(span_count: Size) -> Site {
   spans = List.filled(span_count, Span { strung_tension: 28e3, strung_temperature: 15.0 })
   Site { wire: drake, pylons, spans, ground }
 }
+
+pub fn iced_site(span_count: Size, ice: F64) -> Site {
+  var site = flat_site(span_count)
+  for edit span in site.spans { span.condition.ice = ice }
+  site
+}

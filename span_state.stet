@@ -95,6 +95,6 @@ pub fn SpanState.settle(edit self, wire: Wire, hanging: HangingSpan) {
   claim @stretch >= old @stretch
 
   @stretch = wire.stretch_after(@stretch, hanging.curve.mean_tension())
-  if not hanging.curve.peak_tension() < wire.breaking_strength { @is_broken = true }
+  if wire.breaks_at(hanging.curve.peak_tension()) { @is_broken = true }
   @pull = hanging.pull
 }

@@ -69,6 +69,10 @@ pub fn Catenary.mean_tension(self) -> F64 {
 
 pub fn Catenary.peak_tension(self) -> F64 { max(@near.tension, @far.tension) }
 
+// The forces that the wire puts on its two clamps.
+pub fn Catenary.near_force(self) -> Vector { @forward * @flat_pull + @up * @near.upward_pull }
+pub fn Catenary.far_force(self) -> Vector { -(@forward * @flat_pull + @up * @far.upward_pull) }
+
 // Returns the derivative of `chord` by the pull.
 pub fn Catenary.flexibility(self) -> Matrix {
   sideways = @turn / @load

@@ -20,6 +20,9 @@ pub data Wire {
   breaking_strength: F64,
 }
 
+// A tension that isn't a number counts as a break.
+pub fn Wire.breaks_at(self, tension: F64) -> Bool { not tension < @breaking_strength }
+
 // Returns the permanent stretch of a wire that had `stretch`, once it has borne this mean tension.
 pub fn Wire.stretch_after(self, stretch: F64, tension: F64) -> F64 {
   claim if stretch >= 0.0 { result >= stretch }

@@ -1,0 +1,148 @@
+// Runs the trials of a shedding study.
+//
+// A trial is a step, but taking each as one would be far too slow. The balance under the heaviest
+// ice is the same whatever is shed, so it's made once. And an anchor hides each section from the
+// next, so a trial only rebalances its own. The rest of the line is as it is with no shedding.
+
+part of iceline
+
+// Tries many patterns of shedding, each as the next step with this weather, and returns the worst
+// that they do. Other patterns could be worse. `weather` is as for a step. The line is unchanged.
+export fn Line.study(self, weather: [Weather]) -> Study fails Problem {
+  check_hour(weather, [], @spans.size)
+  weathered = @weathered_ice(weather)
+  hour = @rehearse(weathered, @weather_by_span(weather)) else return unbalanced_by(no_shedding)
+  var study = hour.unshed
+  for spans in sections_of(@pylons) {
+    if hour.section(spans).run_trials(edit study) is some(trial) { return unbalanced_by(trial) }
+  }
+
+  study
+}
+
+// The next hour, with no span told to shed.
+unique type Rehearsal {
+  // A copy of the line that has borne the hour's heaviest ice.
+  line: Line,
+  weather: List<Weather>,
+  // The ice and the balance that the hour ends with.
+  sleeves: List<Sleeve>,
+  shape: Shape,
+  // A study of just this trial.
+  unshed: Study,
+}
+  claim @weather.size == @line.spans.size and @sleeves.size == @line.spans.size
+  claim @shape.spans.size == @line.spans.size
+
+// Runs the trial that sheds nothing, or returns none if it's unbalanced. If the weather takes no
+// ice, its second balance is the same as its first.
+fn Line.rehearse(self, take sleeves: List<Sleeve>, take weather: List<Weather>) -> Rehearsal? {
+  require sleeves.size == @spans.size, weather.size == @spans.size
+
+  points = List.filled_by(@ground.size, i => i)
+  var line = @excerpt(SpanRange { start: 0, end: @spans.size }, points)
+  under_most_ice = try line.bear(heavier_ice(@ice(), sleeves), weather)
+  shape = try line.balance(sleeves, weather)
+  var unshed = Study(@spans.size, @ground.size)
+  unshed.include(line.outcome(no_shedding, under_most_ice, 0, points))
+  unshed.include(line.outcome(no_shedding, line.measure(shape, sleeves), 0, points))
+  Rehearsal { line, weather, sleeves, shape, unshed }
+}
+
+// One section of a rehearsal, as a line of its own.
+unique type Section {
+  line: Line,
+  weather: List<Weather>,
+  sleeves: List<Sleeve>,
+  // Where its spans and ground points are in the whole line.
+  spans: SpanRange,
+  points: List<Int>,
+  // What the neighboring sections put on its first anchor and its last.
+  force_before: Vector,
+  force_after: Vector,
+}
+  claim @weather.size == @line.spans.size and @sleeves.size == @line.spans.size
+  claim @spans.start >= 0 and @spans.end == @spans.start + @line.spans.size
+  claim @points.size == @line.ground.size
+
+fn Rehearsal.section(self, spans: SpanRange) -> Section {
+  proved require 0 <= spans.start < spans.end <= @line.spans.size
+
+  (start, end) = (spans.start, spans.end)
+  (is_first, is_last) = (start == 0, end == @line.spans.size)
+
+  // As in a step, a point that's right at an inner anchor is under the span after it.
+  (near, far) = (@line.pylons[start].position, @line.pylons[end].position)
+  var points = List<Int>()
+  for i, point in @line.ground {
+    if near <= point.position and (is_last or point.position < far) { points.push(i) }
+  }
+
+  Section {
+    line: @line.excerpt(spans, points),
+    weather: @weather[start..end],
+    sleeves: @sleeves[start..end],
+    spans,
+    points,
+    force_before: if is_first { Vector.zero() } else { @shape.spans[start - 1].curve.far_force() },
+    force_after: if is_last { Vector.zero() } else { @shape.spans[end].curve.near_force() },
+  }
+}
+
+// Includes each of the section's trials in the study. If one is unbalanced, it stops and returns
+// it.
+fn Section.run_trials(self, edit study: Study) -> Trial? {
+  proved require @spans.end <= study.peak_tensions.size, @spans.end < study.pylons.size
+  proved require every point in @points { 0 <= point < study.clearances.size }
+
+  for trial in trials_in(@spans) {
+    // Shedding only bare spans is exactly the step that sheds nothing, which the study has already.
+    if not @drops_ice(trial) { continue }
+    outcome = @run(trial) else return trial
+    study.include(outcome)
+  }
+
+  none
+}
+
+fn Section.drops_ice(self, trial: Trial) -> Bool {
+  any i, sleeve in @sleeves { sleeve.thickness > 0.0 and trial.sheds(@spans.start + i) }
+}
+
+// Returns the section as this trial leaves it at the end of the hour, or none if it's unbalanced.
+fn Section.run(self, trial: Trial) -> Outcome? {
+  sleeves = List.filled_by(@sleeves.size, i => {
+    if trial.sheds(@spans.start + i) { ice.bare } else { @sleeves[i] }
+  })
+
+  var shape = try @line.balance(sleeves, @weather)
+  shape.insulators[0].wire_force += @force_before
+  shape.insulators[sleeves.size].wire_force += @force_after
+  @line.outcome(trial, @line.measure(shape, sleeves), @spans.start, @points)
+}
+
+// Returns a copy of these spans and ground points, as they are now.
+fn Line.excerpt(self, spans: SpanRange, points: [Int]) -> Line {
+  proved require 0 <= spans.start < spans.end <= @spans.size
+  proved require every point in points { 0 <= point < @ground.size }
+
+  Line {
+    wire: @wire,
+    pylons: @pylons[spans.start..=spans.end],
+    ground: points.map(point => @ground[point]),
+    settings: @settings,
+    spans: @spans[spans.start..spans.end],
+    watch: Watch(points.size),
+  }
+}
+
+// Judges one balance of an excerpt. A span may break in it without having been marked.
+fn Line.outcome(self, trial: Trial, take loads: Loads, start: Int, points: [Int]) -> Outcome {
+  require loads.clearances.size == @ground.size
+
+  is_broken = @spans.any(span => span.is_broken)
+    or loads.spans.any(span => @wire.breaks_at(span.peak_tension))
+  readings = clearance.readings(@ground, loads.clearances, [])
+  verdict = judge(is_broken, loads.overloads_pylon(), readings, loads.lifts_insulator())
+  Outcome { trial, verdict, loads, start, points }
+}

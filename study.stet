@@ -1,0 +1,96 @@
+// What a shedding study tells the caller, and how that's gathered from its trials.
+
+import ./report { Loads, PylonLoad, Verdict }
+import ./trial { Trial, no_shedding }
+
+pub data Study {
+  // The first verdict, in their usual order, that any trial has, and a trial that has it.
+  verdict: Verdict,
+  trial: Trial,
+  // Each ground point's least clearance, each span's greatest peak tension, and each pylon's
+  // greatest loads, in the survey's order. They're empty if the study is unbalanced.
+  clearances: List<Worst> = [],
+  peak_tensions: List<Worst> = [],
+  pylons: List<WorstLoads> = [],
+}
+
+// The worst value in either balance of any trial, and a trial that gives it. That's the one that
+// sheds nothing, if it's as bad.
+pub data Worst { value: F64, trial: Trial }
+
+// The four loads are those of a pylon's Ratings, so `along` and `across` are never negative.
+pub data WorstLoads {
+  along: Worst,
+  across: Worst,
+  downward: Worst,
+  swing: Worst,
+  // Whether any trial overloads the pylon, and whether any lifts its insulator.
+  is_overloaded: Bool,
+  is_lifted: Bool,
+  // A trial that lifts it, if any does.
+  lifted_by: Trial,
+}
+
+// What one of a trial's balances shows of a part of the line. `start` is the index of that part's
+// first span and pylon, and `points` has the index of each of its ground points.
+pub data Outcome { trial: Trial, verdict: Verdict, loads: Loads, start: Int, points: List<Int> }
+
+pub fn unbalanced_by(trial: Trial) -> Study { Study { verdict: :unbalanced, trial } }
+
+// Returns a study that has included nothing yet, so that any outcome is worse.
+pub fn Study.new(span_count: Size, point_count: Size) -> Study {
+  unloaded = Worst { value: -F64.infinity(), trial: no_shedding }
+  pylon = WorstLoads {
+    along: unloaded,
+    across: unloaded,
+    downward: unloaded,
+    swing: unloaded,
+    is_overloaded: false,
+    is_lifted: false,
+    lifted_by: no_shedding,
+  }
+
+  Study {
+    verdict: :safe,
+    trial: no_shedding,
+    clearances: List.filled(point_count, Worst { value: F64.infinity(), trial: no_shedding }),
+    peak_tensions: List.filled(span_count, unloaded),
+    pylons: List.filled(span_count + 1, pylon),
+  }
+}
+
+// Keeps whatever is worse in this outcome. In a tie, the earlier trial stays named.
+pub fn Study.include(edit self, outcome: Outcome) {
+  proved require @has_place_for(outcome)
+
+  (trial, loads, start) = (outcome.trial, outcome.loads, outcome.start)
+  if Int(outcome.verdict) < Int(@verdict) { (@verdict, @trial) = (outcome.verdict, trial) }
+  for i, point in outcome.points { @clearances[point].lower(loads.clearances[i], trial) }
+  for i, span in loads.spans { @peak_tensions[start + i].raise(span.peak_tension, trial) }
+  for i, load in loads.pylons { @pylons[start + i].include(load, trial) }
+}
+
+pub spec fn Study.has_place_for(self, outcome: Outcome) -> Bool {
+  outcome.start >= 0
+    and outcome.start + outcome.loads.spans.size <= @peak_tensions.size
+    and outcome.start + outcome.loads.pylons.size <= @pylons.size
+    and outcome.points.size == outcome.loads.clearances.size
+    and every point in outcome.points { 0 <= point < @clearances.size }
+}
+
+fn WorstLoads.include(edit self, load: PylonLoad, trial: Trial) {
+  @along.raise(load.force.x.abs(), trial)
+  @across.raise(load.force.y.abs(), trial)
+  @downward.raise(-load.force.z, trial)
+  @swing.raise(load.swing, trial)
+  if load.is_overloaded { @is_overloaded = true }
+  if load.is_lifted and not @is_lifted { (@is_lifted, @lifted_by) = (true, trial) }
+}
+
+fn Worst.raise(edit self, value: F64, trial: Trial) {
+  if value > @value { self = Worst { value, trial } }
+}
+
+fn Worst.lower(edit self, value: F64, trial: Trial) {
+  if value < @value { self = Worst { value, trial } }
+}
