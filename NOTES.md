@@ -57,3 +57,6 @@ None.
 - An anchor's load is the sum from both of its sides, so in a trial it includes the next section's
   pull. Its swing is zero, so a rating for that never applies.
 - In a trial, a span that isn't told to shed still loses whatever ice the weather takes.
+- A worst value names the trial that sheds nothing if that's within 0.1 mm of clearance, 0.001° of
+  swing, or the force that stretches a span's wire by 2 µm. On README.md's line that's 0.23 N for a
+  span, and a pylon adds those on its two sides. The value itself is still the worst of any trial.

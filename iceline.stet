@@ -6,7 +6,7 @@ must only panic explicitly
 part shedding
 
 import ./clearance
-import ./physics/balance { Row, Shape }
+import ./physics/balance { Row, Shape, tolerance }
 import ./physics/catenary { Vector }
 import ./physics/ice { Sleeve, Weather }
 import ./physics/pylon { Pylon }

@@ -17,7 +17,16 @@ export fn Line.study(self, weather: [Weather]) -> Study fails Problem {
     if hour.section(spans).run_trials(edit study) is some(trial) { return unbalanced_by(trial) }
   }
 
+  study.settle_ties(hour.unshed, @tension_margins())
   study
+}
+
+// Returns how far each span's tension may differ between two balances of one load. Each may leave a
+// gap, which at worst comes all from the wire's elastic stretch.
+fn Line.tension_margins(self) -> List<F64> {
+  List.filled_by(@spans.size, i => {
+    2.0 * tolerance * @wire.stiffness / (@pylons[i + 1].position - @pylons[i].position)
+  })
 }
 
 // The next hour, with no span told to shed.

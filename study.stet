@@ -1,5 +1,6 @@
 // What a shedding study tells the caller, and how that's gathered from its trials.
 
+import ./physics/balance { tolerance }
 import ./report { Loads, PylonLoad, Verdict }
 import ./trial { Trial, no_shedding }
 
@@ -15,7 +16,7 @@ pub data Study {
 }
 
 // The worst value in either balance of any trial, and a trial that gives it. That's the one that
-// sheds nothing, if it's as bad.
+// sheds nothing, if it's as bad to within the solver's error.
 pub data Worst { value: F64, trial: Trial }
 
 // The four loads are those of a pylon's Ratings, so `along` and `across` are never negative.
@@ -78,6 +79,32 @@ pub spec fn Study.has_place_for(self, outcome: Outcome) -> Bool {
     and every point in outcome.points { 0 <= point < @clearances.size }
 }
 
+// Two balances of one load differ by less than this in a clearance, in meters, and in a swing, in
+// degrees. A gap in a wire moves its sag by about ten times as much.
+const clearance_margin = 100.0 * tolerance
+const swing_margin = 1000.0 * tolerance
+
+// Names the trial that sheds nothing wherever it's as bad to within the solver's error, and keeps
+// every value. `unshed` is the study of that trial alone, and `margins` has the error in each
+// span's tension.
+pub fn Study.settle_ties(edit self, unshed: Study, margins: [F64]) {
+  proved require @has_sizes(margins.size, unshed.clearances.size)
+  proved require unshed.has_sizes(margins.size, @clearances.size)
+
+  for i, edit least in @clearances { least.settle_tie(unshed.clearances[i], clearance_margin) }
+  for i, edit peak in @peak_tensions { peak.settle_tie(unshed.peak_tensions[i], margins[i]) }
+  for i, edit pylon in @pylons {
+    from_both_sides = margins[max(i - 1, 0)..min(i + 1, margins.size)].sum()
+    pylon.settle_ties(unshed.pylons[i], from_both_sides)
+  }
+}
+
+pub spec fn Study.has_sizes(self, span_count: Int, point_count: Int) -> Bool {
+  @clearances.size == point_count
+    and @peak_tensions.size == span_count
+    and @pylons.size == span_count + 1
+}
+
 fn WorstLoads.include(edit self, load: PylonLoad, trial: Trial) {
   @along.raise(load.force.x.abs(), trial)
   @across.raise(load.force.y.abs(), trial)
@@ -87,10 +114,21 @@ fn WorstLoads.include(edit self, load: PylonLoad, trial: Trial) {
   if load.is_lifted and not @is_lifted { (@is_lifted, @lifted_by) = (true, trial) }
 }
 
+fn WorstLoads.settle_ties(edit self, unshed: WorstLoads, force_margin: F64) {
+  @along.settle_tie(unshed.along, force_margin)
+  @across.settle_tie(unshed.across, force_margin)
+  @downward.settle_tie(unshed.downward, force_margin)
+  @swing.settle_tie(unshed.swing, swing_margin)
+}
+
 fn Worst.raise(edit self, value: F64, trial: Trial) {
   if value > @value { self = Worst { value, trial } }
 }
 
 fn Worst.lower(edit self, value: F64, trial: Trial) {
   if value < @value { self = Worst { value, trial } }
+}
+
+fn Worst.settle_tie(edit self, unshed: Worst, margin: F64) {
+  if (@value - unshed.value).abs() <= margin { @trial = no_shedding }
 }

@@ -32,7 +32,7 @@ fn any_wire(usual: Wire, edit rng: Rng) -> Wire {
 
 fn about_one(edit rng: Rng) -> F64 { 0.7 + 0.6 * rng.float() }
 
-fn hilly_site(edit rng: Rng, min_spans: Size = 1, max_spans: Size = 5) -> Site {
+pub fn hilly_site(edit rng: Rng, min_spans: Size = 1, max_spans: Size = 5) -> Site {
   var site = flat_site(rng.between(min_spans, max_spans)), position = -500.0, level = 100.0
   site.ground.clear()
   for i, edit pylon in site.pylons {
@@ -81,9 +81,9 @@ fn any_rating(usual: F64, edit rng: Rng) -> F64 {
   if rng.chance(0.3) { usual * about_one(edit rng) } else { 0.0 }
 }
 
-data Hour { weather: List<Weather>, shed: List<Int>, report: Report }
+pub data Hour { weather: List<Weather>, shed: List<Int>, report: Report }
 
-fn run_storm(edit line: Line, span_count: Size, edit rng: Rng, hours: Size = 12) -> List<Hour> {
+pub fn run_storm(edit line: Line, span_count: Size, edit rng: Rng, hours: Size = 12) -> List<Hour> {
   List.filled_by(hours, _ => {
     (temperature, wind) = (8.0 * rng.normal() - 3.0, 12.0 * rng.normal())
     weather = List.filled_by(span_count, _ => Weather {

@@ -121,3 +121,43 @@ test "a break in a study leaves no mark and no stretch on the line" {
   expect report.conditions.all(it => not it.is_broken and it.stretch.is_near(0.00221, 5e-6))
   expect report.clearances.all(it => it.is_near(6.47, 0.005))
 }
+
+test "a study is unbalanced if only a shedding is, and names that one" {
+  // Two corrections keep up with a drizzle on span 1, but not with its shedding.
+  var site = flat_site(2)
+  site.pylons[1] = Pylon { ..site.pylons[0], position: 300.0 }
+  for edit span in site.spans { span.strung_temperature = frost.temperature }
+  var line = Line(site.survey(), Settings { max_iterations: 2 })
+  for _ in 0..40 {
+    expect line.step([frost, Weather { ..frost, rain: 1.0 }]).verdict == :safe
+  }
+
+  study = line.study([frost])
+  expect study == Study { verdict: :unbalanced, trial: study.trial } and shed_by(study.trial) == [1]
+  expect line.step([frost], [1]).verdict == :unbalanced
+}
+
+test "a study is broken if the survey marked a span, or if only a shedding breaks one" {
+  var site = iced_site(2, 0.005)
+  site.spans[0].condition.is_broken = true
+  expect study_of(site).verdict == :broken and study_of(site).trial == no_shedding
+
+  // This wire tightens as it warms, and its ice holds it at 0 °C.
+  site = iced_site(1, 0.005)
+  (site.wire.expansion, site.wire.breaking_strength) = (-1e-4, 50e3)
+  site.spans[0].strung_temperature = 0.0
+  study = study_of(site, Weather { ..frost, temperature: 15.0 })
+  expect study.verdict == :broken and shed_by(study.trial) == [0]
+}
+
+// A distant shedding does nothing to a span, but its trial rebalances it to other last digits.
+test "a trial isn't named for being worse by no more than the solver's error" {
+  var site = iced_site(60, each(0.01, 0.015, 0.02, 0.03))
+  for i in 1..60 {
+    (site.pylons[i].height, site.pylons[i].insulator_length) = (20.3, 0.3)
+  }
+
+  study = study_of(site)
+  expect study.peak_tensions.all(it => it.trial == no_shedding)
+  expect study.pylons.all(it => it.downward.trial == no_shedding)
+}
