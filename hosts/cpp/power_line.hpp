@@ -23,9 +23,12 @@ using Ratings = iceline_Ratings;
 using Settings = iceline_Settings;
 using Span = iceline_Span;
 using SpanLoad = iceline_SpanLoad;
+using Trial = iceline_Trial;
 using Violation = iceline_Violation;
 using Weather = iceline_Weather;
 using Wire = iceline_Wire;
+using Worst = iceline_Worst;
+using WorstLoads = iceline_WorstLoads;
 
 struct Survey {
   Wire wire{};
@@ -64,9 +67,30 @@ struct Report {
   Loads under_lost_ice;
 };
 
+struct Study {
+  // The first verdict that any trial has, and a trial that has it.
+  Verdict verdict = Verdict::unbalanced;
+  Trial trial{};
+  // The worst of any trial, for each ground point, span and pylon. They're empty if the study is
+  // unbalanced.
+  std::vector<Worst> clearances;
+  std::vector<Worst> peak_tensions;
+  std::vector<WorstLoads> pylons;
+};
+
+// Returns the list that makes Line::step carry out a study's trial.
+inline std::vector<int64_t> spans_to_shed(const Trial &trial) {
+  std::vector<int64_t> shed;
+  for (int64_t span = trial.spans.start; span < trial.spans.end; span++) {
+    if (iceline_Trial_sheds(&trial, span)) shed.push_back(span);
+  }
+  return shed;
+}
+
 namespace detail {
 
 inline void drop(iceline_Report *report) { iceline_drop_Report(report); }
+inline void drop(iceline_Study *study) { iceline_drop_Study(study); }
 inline void drop(iceline_Text *text) { iceline_drop_Text(text); }
 inline void drop(iceline_ViolationList *list) { iceline_drop_ViolationList(list); }
 
@@ -135,6 +159,23 @@ class Line {
     };
   }
 
+  // Tries many patterns of shedding, each as the next step with this weather, and returns the worst
+  // that they do. Other patterns could be worse.
+  Study study(const std::vector<Weather> &weather) const {
+    auto result = iceline_Line_study(handle(), {weather.data(), weather.size()});
+    if (result.kind == iceline_StudyOrProblem_failed) throw Refused(result.failed);
+
+    detail::Owned<iceline_Study> owned(result.ok);
+    const iceline_Study &study = owned.value;
+    return {
+        .verdict = Verdict(study.verdict),
+        .trial = study.trial,
+        .clearances = detail::to_vector(study.clearances),
+        .peak_tensions = detail::to_vector(study.peak_tensions),
+        .pylons = detail::to_vector(study.pylons),
+    };
+  }
+
   // Ends the run, and returns the violations that were still under way at its last tick.
   std::vector<Violation> finish() {
     detail::Owned<iceline_ViolationList> violations(iceline_Line_finish({handle()}));
@@ -143,10 +184,11 @@ class Line {
   }
 
  private:
-  iceline_Line *handle() {
+  const iceline_Line *handle() const {
     if (!line_) throw std::logic_error("the line has been finished or moved");
     return &*line_;
   }
+  iceline_Line *handle() { return const_cast<iceline_Line *>(std::as_const(*this).handle()); }
 
   static iceline_Line make(const Survey &survey, const Settings &settings) {
     iceline_Survey borrowed = {

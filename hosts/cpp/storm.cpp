@@ -2,16 +2,18 @@
 #include <algorithm>
 #include <cmath>
 #include <cstdio>
+#include <string>
 
 #include "sample_line.hpp"
 
 using namespace iceline;
 
 static const int span_count = 5;
+static const int first_hour_of_thaw = 10;
 
 static std::vector<Weather> weather_at(int hour) {
   if (hour < 2) return {{.temperature = 1, .crosswind = 3, .rain = 0}};
-  if (hour < 10) return {{.temperature = -3, .crosswind = 9, .rain = 5}};
+  if (hour < first_hour_of_thaw) return {{.temperature = -3, .crosswind = 9, .rain = 5}};
   if (hour >= 15) return {{.temperature = 6, .crosswind = 4, .rain = 0}};
 
   std::vector<Weather> weather(span_count, {.temperature = -1, .crosswind = 4, .rain = 0});
@@ -53,15 +55,40 @@ static void print_hour(const Report &report) {
   std::puts("");
 }
 
+static std::string describe(const Trial &trial) {
+  std::string spans;
+  for (int64_t span : spans_to_shed(trial)) spans += (spans.empty() ? "" : ", ") + std::to_string(span);
+  return spans.empty() ? "no shedding" : "shedding " + spans;
+}
+
+static void print_warning(const Survey &survey, const Study &study) {
+  std::printf("      Worst shedding before the thaw: %s (%s)\n", name(study.verdict),
+              describe(study.trial).c_str());
+  if (study.verdict == Verdict::unbalanced) return;
+
+  auto least = std::ranges::min_element(study.clearances, {}, &Worst::value);
+  std::printf("        At %.0f m the wire could sink to %.2f m (%s)\n",
+              survey.ground[least - study.clearances.begin()].position, least->value,
+              describe(least->trial).c_str());
+  for (size_t i = 0; i < study.pylons.size(); i++) {
+    if (!study.pylons[i].is_overloaded) continue;
+    const Worst &along = study.pylons[i].along;
+    std::printf("        Pylon %zu, rated for %.0f N, could be pulled with %.0f N (%s)\n", i,
+                survey.pylons[i].ratings.along, along.value, describe(along.trial).c_str());
+  }
+}
+
 int main() {
   Survey survey = flat_line(span_count);
   survey.ground[1].height = 2.8;  // A road on an embankment.
+  for (int i = 1; i < span_count; i++) survey.pylons[i].ratings.along = 5000;
 
   Line line(survey);
   std::vector<Violation> violations;
   Report report;
   std::puts("hour  ice (mm) by span  uneven pull      swing   clearance");
   for (int hour = 0; hour < 20; hour++) {
+    if (hour == first_hour_of_thaw) print_warning(survey, line.study(weather_at(hour)));
     report = line.step(weather_at(hour));
     print_hour(report);
     violations.insert(violations.end(), report.violations.begin(), report.violations.end());

@@ -9,6 +9,12 @@ hour  ice (mm) by span  uneven pull      swing   clearance
    7   21 21 21 21 21          0 N    4.6 deg      9.08 m  safe
    8   24 24 24 24 24          0 N    4.4 deg      8.39 m  safe
    9   28 28 28 28 28          0 N    4.2 deg      7.71 m  TOO LOW
+      Worst shedding before the thaw: OVERLOADED (shedding 0, 1, 2)
+        At 450 m the wire could sink to 2.21 m (shedding 0, 2, 3, 4)
+        Pylon 1, rated for 5000 N, could be pulled with 5679 N (shedding 1, 2, 3, 4)
+        Pylon 2, rated for 5000 N, could be pulled with 5995 N (shedding 2, 3, 4)
+        Pylon 3, rated for 5000 N, could be pulled with 5995 N (shedding 0, 1, 2)
+        Pylon 4, rated for 5000 N, could be pulled with 5679 N (shedding 0, 1, 2, 3)
   10   28 28 26 28 28        258 N    1.2 deg      7.54 m  TOO LOW (7.63 m under lost ice)
   11   28 28 24 28 28        475 N    1.8 deg      7.45 m  TOO LOW (7.54 m under lost ice)
   12   28 28  0 28 28       1392 N    6.8 deg      6.83 m  TOO LOW (7.45 m under lost ice)

@@ -176,6 +176,33 @@ static void each_violation_is_reported_once() {
   EXPECT(rest[0].first_tick == 1 && rest[0].last_tick == 4);
 }
 
+static void a_study_names_a_shedding_that_a_step_can_carry_out() {
+  Survey survey = iced_line(7, 0.02);
+  survey.pylons[3].ratings.along = 3000;
+  Line line(survey);
+  Study study = std::as_const(line).study({frost});
+  EXPECT(study.verdict == Verdict::overloaded);
+  EXPECT(spans_to_shed(study.trial) == std::vector<int64_t>({3, 4, 5, 6}));
+  EXPECT(study.clearances.size() == 7 && study.peak_tensions.size() == 7 && study.pylons.size() == 8);
+  EXPECT(study.pylons[3].is_overloaded && std::abs(study.pylons[3].along.value - 3347) < 0.5);
+  EXPECT(std::abs(study.peak_tensions[0].value - 60.67e3) < 5);
+  EXPECT(spans_to_shed(study.peak_tensions[0].trial).empty());
+
+  Worst least = study.clearances[3];
+  EXPECT(spans_to_shed(least.trial) == std::vector<int64_t>({0, 1, 2, 4, 5, 6}));
+  Report report = line.step({frost}, spans_to_shed(least.trial));
+  EXPECT(report.tick == 0 && std::abs(report.clearances[3] - least.value) < 1e-4);
+}
+
+static void a_study_can_be_refused_or_unbalanced() {
+  Line line(iced_line(7, 0.02), {.shed_fraction = 0.2, .max_iterations = 1});
+  Weather code = {.temperature = -2, .crosswind = 999.9, .rain = 0};
+  EXPECT(refusal([&] { line.study({code}); }).starts_with("weather 0 "));
+  Study study = line.study({frost});
+  EXPECT(study.verdict == Verdict::unbalanced);
+  EXPECT(study.clearances.empty() && study.peak_tensions.empty() && study.pylons.empty());
+}
+
 static void a_line_can_be_moved_but_only_finished_once() {
   std::vector<Line> lines;
   for (int count = 1; count <= 5; count++) lines.emplace_back(flat_line(count));
@@ -210,6 +237,8 @@ int main() {
   a_break_carries_over_until_its_mark_is_cleared();
   a_thaw_carries_over_to_the_next_survey();
   each_violation_is_reported_once();
+  a_study_names_a_shedding_that_a_step_can_carry_out();
+  a_study_can_be_refused_or_unbalanced();
   a_line_can_be_moved_but_only_finished_once();
   lines_on_different_threads_agree();
   std::puts("The C++ tests passed.");
