@@ -20,3 +20,8 @@ diff hosts/cpp/storm.txt dist/storm.txt
 
 compile long_line
 dist/long_line 240
+
+compile long_study
+dist/long_study 10 2
+dist/long_study 1 2
+dist/long_study 1000

@@ -10,8 +10,6 @@ using namespace iceline;
 
 static const int span_count = 1000;
 
-static double hills(double position) { return 60 * std::sin(position / 900) + 8 * std::sin(position / 170); }
-
 static Weather weather_at(int hour, int span) {
   double phase = 2 * M_PI * hour / 240;
   return {.temperature = 3 + 9 * std::cos(phase) + 2 * std::sin(span * 0.7),
@@ -38,13 +36,7 @@ static double weight_of(const Survey &survey, const std::vector<Condition> &cond
 
 int main(int argc, char **argv) {
   int hours = argc > 1 ? std::atoi(argv[1]) : 240;
-  Survey survey = flat_line(span_count);
-  for (Pylon &pylon : survey.pylons) pylon.height += hills(pylon.position);
-  survey.ground.clear();
-  for (int meters = 0; meters < 300 * span_count; meters += 10) {
-    survey.ground.push_back({.position = double(meters), .height = hills(meters), .required_clearance = 8});
-  }
-
+  Survey survey = hilly_line(span_count);
   Line line(survey);
   std::vector<Weather> weather(span_count);
   size_t violations = 0;

@@ -1,6 +1,8 @@
 // A line for the demo and the tests.
 #pragma once
 
+#include <cmath>
+
 #include "power_line.hpp"
 
 // Close to "Drake", a common wire of aluminum around a steel core.
@@ -29,6 +31,19 @@ inline iceline::Survey flat_line(int span_count) {
   for (int i = 0; i < span_count; i++) {
     survey.spans.push_back({.strung_tension = 28e3, .strung_temperature = 15, .condition = {}});
     survey.ground.push_back({.position = 300.0 * i + 150, .height = 0, .required_clearance = 8});
+  }
+  return survey;
+}
+
+inline double hills(double position) { return 60 * std::sin(position / 900) + 8 * std::sin(position / 170); }
+
+// The same line over hills, with a ground point every 10 m.
+inline iceline::Survey hilly_line(int span_count) {
+  iceline::Survey survey = flat_line(span_count);
+  for (iceline::Pylon &pylon : survey.pylons) pylon.height += hills(pylon.position);
+  survey.ground.clear();
+  for (int meters = 0; meters < 300 * span_count; meters += 10) {
+    survey.ground.push_back({.position = double(meters), .height = hills(meters), .required_clearance = 8});
   }
   return survey;
 }
