@@ -9,11 +9,35 @@ part of iceline
 // Tries many patterns of shedding, each as the next step with this weather, and returns the worst
 // that they do. Other patterns could be worse. `weather` is as for a step. The line is unchanged.
 export fn Line.study(self, weather: [Weather]) -> Study fails Problem {
+  claim succeeds == (is_sensible_hour(weather, [], @spans.size) and @can_ice(weather))
+
+  // A study is unbalanced just if one of its balances fails, and then it gives no values.
+  claim if succeeds {
+    (result.verdict is :unbalanced) == (Line.balance returned none)
+  }
+
+  claim if succeeds {
+    if result.verdict is :unbalanced {
+      result.clearances.is_empty() and result.peak_tensions.is_empty() and result.pylons.is_empty()
+    } else {
+      result.has_sizes(@spans.size, @ground.size)
+    }
+  }
+
+  // Nothing that a trial shows is worse than the study says, in its verdict or in any value.
+  claim if succeeds and result.verdict is not :unbalanced {
+    every Line.outcome(_, _, _, _, _) returned outcome { result.covers(outcome) }
+  }
+
   check_hour(weather, [], @spans.size)
   weathered = @weathered_ice(weather)
   hour = @rehearse(weathered, @weather_by_span(weather)) else return unbalanced_by(no_shedding)
   var study = hour.unshed
   for spans in sections_of(@pylons) {
+    invariant study.has_sizes(@spans.size, @ground.size) and study.verdict is not :unbalanced
+    invariant not (Line.balance returned none)
+    invariant every Line.outcome(_, _, _, _, _) returned outcome { study.covers(outcome) }
+
     if hour.section(spans).run_trials(edit study) is some(trial) { return unbalanced_by(trial) }
   }
 
@@ -48,6 +72,15 @@ unique type Rehearsal {
 fn Line.rehearse(self, take sleeves: List<Sleeve>, take weather: List<Weather>) -> Rehearsal? {
   require sleeves.size == @spans.size, weather.size == @spans.size
 
+  claim (result is none) == (Line.balance returned none)
+  claim if result is some(hour) {
+    hour.line.spans.size == @spans.size
+      and hour.line.ground.size == @ground.size
+      and hour.unshed.has_sizes(@spans.size, @ground.size)
+      and hour.unshed.verdict is not :unbalanced
+      and every Line.outcome(_, _, _, _, _) returned outcome { hour.unshed.covers(outcome) }
+  }
+
   points = List.filled_by(@ground.size, i => i)
   var line = @excerpt(SpanRange { start: 0, end: @spans.size }, points)
   under_most_ice = try line.bear(heavier_ice(@ice(), sleeves), weather)
@@ -77,6 +110,8 @@ unique type Section {
 fn Rehearsal.section(self, spans: SpanRange) -> Section {
   proved require 0 <= spans.start < spans.end <= @line.spans.size
 
+  claim result.spans == spans and every point in result.points { 0 <= point < @line.ground.size }
+
   (start, end) = (spans.start, spans.end)
   (is_first, is_last) = (start == 0, end == @line.spans.size)
 
@@ -104,6 +139,11 @@ fn Section.run_trials(self, edit study: Study) -> Trial? {
   proved require @spans.end <= study.peak_tensions.size, @spans.end < study.pylons.size
   proved require every point in @points { 0 <= point < study.clearances.size }
 
+  claim (result is not none) == (Line.balance returned none)
+  claim study.covers_all_of(old study)
+  claim every Line.outcome(_, _, _, _, _) returned outcome { study.covers(outcome) }
+  claim if study.verdict is :unbalanced { (old study).verdict is :unbalanced }
+
   for trial in trials_in(@spans) {
     // Shedding only bare spans is exactly the step that sheds nothing, which the study has already.
     if not @drops_ice(trial) { continue }
@@ -120,6 +160,17 @@ fn Section.drops_ice(self, trial: Trial) -> Bool {
 
 // Returns the section as this trial leaves it at the end of the hour, or none if it's unbalanced.
 fn Section.run(self, trial: Trial) -> Outcome? {
+  claim (result is none) == (Line.balance returned none)
+  claim every Line.outcome(_, _, _, _, _) returned outcome { identical(result, outcome) }
+  claim if result is some(outcome) {
+    outcome.verdict is not :unbalanced
+      and outcome.start == @spans.start
+      and outcome.points == @points
+      and outcome.loads.spans.size == @line.spans.size
+      and outcome.loads.pylons.size == @line.pylons.size
+      and outcome.loads.clearances.size == @points.size
+  }
+
   sleeves = List.filled_by(@sleeves.size, i => {
     if trial.sheds(@spans.start + i) { ice.bare } else { @sleeves[i] }
   })
@@ -148,6 +199,12 @@ fn Line.excerpt(self, spans: SpanRange, points: [Int]) -> Line {
 // Judges one balance of an excerpt. A span may break in it without having been marked.
 fn Line.outcome(self, trial: Trial, take loads: Loads, start: Int, points: [Int]) -> Outcome {
   require loads.clearances.size == @ground.size
+
+  claim (result.verdict is :safe)
+    == ((every span in @spans { not span.is_broken })
+      and (every span in result.loads.spans { span.peak_tension < @wire.breaking_strength })
+      and (every pylon in result.loads.pylons { not pylon.is_overloaded and not pylon.is_lifted })
+      and every i, point in @ground { result.loads.clearances[i] >= point.required_clearance })
 
   is_broken = @spans.any(span => span.is_broken)
     or loads.spans.any(span => @wire.breaks_at(span.peak_tension))

@@ -17,7 +17,7 @@ pub data Study {
 
 // The worst value in either balance of any trial, and a trial that gives it. That's the one that
 // sheds nothing, if it's as bad to within the solver's error.
-pub data Worst { value: F64, trial: Trial }
+pub data Worst { value: F64, trial: Trial } where not value.is_nan()
 
 // The four loads are those of a pylon's Ratings, so `along` and `across` are never negative.
 pub data WorstLoads {
@@ -64,11 +64,57 @@ pub fn Study.new(span_count: Size, point_count: Size) -> Study {
 pub fn Study.include(edit self, outcome: Outcome) {
   proved require @has_place_for(outcome)
 
+  claim @covers(outcome) and @covers_all_of(old self)
+  claim @verdict == old @verdict or @verdict == outcome.verdict
+
   (trial, loads, start) = (outcome.trial, outcome.loads, outcome.start)
   if Int(outcome.verdict) < Int(@verdict) { (@verdict, @trial) = (outcome.verdict, trial) }
   for i, point in outcome.points { @clearances[point].lower(loads.clearances[i], trial) }
   for i, span in loads.spans { @peak_tensions[start + i].raise(span.peak_tension, trial) }
   for i, load in loads.pylons { @pylons[start + i].include(load, trial) }
+}
+
+// Whether nothing in this outcome is worse than the study says.
+pub spec fn Study.covers(self, outcome: Outcome) -> Bool {
+  opaque
+  (loads, start) = (outcome.loads, outcome.start)
+  @has_place_for(outcome)
+    and severity(@verdict) >= severity(outcome.verdict)
+    and (every i, point in outcome.points { not loads.clearances[i] < @clearances[point].value })
+    and (every i, span in loads.spans { not span.peak_tension > @peak_tensions[start + i].value })
+    and every i, load in loads.pylons { @pylons[start + i].covers(load) }
+}
+
+pub spec fn Study.covers_all_of(self, earlier: Study) -> Bool {
+  every outcome: Outcome {
+    if earlier.covers(outcome) { @covers(outcome) }
+  }
+}
+
+spec fn WorstLoads.covers(self, load: PylonLoad) -> Bool {
+  not load.force.x.abs() > @along.value
+    and not load.force.y.abs() > @across.value
+    and not -load.force.z > @downward.value
+    and not load.swing > @swing.value
+    and (@is_overloaded or not load.is_overloaded)
+    and (@is_lifted or not load.is_lifted)
+}
+
+spec fn severity(verdict: Verdict) -> Int {
+  match verdict {
+    :safe => 0
+    :lifted => 1
+    :too_low => 2
+    :overloaded => 3
+    :broken => 4
+    :unbalanced => 5
+  }
+}
+
+pub spec fn Study.has_sizes(self, span_count: Int, point_count: Int) -> Bool {
+  @clearances.size == point_count
+    and @peak_tensions.size == span_count
+    and @pylons.size == span_count + 1
 }
 
 pub spec fn Study.has_place_for(self, outcome: Outcome) -> Bool {
@@ -91,18 +137,14 @@ pub fn Study.settle_ties(edit self, unshed: Study, margins: [F64]) {
   proved require @has_sizes(margins.size, unshed.clearances.size)
   proved require unshed.has_sizes(margins.size, @clearances.size)
 
+  claim @covers_all_of(old self)
+
   for i, edit least in @clearances { least.settle_tie(unshed.clearances[i], clearance_margin) }
   for i, edit peak in @peak_tensions { peak.settle_tie(unshed.peak_tensions[i], margins[i]) }
   for i, edit pylon in @pylons {
     from_both_sides = margins[max(i - 1, 0)..min(i + 1, margins.size)].sum()
     pylon.settle_ties(unshed.pylons[i], from_both_sides)
   }
-}
-
-pub spec fn Study.has_sizes(self, span_count: Int, point_count: Int) -> Bool {
-  @clearances.size == point_count
-    and @peak_tensions.size == span_count
-    and @pylons.size == span_count + 1
 }
 
 fn WorstLoads.include(edit self, load: PylonLoad, trial: Trial) {

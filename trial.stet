@@ -17,8 +17,18 @@ fn SpanRange.has(self, span: Int) -> Bool { @start <= span < @end }
 
 // Returns the spans from each anchor to the next.
 pub fn sections_of(pylons: [Pylon]) -> List<SpanRange> {
+  claim every section in result { is_section(section, pylons) }
+  claim every end in 1..pylons.size {
+    if pylons[end].insulator_length == 0.0 {
+      any section in result { section.end == end }
+    }
+  }
+
   var sections = List<SpanRange>(), start = 0
   for end in 1..pylons.size {
+    invariant 0 <= start < end and (start == 0 or pylons[start].insulator_length == 0.0)
+    invariant every i in start + 1..end { pylons[i].insulator_length != 0.0 }
+
     if pylons[end].insulator_length == 0.0 {
       sections.push(SpanRange { start, end })
       start = end
@@ -26,6 +36,13 @@ pub fn sections_of(pylons: [Pylon]) -> List<SpanRange> {
   }
 
   sections
+}
+
+spec fn is_section(spans: SpanRange, pylons: [Pylon]) -> Bool {
+  0 <= spans.start < spans.end < pylons.size
+    and (spans.start == 0 or pylons[spans.start].insulator_length == 0.0)
+    and pylons[spans.end].insulator_length == 0.0
+    and every i in spans.start + 1..spans.end { pylons[i].insulator_length != 0.0 }
 }
 
 // Each group has two trials: it sheds, or the rest of its section does.
