@@ -29,11 +29,23 @@ export fn Line.study(self, weather: [Weather]) -> Study fails Problem {
     every Line.outcome(_, _, _, _, _) returned outcome { result.covers(outcome) }
   }
 
+  // No section is left out.
+  claim if succeeds and result.verdict is not :unbalanced {
+    every spans in sections_of(@pylons) {
+      any Section.run_trials(section, _) returned none { section.spans == spans }
+    }
+  }
+
   check_hour(weather, [], @spans.size)
   weathered = @weathered_ice(weather)
   hour = @rehearse(weathered, @weather_by_span(weather)) else return unbalanced_by(no_shedding)
   var study = hour.unshed
-  for spans in sections_of(@pylons) {
+  sections = sections_of(@pylons)
+  for done, spans in sections {
+    invariant every earlier in sections[..done] {
+      any Section.run_trials(section, _) returned none { section.spans == earlier }
+    }
+
     invariant study.has_sizes(@spans.size, @ground.size) and study.verdict is not :unbalanced
     invariant not (Line.balance returned none)
     invariant every Line.outcome(_, _, _, _, _) returned outcome { study.covers(outcome) }
@@ -144,7 +156,18 @@ fn Section.run_trials(self, edit study: Study) -> Trial? {
   claim every Line.outcome(_, _, _, _, _) returned outcome { study.covers(outcome) }
   claim if study.verdict is :unbalanced { (old study).verdict is :unbalanced }
 
-  for trial in trials_in(@spans) {
+  claim if result is none {
+    every trial in trials_in(@spans) {
+      @sheds_only_bare(trial) or any Section.run(_, tried) returned some(_) { tried == trial }
+    }
+  }
+
+  trials = trials_in(@spans)
+  for done, trial in trials {
+    invariant every earlier in trials[..done] {
+      @sheds_only_bare(earlier) or any Section.run(_, tried) returned some(_) { tried == earlier }
+    }
+
     // Shedding only bare spans is exactly the step that sheds nothing, which the study has already.
     if not @drops_ice(trial) { continue }
     outcome = @run(trial) else return trial
@@ -152,6 +175,12 @@ fn Section.run_trials(self, edit study: Study) -> Trial? {
   }
 
   none
+}
+
+spec fn Section.sheds_only_bare(self, trial: Trial) -> Bool {
+  every span in @spans.start..@spans.end {
+    if trial.sheds(span) { @sleeves[span - @spans.start].thickness == 0.0 }
+  }
 }
 
 fn Section.drops_ice(self, trial: Trial) -> Bool {

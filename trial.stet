@@ -47,14 +47,33 @@ spec fn is_section(spans: SpanRange, pylons: [Pylon]) -> Bool {
 
 // Each group has two trials: it sheds, or the rest of its section does.
 pub fn trials_in(section: SpanRange) -> List<Trial> {
+  claim every group: SpanRange {
+    if is_group(group, section) {
+      result.has(Trial { spans: group }) and result.has(Trial { spans: section, kept: group })
+    }
+  }
+
   groups = groups_in(section)
   groups.map(spans => Trial { spans }) + groups.map(kept => Trial { spans: section, kept })
 }
 
+spec fn is_group(group: SpanRange, section: SpanRange) -> Bool {
+  section.start <= group.start < group.end <= section.end
+    and (group.end - group.start <= 2 or group.start == section.start)
+}
+
 // Returns each span, each two neighbors, and each longer run that begins with the section's first.
 fn groups_in(section: SpanRange) -> List<SpanRange> {
+  claim every group: SpanRange {
+    if is_group(group, section) { result.has(group) }
+  }
+
   var groups = List<SpanRange>()
   for last in section.start..section.end {
+    invariant every group: SpanRange {
+      if is_group(group, section) and group.end <= last { groups.has(group) }
+    }
+
     end = last + 1
     groups.push(SpanRange { start: last, end })
     if last > section.start {
