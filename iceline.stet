@@ -539,6 +539,8 @@ fn Line.bear(edit self, sleeves: [Sleeve], weather: [Weather]) -> Loads? {
     }
   }
 
+  claim if result is some(loads) { marks_overloads(loads.pylons, @pylons) }
+
   shape = try @balance(sleeves, weather)
   for i, hanging in shape.spans { @spans[i].settle(@wire, hanging) }
   @measure(shape, sleeves)

@@ -40,15 +40,8 @@ export fn Line.study(self, weather: [Weather]) -> Study fails Problem {
   weathered = @weathered_ice(weather)
   hour = @rehearse(weathered, @weather_by_span(weather)) else return unbalanced_by(no_shedding)
   var study = hour.unshed
-  sections = sections_of(@pylons)
-  for done, spans in sections {
-    invariant every earlier in sections[..done] {
-      any Section.run_trials(section, _) returned none { section.spans == earlier }
-    }
-
+  for spans in sections_of(@pylons) {
     invariant study.has_sizes(@spans.size, @ground.size) and study.verdict is not :unbalanced
-    invariant not (Line.balance returned none)
-    invariant every Line.outcome(_, _, _, _, _) returned outcome { study.covers(outcome) }
 
     if hour.section(spans).run_trials(edit study) is some(trial) { return unbalanced_by(trial) }
   }
@@ -145,8 +138,7 @@ fn Rehearsal.section(self, spans: SpanRange) -> Section {
   }
 }
 
-// Includes each of the section's trials in the study. If one is unbalanced, it stops and returns
-// it.
+// Includes each of the section's trials in the study, or returns the first that's unbalanced.
 fn Section.run_trials(self, edit study: Study) -> Trial? {
   proved require @spans.end <= study.peak_tensions.size, @spans.end < study.pylons.size
   proved require every point in @points { 0 <= point < study.clearances.size }

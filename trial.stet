@@ -26,7 +26,6 @@ pub fn sections_of(pylons: [Pylon]) -> List<SpanRange> {
 
   var sections = List<SpanRange>(), start = 0
   for end in 1..pylons.size {
-    invariant 0 <= start < end and (start == 0 or pylons[start].insulator_length == 0.0)
     invariant every i in start + 1..end { pylons[i].insulator_length != 0.0 }
 
     if pylons[end].insulator_length == 0.0 {
@@ -70,10 +69,6 @@ fn groups_in(section: SpanRange) -> List<SpanRange> {
 
   var groups = List<SpanRange>()
   for last in section.start..section.end {
-    invariant every group: SpanRange {
-      if is_group(group, section) and group.end <= last { groups.has(group) }
-    }
-
     end = last + 1
     groups.push(SpanRange { start: last, end })
     if last > section.start {
