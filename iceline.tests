@@ -664,6 +664,10 @@ test "however wild the survey, what a step reports is finite, and can go in the 
   site.spans[1].strung_tension = each(28e3, 80e3)
   var line = Line(site.survey(), any_limit()) catch _ { return }
   for weather in [calm(5.0), Weather { temperature: -5.0, crosswind: 9.0, rain: 9.0 }, calm(30.0)] {
+    study = line.study([weather])
+    loads = study.pylons.flat_map(it => [it.along, it.across, it.downward, it.swing])
+    expect (study.clearances + study.peak_tensions + loads).all(worst => worst.value.is_finite())
+
     report = line.step([weather])
     lost = report.under_lost_ice
     expect (report.spans + lost.spans).all(it => it.pull > 0.0 and it.peak_tension.is_finite())

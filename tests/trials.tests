@@ -5,7 +5,7 @@ import random { Rng }
 import ../iceline { Line }
 import ../physics/ice { Weather }
 import ../report { Loads, Report, Verdict }
-import ../sites { Site }
+import ../sites { Site, iced_site }
 import ../study { Study, Worst }
 import ../survey { GroundPoint, Settings }
 import ../trial { Trial, no_shedding }
@@ -126,6 +126,16 @@ test "partway through a storm, a study gives the worst of its trials' own steps"
     expect_summary(line.study(hour.weather), site, steps)
     _ = line.step(hour.weather, hour.shed)
   }
+}
+
+test "a study finds the one trial that isn't safe, though it's a pair in the middle" {
+  var site = iced_site(6, 0.02)
+  site.ground.clear()
+  site.pylons[3].height = 8.0
+  frost = [Weather { temperature: -2.0, crosswind: 0.0, rain: 0.0 }]
+  steps = take_every_step(site, [], frost)
+  expect steps.filter(step => step.verdict != :safe).map(step => step.shed) == [[2, 3]]
+  expect_summary(Line(site.survey()).study(frost), site, steps)
 }
 
 test "a storm's reports are exactly the same if every hour is studied" (seed: Int) {
