@@ -3,7 +3,7 @@
 A library for C++ that loads a row of hanging spans with ice and wind, an hour at a time. You give
 it pylons, a wire, ground heights and weather. It builds, melts and sheds the ice, rebalances the
 spans and their hinged insulators, and returns pylon loads, ground clearances and permanent stretch.
-It keeps no files.
+It can also look for the worst shedding before it happens. It keeps no files.
 
 ## Build it and run the demo
 
@@ -11,12 +11,15 @@ It keeps no files.
     c++ -std=c++20 -O2 -Iout hosts/cpp/storm.cpp out/libiceline.a -pthread -o out/storm
     out/storm
 
-The demo ices five spans, and then thaws the middle one. When that sheds, its neighbors pull the
-wire toward themselves, and sink. This is part of what it prints:
+The demo ices five spans, warns of their worst shedding, and then thaws the middle one. When that
+sheds, its neighbors pull the wire toward themselves, and sink. This is part of what it prints:
 
     hour  ice (mm) by span  uneven pull      swing   clearance
        8   24 24 24 24 24          0 N    4.4 deg      8.39 m  safe
        9   28 28 28 28 28          0 N    4.2 deg      7.71 m  TOO LOW
+          Worst shedding before the thaw: OVERLOADED (shedding 0, 1, 2)
+            At 450 m the wire could sink to 2.21 m (shedding 0, 2, 3, 4)
+            Pylon 3, rated for 5000 N, could be pulled with 5995 N (shedding 0, 1, 2)
       12   28 28  0 28 28       1392 N    6.8 deg      6.83 m  TOO LOW (7.45 m under lost ice)
       17    0  0  0  0  0          0 N    0.9 deg     10.08 m  TOO LOW (7.26 m under lost ice)
       18    0  0  0  0  0          0 N    0.9 deg     10.08 m  safe
@@ -109,6 +112,41 @@ temperature from -90 to 60 °C, a crosswind from -90 to 90 m/s, and rain from 0 
 are allowed. **A code for missing data that's inside these limits is still taken as real,** such as
 rain of 99.9, so take those out first.
 
+## Study the worst shedding
+
+A study tries many patterns of shedding, and changes nothing. Each trial is what the next step would
+report, in both of its balances, with your weather and one list of spans to shed. The weather is
+accepted or refused as a step's is. This could go before the step above:
+
+```cpp
+iceline::Study study = line.study({{.temperature = -2, .crosswind = 5, .rain = 0}});
+if (study.verdict == iceline::Verdict::unbalanced) return 1;  // There are no worst values to read.
+iceline::Worst least = study.clearances[1];
+std::printf("Point 1 could clear only %.2f m, if these spans shed:", least.value);
+for (int64_t span : iceline::spans_to_shed(least.trial)) std::printf(" %d", int(span));
+std::printf("\nPylon 1 could be pulled with %.0f N\n", study.pylons[1].along.value);
+```
+
+A section is the spans from one anchor to the next. Its groups are each span, each two neighbors,
+and each run that begins with its first span. Each group has two trials: it sheds, or the rest of
+its section does. Other sections aren't told to shed, and one more trial sheds nothing. **Other
+patterns aren't tried, and could be worse,** so a `safe` study doesn't make every shedding safe.
+
+| Field | Meaning |
+|-|-|
+| `verdict`, `trial` | The first verdict in the table above that any trial has, and a trial that has it. |
+| `clearances` | Each ground point's least clearance. |
+| `peak_tensions` | Each span's greatest peak tension. |
+| `pylons` | Each pylon's greatest `along`, `across`, `downward` and `swing`. `is_overloaded` and `is_lifted` say whether any trial does that to it, and `lifted_by` names one that lifts it. |
+
+Each worst value has a `value` and a `trial`, which `spans_to_shed` turns into the list for `step`.
+The trial that sheds nothing is named if it's as bad. If any trial is unbalanced, so is the study:
+it names that trial, and its lists are empty. Like a resumed line, a trial matches its step only to
+the solver's tolerance, and ties are judged to that tolerance.
+
+With 1,000 iced spans and 30,000 ground points, a study takes about 0.1 seconds if there's an anchor
+every ten spans. With no inner anchors it takes about 10 seconds, and under 15 MB.
+
 ## The model
 
 - **Spans** are exact catenaries in three dimensions. A wire lengthens with heat and with its mean
@@ -133,9 +171,19 @@ A year of hours on 1,000 spans with 30,000 ground points takes about 10 seconds 
   measured from that point's own position and height, to the span whose clamps the point is between,
   less that span's radius with that balance's ice. The height of the curve there is only tested.
 - **Its verdict** follows the table's order, so it's `safe` exactly when no span is marked broken,
-  and in both balances each clearance is enough and no insulator is reported lifted. No step is safe
-  if any balance that it made had a point too low, or wires bearing down on a hinged insulator with
-  1 N or less. That no other insulator is reported lifted is only tested.
+  and in both balances each clearance is enough and no pylon is reported overloaded or lifted. No
+  step is safe if any balance that it made had a point too low, a pylon above a rating, or wires
+  bearing down on a hinged insulator with 1 N or less. That no other insulator is reported lifted is
+  only tested.
+- **A pylon is marked overloaded,** in either balance, exactly when one of its rated loads, as
+  reported, isn't within that rating.
+- **A study** accepts just the weather that a step does, and can only read the line. It's
+  `unbalanced` exactly when one of its balances fails, and then has no worst values. Otherwise it
+  has run both trials of every group in every section, except those that would shed only bare spans.
+  None that it ran has a worse verdict, clearance, tension or load than the study gives, or an
+  overload or a lift that it doesn't mark. But a trial rebalances only its own section. **That this
+  matches the trial's real step is only tested,** by taking every such step on random lines of up to
+  ten spans. So are the trial that sheds nothing, and that a named trial gives its value.
 - **A span is marked broken** exactly when the survey marked it, or its tension has reached the
   breaking strength in some balance. The mark stays, and no safe step reports such a tension.
 - **Each continuous run** of ticks in which a point is too low in either balance is reported exactly
