@@ -16,12 +16,14 @@ None.
 8. Ice loads the wire in the weather of the hour in which it's lost, unless that step is unbalanced.
 9. No step is safe if a point was too low, an insulator lifted, or a pylon was above a rating, in
    either of its balances.
-10. A line that's strung from a report's conditions goes on with the same ice, stretch, breaks and
-    loads as the line that made the report, to the solver's tolerance.
+10. A line that's strung from a report's conditions goes on with the same ice, stretch, breaks, cuts
+    and loads as the line that made the report, to the solver's tolerance.
 11. A study changes nothing: every later report and violation is exactly what it would have been
     without it.
 12. A study is safe only if every trial balanced and was safe, and no trial is worse than the worst
     values that it gives.
+13. After a cut, every balance of every step and study has the shorter wire.
+14. A refused cut changes nothing.
 
 ## Other rules
 - A tick is one accepted step, counted from 0.
@@ -50,6 +52,10 @@ None.
   strung above its elastic limit starts with the stretch that this caused.
 - After a wire breaks, the numbers go on as if it had held. Only the spans that broke are marked,
   and a mark stays for the run.
+- A span's cuts may pass their limit by a billionth of it, which is 3 nm for a 300 m span. Otherwise
+  rounding would refuse some that come to exactly 1%, such as thirty of 0.1 m.
+- A cut leaves a span's stretch, which is a fraction, as it was. A broken span may be cut, and stays
+  marked.
 - A resumed line may differ from the old one in whether it balances within few iterations. So may a
   trial from its step, which it also matches only to the solver's tolerance.
 - A downward rating doesn't limit an upward force. The greatest downward force is negative for a
