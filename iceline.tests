@@ -161,6 +161,15 @@ test "an unbalanced step keeps a surveyed mark, though that isn't its verdict" {
   expect line.step([calm(15.0)]).verdict == :broken
 }
 
+test "a cut on record raises the wire, and is in the next record" {
+  var site = flat_site(1)
+  site.spans[0].condition.cut = 0.1
+  var line = Line(site.survey())
+  report = line.step([calm(15.0)])
+  expect report.clearances[0].is_near(14.23, 0.005)
+  expect report.conditions == [Condition { cut: 0.1 }]
+}
+
 const thaw = Weather { temperature: 2.0, crosswind: 3.0, rain: 0.0 }
 
 test "a thaw drops the ice in the same hour, even if a new line is strung for each" {
@@ -632,10 +641,10 @@ test "weather at its limits is accepted and balances, hour after hour" {
   }
 }
 
-// Returns a survey of two spans in which one number, chosen from all 18 kinds, has this value.
+// Returns a survey of two spans in which one number, chosen from all 19 kinds, has this value.
 fn site_with(value: F64) -> Site {
   var site = flat_site(2)
-  match each(0..18) {
+  match each(0..19) {
     0 => site.wire.diameter = value
     1 => site.wire.mass = value
     2 => site.wire.stiffness = value
@@ -652,7 +661,8 @@ fn site_with(value: F64) -> Site {
     13 => site.spans[0].condition.ice = value
     14 => site.spans[0].condition.stretch = value
     15 => site.spans[0].condition = Condition { ice: 0.01, thickest_ice: value }
-    16 => site.ground[0].height = value
+    16 => site.spans[0].condition.cut = value
+    17 => site.ground[0].height = value
     else => site.ground[0].required_clearance = value
   }
 

@@ -15,7 +15,7 @@ pub spec fn is_sensible_survey(survey: Survey) -> Bool {
     and (every i in 1..=last { pylons[i - 1].position < pylons[i].position })
     and pylons[0].insulator_length == 0.0
     and pylons[last].insulator_length == 0.0
-    and (every span in survey.spans { is_sensible_span(span) })
+    and (every i, span in survey.spans { is_sensible_span(span, pylons[i], pylons[i + 1]) })
     and every point in survey.ground { is_sensible_point(point, pylons[0], pylons[last]) }
 }
 
@@ -50,12 +50,18 @@ spec fn is_sensible_pylon(pylon: Pylon) -> Bool {
     and is_at_least(pylon.ratings.swing, 0.0)
 }
 
-spec fn is_sensible_span(span: Span) -> Bool {
+spec fn is_sensible_span(span: Span, near: Pylon, far: Pylon) -> Bool {
   is_above(span.strung_tension, 0.0)
     and is_above(span.strung_temperature, -273.15)
     and is_at_least(span.condition.ice, 0.0)
     and is_at_least(span.condition.stretch, 0.0)
     and is_at_least(span.condition.thickest_ice, 0.0)
+    and is_sensible_total_cut(span.condition.cut, near, far)
+}
+
+// The limit is 1%, with the margin for rounding that NOTES.md gives.
+spec fn is_sensible_total_cut(total: F64, near: Pylon, far: Pylon) -> Bool {
+  is_at_least(total, 0.0) and total <= (far.position - near.position) * 0.01000000001
 }
 
 spec fn is_sensible_point(point: GroundPoint, first: Pylon, last: Pylon) -> Bool {

@@ -9,9 +9,12 @@ import ./physics/wire { Wire, gravity }
 import ./survey { Condition, Span }
 
 pub type SpanState {
-  // Weight and wind act on the length as strung, and tension on the length at rest.
+  // Weight and wind act on the length as strung, and tension on the length at rest. Both are from
+  // before any cut.
   strung_length: F64,
   rest_length: F64,
+  // How much of the length as strung has been cut out.
+  pub cut: F64,
   pub readonly stretch: F64,
   pub readonly is_broken: Bool,
   pub ice: Sleeve,
@@ -20,8 +23,8 @@ pub type SpanState {
 }
   claim @stretch >= 0.0
 
-// Cuts the wire to the length that gives it the span's tension when both insulators are plumb.
-// Returns none if it would break, or stretch without end.
+// Gives the new wire the length at which it has the span's tension when both insulators are plumb.
+// Returns none if it would break, or stretch without end. Any cut on record came after that.
 pub fn SpanState.strung(wire: Wire, span: Span, near: Pylon, far: Pylon) -> SpanState? {
   require span.condition.stretch >= 0.0, span.condition.ice.is_finite(), span.condition.ice >= 0.0
   require span.condition.thickest_ice.is_finite()
@@ -45,6 +48,7 @@ pub fn SpanState.strung(wire: Wire, span: Span, near: Pylon, far: Pylon) -> Span
   SpanState {
     strung_length,
     rest_length: strung_length / growth,
+    cut: span.condition.cut,
     stretch,
     is_broken: span.condition.is_broken,
     ice: Sleeve(span.condition.ice, span.condition.thickest_ice),
@@ -58,6 +62,7 @@ pub fn SpanState.condition(self) -> Condition {
     stretch: @stretch,
     is_broken: @is_broken,
     thickest_ice: @ice.thickest,
+    cut: @cut,
   }
 }
 
@@ -73,7 +78,7 @@ pub proof fn resumes(wire: Wire, span: Span, near: Pylon, far: Pylon, now: SpanS
     and identical(next, SpanState { ..now, ice: next.ice, pull: next.pull })
 }
 
-// Whether this is the same length of wire, with at least as much stretch.
+// Whether this wire was strung to the same length, and has at least as much stretch, and any cut.
 spec fn SpanState.may_follow(self, first: SpanState) -> Bool {
   identical(@strung_length, first.strung_length)
     and identical(@rest_length, first.rest_length)
@@ -83,10 +88,10 @@ spec fn SpanState.may_follow(self, first: SpanState) -> Bool {
 
 pub fn SpanState.loaded(self, wire: Wire, sleeve: Sleeve, weather: Weather) -> LoadedSpan {
   LoadedSpan {
-    rest_length: @rest_length,
+    rest_length: @rest_length * (1.0 - @cut / @strung_length),
     stretch: @stretch,
     temperature: sleeve.wire_temperature(weather),
-    load: sleeve.load(weather, wire) * @strung_length,
+    load: sleeve.load(weather, wire) * (@strung_length - @cut),
   }
 }
 

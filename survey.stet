@@ -28,6 +28,9 @@ pub data Condition {
   // The thickest that the ice has been since the span was last bare, in meters. In a survey, a
   // value below `ice` counts as `ice`, and on a bare span it counts as zero.
   thickest_ice: F64 = 0.0,
+  // The total that has been cut out of the wire since it was strung, in meters as strung. It's at
+  // most 1% of the distance along the line between the span's pylons.
+  cut: F64 = 0.0,
 }
 
 // A place under the line. All three are in meters, and the points may come in any order.
@@ -71,7 +74,8 @@ export fn Problem.message(self) -> Text {
       "pylon {@index} has a number that isn't finite, or a negative length, mass or rating"
     :pylon_out_of_order => "pylon {@index} isn't past the one before it"
     :end_not_anchored => "pylon {@index} ends the line, so its insulator_length must be 0"
-    :bad_span => "span {@index} has an impossible tension, temperature, ice or stretch"
+    :bad_span => "span {@index} has an impossible tension, temperature, ice, stretch or cut "
+      + "(cuts must be 0 or more, and total at most 1% of the distance between its pylons)"
     :cannot_be_strung => "span {@index} can't hang at its strung tension without breaking"
     :bad_ground_point =>
       "ground point {@index} has a number that isn't finite, or a negative clearance"
@@ -104,7 +108,12 @@ pub fn Survey.check(self) fails Problem {
     if @pylons[index].insulator_length != 0.0 { fail Problem { fault: :end_not_anchored, index } }
   }
 
-  check_each(@spans, :bad_span, is_possible_span)
+  for index, span in @spans {
+    if not is_possible_span(span, @pylons[index], @pylons[index + 1]) {
+      fail Problem { fault: :bad_span, index }
+    }
+  }
+
   check_each(@ground, :bad_ground_point, is_possible_point)
   (first, last) = (@pylons[0].position, @pylons[@spans.size].position)
   check_each(@ground, :ground_off_line, point => first <= point.position <= last)
@@ -149,12 +158,20 @@ fn is_possible_pylon(pylon: Pylon) -> Bool {
     and [ratings.along, ratings.across, ratings.downward, ratings.swing].all(is_amount)
 }
 
-fn is_possible_span(span: Span) -> Bool {
+fn is_possible_span(span: Span, near: Pylon, far: Pylon) -> Bool {
   is_positive(span.strung_tension)
     and is_temperature(span.strung_temperature)
     and is_amount(span.condition.ice)
     and is_amount(span.condition.stretch)
     and is_amount(span.condition.thickest_ice)
+    and is_possible_total_cut(span.condition.cut, near, far)
+}
+
+// 1%, and a billionth of that, so that rounding doesn't refuse cuts that come to exactly 1%.
+const max_cut_share = 0.01000000001
+
+fn is_possible_total_cut(total: F64, near: Pylon, far: Pylon) -> Bool {
+  is_amount(total) and total <= (far.position - near.position) * max_cut_share
 }
 
 fn is_possible_point(point: GroundPoint) -> Bool {

@@ -74,6 +74,17 @@ test "the thickest ice has to be finite and not negative, even where it wouldn't
   expect problem_after((edit site) => site.spans[1].condition = condition) == (:bad_span, 1)
 }
 
+test "a cut on record is from zero to 1% of the distance along the line between its own pylons" {
+  (good, bad) = (each(0.0, 3.0), each(-1e-9, 3.000001, each(not_finite)))
+  expect problem_after((edit site) => site.spans[1].condition.cut = good) is none
+  expect problem_after((edit site) => site.spans[1].condition.cut = bad) == (:bad_span, 1)
+
+  var uneven = flat_site(2)
+  (uneven.pylons[1].position, uneven.pylons[1].height) = (400.0, 123.0)
+  for edit span in uneven.spans { span.condition.cut = 2.01 }
+  expect uneven.survey().check() fails Problem { fault: :bad_span, index: 1 }
+}
+
 test "the pylons have to make a row between two anchors" {
   end = each(0, 3)
   expect flat_site(0).survey().check() fails Problem { fault: :span_count, .. }

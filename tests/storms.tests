@@ -57,6 +57,7 @@ pub fn hilly_site(edit rng: Rng, min_spans: Size = 1, max_spans: Size = 5) -> Si
     span.condition.stretch = max(0.0005 * rng.normal(), 0.0)
     span.condition.is_broken = rng.chance(0.02)
     span.condition.thickest_ice = max(0.02 * rng.normal(), 0.0)
+    if rng.chance(0.2) { span.condition.cut = 0.1 * rng.float() }
   }
 
   site.wire = any_wire(site.wire, edit rng)
@@ -120,8 +121,8 @@ fn as_strung(site: Site, i: Int) -> (F64, F64) {
   (length, mean_length(link_forces(force, vec3(0.0, 0.0, -weight * length))))
 }
 
-// The loads that a report gives for this ice and weather on each span.
-data Balance { ice: List<F64>, weather: List<Weather>, loads: Loads }
+// The loads that a report gives for this ice, weather and total cut on each span.
+data Balance { ice: List<F64>, weather: List<Weather>, cuts: List<F64>, loads: Loads }
 
 // Walks from the first pylon to the last with only the reported forces, and expects to pass through
 // each reported clamp, sag and clearance, and to have no force left at the end.
@@ -155,7 +156,8 @@ fn expect_balance(site: Site, balance: Balance, edit stretches: List<F64>) {
     if i == site.spans.size { break }
 
     (weather, ice) = (balance.weather[i], balance.ice[i])
-    (strung_length, strung_tension) = as_strung(site, i)
+    (uncut_length, strung_tension) = as_strung(site, i)
+    strung_length = uncut_length - balance.cuts[i]
     radius = wire.diameter / 2.0 + ice
     mass = wire.mass + 900.0 * pi * (radius.powi(2) - wire.diameter.powi(2) / 4.0)
     air = 1.293 * 273.15 / (273.15 + weather.temperature)
@@ -213,18 +215,20 @@ fn balances_in(site: Site, hour: Hour, before: [Condition]) -> List<Balance> {
   (weather, report) = (hour.weather, hour.report)
   ice = report.conditions.map(condition => condition.ice)
   loads = loads_at_end(report)
+  cuts = before.map(condition => condition.cut)
+  expect report.conditions.map(condition => condition.cut) == cuts
   heaviest = List.filled_by(ice.size, i => {
     max(before[i].ice, weathered(site, before[i].ice, weather[i]))
   })
 
   if every i in 0..ice.size { ice[i].is_near(heaviest[i], 1e-15) } {
     expect report.under_lost_ice == Loads {}
-    return [Balance { ice, weather, loads }]
+    return [Balance { ice, weather, cuts, loads }]
   }
 
   [
-    Balance { ice: heaviest, weather, loads: report.under_lost_ice },
-    Balance { ice, weather, loads },
+    Balance { ice: heaviest, weather, cuts, loads: report.under_lost_ice },
+    Balance { ice, weather, cuts, loads },
   ]
 }
 
