@@ -15,7 +15,9 @@ import ./report { Loads, PylonLoad, Report, judge, pylon_load, pylon_loads, span
 import ./sensible { is_sensible_hour, is_sensible_settings, is_sensible_survey }
 import ./span_state { SpanState }
 import ./study { Outcome, Study, unbalanced_by }
-import ./survey { Condition, GroundPoint, Problem, Settings, Survey, check_hour }
+import ./survey {
+  Condition, GroundPoint, Problem, Settings, Survey, check_hour, check_span_exists, is_possible_cut,
+}
 import ./trial { SpanRange, Trial, no_shedding, sections_of, trials_in }
 import ./violations { Reading, Violation, Watch }
 
@@ -239,6 +241,18 @@ export fn Line.step(edit self, weather: [Weather], shed: [Int] = []) -> Report f
 
   at_end = @bear(@ice(), by_span) else return @report_unbalanced()
   @report_balanced(at_end, under_lost_ice)
+}
+
+// Cuts `length` meters, measured as the wire was strung, out of one span. Its cuts may total 1% of
+// the distance along the line between its pylons. This takes no tick, and the next step or study
+// balances the shorter wire. A call that fails changes nothing.
+export fn Line.cut(edit self, span: Int, length: F64) fails Problem {
+  check_span_exists(span, @spans.size)
+  if not is_possible_cut(length, @spans[span].cut, @pylons[span], @pylons[span + 1]) {
+    fail Problem { fault: :bad_span, index: span }
+  }
+
+  @spans[span].cut += length
 }
 
 // Ends the run, and returns the violations that were still under way at its last tick.

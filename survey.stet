@@ -83,7 +83,7 @@ export fn Problem.message(self) -> Text {
     :weather_count => "give one weather for the whole line, or one for each span"
     :bad_weather => "weather {@index} must have a temperature from -90 to 60 °C, "
       + "a crosswind from -90 to 90 m/s, and rain from 0 to 400 mm"
-    :no_such_span => "there's no span {@index} to shed"
+    :no_such_span => "there's no span {@index} to shed or cut"
   }
 }
 
@@ -132,9 +132,16 @@ pub fn check_hour(weather: [Weather], shed: [Int], span_count: Int) fails Proble
 
   if weather.size != 1 and weather.size != span_count { fail Problem { fault: :weather_count } }
   check_each(weather, :bad_weather, is_possible_weather)
-  for index in shed {
-    if not 0 <= index < span_count { fail Problem { fault: :no_such_span, index } }
-  }
+  for index in shed { check_span_exists(index, span_count) }
+}
+
+pub fn check_span_exists(index: Int, span_count: Int) fails Problem {
+  if not 0 <= index < span_count { fail Problem { fault: :no_such_span, index } }
+}
+
+// Whether `length` may be cut from the span between these pylons, on top of its earlier cuts.
+pub fn is_possible_cut(length: F64, earlier: F64, near: Pylon, far: Pylon) -> Bool {
+  is_amount(length) and is_possible_total_cut(earlier + length, near, far)
 }
 
 fn check_each<T>(items: [T], fault: Fault, is_good: fn(T) -> Bool) fails Problem {

@@ -143,4 +143,4 @@ test "each fault has its own message, which names the item if it's in a list" {
   expect Fault.all.count(other => Problem { fault: other, index: 7 }.message() == message) == 1
 }
 
-expect Problem { fault: :no_such_span, index: 7 }.message() == "there's no span 7 to shed"
+expect Problem { fault: :no_such_span, index: 7 }.message() == "there's no span 7 to shed or cut"

@@ -87,7 +87,7 @@ static void bad_input_is_refused_with_a_reason() {
          "weather 0 must have a temperature from -90 to 60 °C, a crosswind from -90 to 90 m/s, "
          "and rain from 0 to 400 mm");
   EXPECT(refusal([&] { line.step({}); }).starts_with("give one weather"));
-  EXPECT(refusal([&] { line.step({mild}, {-1}); }) == "there's no span -1 to shed");
+  EXPECT(refusal([&] { line.step({mild}, {-1}); }) == "there's no span -1 to shed or cut");
   EXPECT(line.step({mild}).tick == 0);
 }
 
