@@ -82,9 +82,36 @@ fn any_rating(usual: F64, edit rng: Rng) -> F64 {
   if rng.chance(0.3) { usual * about_one(edit rng) } else { 0.0 }
 }
 
-pub data Hour { weather: List<Weather>, shed: List<Int>, report: Report }
+pub data Cut { span: Int, length: F64 }
 
-pub fn run_storm(edit line: Line, span_count: Size, edit rng: Rng, hours: Size = 12) -> List<Hour> {
+// The cuts are made just before the step.
+pub data Hour { cuts: List<Cut>, weather: List<Weather>, shed: List<Int>, report: Report }
+
+pub fn make_cuts(edit line: Line, cuts: [Cut]) {
+  for cut in cuts { line.cut(cut.span, cut.length) }
+}
+
+// Most cuts are a few centimeters, but some take nearly all that their span has left to give.
+fn any_cuts(edit allowed: List<F64>, edit rng: Rng) -> List<Cut> {
+  var cuts = List<Cut>()
+  for span, edit left in allowed {
+    while rng.chance(0.05) {
+      length = left * rng.float().powi(5)
+      left -= length
+      cuts.push(Cut { span, length })
+    }
+  }
+
+  cuts
+}
+
+pub fn run_storm(edit line: Line, site: Site, edit rng: Rng, hours: Size = 12) -> List<Hour> {
+  // Half of the storms have no cuts, which would otherwise keep most long lines tight.
+  (span_count, has_cuts) = (site.spans.size, rng.chance(0.5))
+  var allowed = List.filled_by(span_count, i => {
+    (site.pylons[i + 1].position - site.pylons[i].position) / 100.0 - site.spans[i].condition.cut
+  })
+
   List.filled_by(hours, _ => {
     (temperature, wind) = (8.0 * rng.normal() - 3.0, 12.0 * rng.normal())
     weather = List.filled_by(span_count, _ => Weather {
@@ -94,8 +121,10 @@ pub fn run_storm(edit line: Line, span_count: Size, edit rng: Rng, hours: Size =
     })
 
     shed = List.filled_by(span_count, i => i).filter(_ => rng.chance(0.1))
+    cuts = if has_cuts { any_cuts(edit allowed, edit rng) } else { List<Cut>() }
+    make_cuts(edit line, cuts)
     report = line.step(weather, shed)
-    Hour { weather, shed, report }
+    Hour { cuts, weather, shed, report }
   })
 }
 
@@ -215,7 +244,8 @@ fn balances_in(site: Site, hour: Hour, before: [Condition]) -> List<Balance> {
   (weather, report) = (hour.weather, hour.report)
   ice = report.conditions.map(condition => condition.ice)
   loads = loads_at_end(report)
-  cuts = before.map(condition => condition.cut)
+  var cuts = before.map(condition => condition.cut)
+  for cut in hour.cuts { cuts[cut.span] += cut.length }
   expect report.conditions.map(condition => condition.cut) == cuts
   heaviest = List.filled_by(ice.size, i => {
     max(before[i].ice, weathered(site, before[i].ice, weather[i]))
@@ -235,7 +265,7 @@ fn balances_in(site: Site, hour: Hour, before: [Condition]) -> List<Balance> {
 fn expect_storm_balances(site: Site, hours: Size, edit rng: Rng) {
   var line = Line(site.survey()), stretches = site.spans.map(span => span.condition.stretch)
   var before = site.spans.map(span => span.condition), peaks = site.spans.map(_ => 0.0)
-  for hour in run_storm(edit line, site.spans.size, edit rng, hours) {
+  for hour in run_storm(edit line, site, edit rng, hours) {
     expect hour.report.verdict != :unbalanced
     var is_overloaded = false, is_low = false, is_lifted = false
     for balance in balances_in(site, hour, before) {
@@ -286,8 +316,9 @@ test "a line that's strung afresh from a report goes on as the old one does" (se
   site.wire.breaking_strength *= each(0.5, 1.0)
   settings = Settings { shed_fraction: each(1.0, 1.0 - rng.float()) }
   var line = Line(site.survey(), settings)
-  for hour in run_storm(edit line, site.spans.size, edit rng) {
+  for hour in run_storm(edit line, site, edit rng) {
     var fresh = Line(site.survey(), settings)
+    make_cuts(edit fresh, hour.cuts)
     (report, expected) = (fresh.step(hour.weather, hour.shed), hour.report)
     expect report.verdict == expected.verdict
     for i, condition in expected.conditions {
@@ -332,7 +363,7 @@ test "each span's ice follows its own weather, even if some steps fail" (seed: I
   site = hilly_site(edit rng)
   settings = Settings { shed_fraction: 1.0 - rng.float(), max_iterations: each(2, 100) }
   var line = Line(site.survey(), settings)
-  hours = run_storm(edit line, site.spans.size, edit rng)
+  hours = run_storm(edit line, site, edit rng)
   for i, span in site.spans {
     var since_bare: List<F64> = [span.condition.ice]
     if span.condition.ice > 0.0 { since_bare.insert(0, span.condition.thickest_ice) }
@@ -378,7 +409,7 @@ test "a storm's violations are the runs in its clearances, even if some steps fa
   var rng = random.new(seed)
   site = hilly_site(edit rng)
   var line = Line(site.survey(), Settings { max_iterations: each(4, 100) })
-  reports = run_storm(edit line, site.spans.size, edit rng).map(hour => hour.report)
+  reports = run_storm(edit line, site, edit rng).map(hour => hour.report)
   reported = reports.flat_map(report => report.violations) + line.finish()
   expect reported.sorted_by(it => (it.point, it.first_tick)) == violations_in(site, reports)
 

@@ -9,7 +9,7 @@ import ../sites { Site, iced_site }
 import ../study { Study, Worst }
 import ../survey { GroundPoint, Settings }
 import ../trial { Trial, no_shedding }
-import ./storms { Hour, hilly_site, run_storm }
+import ./storms { Cut, Hour, hilly_site, make_cuts, run_storm }
 
 // Returns each trial's list to shed, starting with the empty one.
 fn lists_to_shed(site: Site) -> List<List<Int>> {
@@ -33,10 +33,15 @@ fn lists_to_shed(site: Site) -> List<List<Int>> {
 
 data Step { shed: List<Int>, verdict: Verdict, balances: List<Loads> }
 
-fn take_every_step(site: Site, past: [Hour], weather: [Weather]) -> List<Step> {
+fn take_every_step(site: Site, past: [Hour], cuts: [Cut], weather: [Weather]) -> List<Step> {
   lists_to_shed(site).map(shed => {
     var line = Line(site.survey())
-    for hour in past { _ = line.step(hour.weather, hour.shed) }
+    for hour in past {
+      make_cuts(edit line, hour.cuts)
+      _ = line.step(hour.weather, hour.shed)
+    }
+
+    make_cuts(edit line, cuts)
     Report { verdict, spans, pylons, clearances, under_lost_ice, .. } = line.step(weather, shed)
     expect verdict != :unbalanced
     both = [Loads { spans, pylons, clearances }, under_lost_ice]
@@ -120,9 +125,10 @@ test "partway through a storm, a study gives the worst of its trials' own steps"
   var rng = random.new(seed)
   site = studied_site(edit rng)
   var ahead = Line(site.survey()), line = Line(site.survey())
-  hours = run_storm(edit ahead, site.spans.size, edit rng, 3)
+  hours = run_storm(edit ahead, site, edit rng, 3)
   for tick, hour in hours {
-    steps = take_every_step(site, hours[..tick], hour.weather)
+    steps = take_every_step(site, hours[..tick], hour.cuts, hour.weather)
+    make_cuts(edit line, hour.cuts)
     expect_summary(line.study(hour.weather), site, steps)
     _ = line.step(hour.weather, hour.shed)
   }
@@ -133,7 +139,7 @@ test "a study finds the one trial that isn't safe, though it's a pair in the mid
   site.ground.clear()
   site.pylons[3].height = 8.0
   frost = [Weather { temperature: -2.0, crosswind: 0.0, rain: 0.0 }]
-  steps = take_every_step(site, [], frost)
+  steps = take_every_step(site, [], [], frost)
   expect steps.filter(step => step.verdict != :safe).map(step => step.shed) == [[2, 3]]
   expect_summary(Line(site.survey()).study(frost), site, steps)
 }
@@ -143,7 +149,8 @@ test "a storm's reports are exactly the same if every hour is studied" (seed: In
   var rng = random.new(seed)
   (site, settings) = (hilly_site(edit rng), Settings { max_iterations: each(4, 100) })
   var alone = Line(site.survey(), settings), studied = Line(site.survey(), settings)
-  for hour in run_storm(edit alone, site.spans.size, edit rng, 6) {
+  for hour in run_storm(edit alone, site, edit rng, 6) {
+    make_cuts(edit studied, hour.cuts)
     _ = studied.study(hour.weather)
     _ = studied.study([Weather { temperature: -5.0, crosswind: 60.0, rain: 90.0 }])
     expect studied.step(hour.weather, hour.shed) == hour.report
