@@ -20,6 +20,7 @@ diff hosts/cpp/storm.txt dist/storm.txt
 
 compile long_line
 dist/long_line 240
+dist/long_line 240 0.0125  # These cuts come to the limit of 1%.
 
 compile long_study
 dist/long_study 10 2

@@ -176,6 +176,13 @@ class Line {
     };
   }
 
+  // Cuts `length` meters, measured as the wire was strung, out of one span. This takes no tick, and
+  // the next step or study balances the shorter wire.
+  void cut(int64_t span, double length) {
+    auto result = iceline_Line_cut(handle(), span, length);
+    if (result.kind == iceline_NothingOrProblem_failed) throw Refused(result.failed);
+  }
+
   // Ends the run, and returns the violations that were still under way at its last tick.
   std::vector<Violation> finish() {
     detail::Owned<iceline_ViolationList> violations(iceline_Line_finish({handle()}));

@@ -203,6 +203,32 @@ static void a_study_can_be_refused_or_unbalanced() {
   EXPECT(study.clearances.empty() && study.peak_tensions.empty() && study.pylons.empty());
 }
 
+static void a_cut_ends_a_violation_and_carries_over_to_the_next_survey() {
+  Survey survey = flat_line(1);
+  survey.ground[0].required_clearance = 14;
+  Line line(survey);
+  EXPECT(line.step({mild}).verdict == Verdict::too_low);
+  line.cut(0, 0.1);
+  Report report = line.step({mild});
+  EXPECT(report.tick == 1 && report.verdict == Verdict::safe && report.violations.size() == 1);
+  EXPECT(std::abs(report.clearances[0] - 14.23) < 0.005 && report.conditions[0].cut == 0.1);
+
+  survey.spans[0].condition = report.conditions[0];
+  EXPECT(std::abs(Line(survey).step({mild}).clearances[0] - report.clearances[0]) < 1e-4);
+}
+
+static void a_bad_cut_is_refused_with_a_reason() {
+  Line line(flat_line(3));
+  EXPECT(refusal([&] { line.cut(3, -1); }) == "there's no span 3 to shed or cut");
+  for (double length : {-0.1, 3.01, double(INFINITY), double(NAN)}) {
+    EXPECT(refusal([&] { line.cut(1, length); }) ==
+           "span 1 has an impossible tension, temperature, ice, stretch or cut "
+           "(cuts must be 0 or more, and total at most 1% of the distance between its pylons)");
+  }
+  Report report = line.step({mild});
+  EXPECT(report.tick == 0 && std::abs(report.clearances[1] - 13.57) < 0.005);
+}
+
 static void a_line_can_be_moved_but_only_finished_once() {
   std::vector<Line> lines;
   for (int count = 1; count <= 5; count++) lines.emplace_back(flat_line(count));
@@ -239,6 +265,8 @@ int main() {
   each_violation_is_reported_once();
   a_study_names_a_shedding_that_a_step_can_carry_out();
   a_study_can_be_refused_or_unbalanced();
+  a_cut_ends_a_violation_and_carries_over_to_the_next_survey();
+  a_bad_cut_is_refused_with_a_reason();
   a_line_can_be_moved_but_only_finished_once();
   lines_on_different_threads_agree();
   std::puts("The C++ tests passed.");
