@@ -12,7 +12,7 @@ import ./physics/ice { Sleeve, Weather }
 import ./physics/pylon { Pylon }
 import ./physics/wire { Wire }
 import ./report { Loads, PylonLoad, Report, judge, pylon_load, pylon_loads, span_loads }
-import ./sensible { is_sensible_hour, is_sensible_settings, is_sensible_survey }
+import ./sensible { is_sensible_cut, is_sensible_hour, is_sensible_settings, is_sensible_survey }
 import ./span_state { SpanState }
 import ./study { Outcome, Study, unbalanced_by }
 import ./survey {
@@ -48,6 +48,10 @@ pub unique type Line {
   claim every method {
     every i in 0..@spans.size { @spans[i].is_broken or not (old @spans)[i].is_broken }
   }
+  // Nothing undoes a cut.
+  claim every method except [cut] {
+    every i in 0..@spans.size { @spans[i].has_length_of((old @spans)[i]) }
+  }
 
 // Returns settings that suit most lines.
 export fn default_settings() -> Settings { Settings {} }
@@ -73,6 +77,7 @@ export fn Line.new(survey: Survey, settings: Settings = Settings {}) -> Line fai
         and result.spans[i].is_broken == span.condition.is_broken
         and result.spans[i].ice.thickness == span.condition.ice
         and result.spans[i].ice.thickest == thickest_on_record(span.condition)
+        and result.spans[i].cut == span.condition.cut
     }
   }
 
@@ -148,6 +153,9 @@ export fn Line.step(edit self, weather: [Weather], shed: [Int] = []) -> Report f
       (old self).has_most_ice(sleeves, by_span, weather)
     }
   }
+
+  // Every balance has each wire as it has been cut.
+  claim before Line.balance(line, _, _) { line.has_lengths_of(old self, 0) }
 
   // Every balance stretches the wires at least as far as it demands, and only a balance breaks one.
   claim every Line.balance(_, _, _) returned found {
@@ -247,6 +255,25 @@ export fn Line.step(edit self, weather: [Weather], shed: [Int] = []) -> Report f
 // the distance along the line between its pylons. This takes no tick, and the next step or study
 // balances the shorter wire. A call that fails changes nothing.
 export fn Line.cut(edit self, span: Int, length: F64) fails Problem {
+  claim if not 0 <= span < @spans.size {
+    fails Problem { fault: :no_such_span, index } and index == span
+  } else if not is_sensible_cut(length, (old @spans)[span].cut, @pylons[span], @pylons[span + 1]) {
+    fails Problem { fault: :bad_span, index } and index == span
+  } else {
+    succeeds and @spans[span].is_cut_from((old @spans)[span], length)
+  }
+
+  claim if fails { identical(self, old self) }
+
+  // No cut puts wire back, or leaves a total that isn't a number.
+  claim if succeeds {
+    (old @spans)[span].cut <= @spans[span].cut and @spans[span].cut.is_finite()
+  }
+
+  // The other spans, the ticks and the violations are left alone.
+  claim every i, other in @spans { i == span or identical(other, (old @spans)[i]) }
+  claim identical(@watch, old @watch)
+
   check_span_exists(span, @spans.size)
   if not is_possible_cut(length, @spans[span].cut, @pylons[span], @pylons[span + 1]) {
     fail Problem { fault: :bad_span, index: span }
@@ -320,6 +347,12 @@ spec fn is_blank(loads: Loads) -> Bool {
   loads.spans.is_empty() and loads.pylons.is_empty() and loads.clearances.is_empty()
 }
 
+// Whether these wires have the lengths and cuts of those in `whole`, from its span `start` on.
+spec fn Line.has_lengths_of(self, whole: Line, start: Int) -> Bool {
+  0 <= start <= whole.spans.size - @spans.size
+    and every i, span in @spans { span.has_length_of(whole.spans[start + i]) }
+}
+
 spec fn Line.has_yielded_to(self, shape: Shape) -> Bool {
   shape.spans.size == @spans.size and every i, span in shape.spans {
     not @spans[i].stretch < (span.curve.mean_tension() - @wire.elastic_limit) / @wire.hardening
@@ -359,6 +392,7 @@ spec fn Line.shows_conditions(self, report: Report) -> Bool {
       and report.conditions[i].is_broken == span.is_broken
       and report.conditions[i].ice == span.ice.thickness
       and report.conditions[i].thickest_ice == span.ice.thickest
+      and identical(report.conditions[i].cut, span.cut)
   }
 }
 

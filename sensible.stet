@@ -29,6 +29,10 @@ pub spec fn is_sensible_hour(weather: [Weather], shed: [Int], span_count: Int) -
     and every index in shed { 0 <= index < span_count }
 }
 
+pub spec fn is_sensible_cut(length: F64, earlier: F64, near: Pylon, far: Pylon) -> Bool {
+  is_at_least(length, 0.0) and is_sensible_total_cut(earlier + length, near, far)
+}
+
 spec fn is_sensible_wire(wire: Wire) -> Bool {
   is_above(wire.diameter, 0.0)
     and is_above(wire.mass, 0.0)

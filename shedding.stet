@@ -36,6 +36,15 @@ export fn Line.study(self, weather: [Weather]) -> Study fails Problem {
     }
   }
 
+  // Every balance has each wire as it has been cut, and a section has its own spans' wires.
+  claim before Line.balance(line, _, _) {
+    any start in 0..@spans.size { line.has_lengths_of(self, start) }
+  }
+
+  claim before Section.run_trials(section, _) {
+    section.line.has_lengths_of(self, section.spans.start)
+  }
+
   check_hour(weather, [], @spans.size)
   weathered = @weathered_ice(weather)
   hour = @rehearse(weathered, @weather_by_span(weather)) else return unbalanced_by(no_shedding)
@@ -43,7 +52,9 @@ export fn Line.study(self, weather: [Weather]) -> Study fails Problem {
   for spans in sections_of(@pylons) {
     invariant study.has_sizes(@spans.size, @ground.size) and study.verdict is not :unbalanced
 
-    if hour.section(spans).run_trials(edit study) is some(trial) { return unbalanced_by(trial) }
+    section = hour.section(spans)
+    prove section.line.has_lengths_of(self, spans.start)
+    if section.run_trials(edit study) is some(trial) { return unbalanced_by(trial) }
   }
 
   study.settle_ties(hour.unshed, @tension_margins())

@@ -86,6 +86,18 @@ spec fn SpanState.may_follow(self, first: SpanState) -> Bool {
     and @stretch.is_finite()
 }
 
+// Whether this wire was strung to the same length, and has had the same cuts.
+pub spec fn SpanState.has_length_of(self, other: SpanState) -> Bool {
+  identical(@strung_length, other.strung_length)
+    and identical(@rest_length, other.rest_length)
+    and identical(@cut, other.cut)
+}
+
+// Whether this is `before` with that much more cut out, and no other change.
+pub spec fn SpanState.is_cut_from(self, before: SpanState, length: F64) -> Bool {
+  identical(self, SpanState { ..before, cut: before.cut + length })
+}
+
 pub fn SpanState.loaded(self, wire: Wire, sleeve: Sleeve, weather: Weather) -> LoadedSpan {
   LoadedSpan {
     rest_length: @rest_length * (1.0 - @cut / @strung_length),

@@ -99,6 +99,8 @@ pub fn Survey.check(self) fails Problem {
 
   check_each(@pylons, :bad_pylon, is_possible_pylon)
   for index in 1..@pylons.size {
+    invariant every i in 1..index { @pylons[i - 1].position < @pylons[i].position }
+
     if @pylons[index].position <= @pylons[index - 1].position {
       fail Problem { fault: :pylon_out_of_order, index }
     }
@@ -108,7 +110,10 @@ pub fn Survey.check(self) fails Problem {
     if @pylons[index].insulator_length != 0.0 { fail Problem { fault: :end_not_anchored, index } }
   }
 
+  prove @pylons[0].insulator_length == 0.0 and @pylons[@spans.size].insulator_length == 0.0
   for index, span in @spans {
+    invariant every i in 0..index { is_possible_span(@spans[i], @pylons[i], @pylons[i + 1]) }
+
     if not is_possible_span(span, @pylons[index], @pylons[index + 1]) {
       fail Problem { fault: :bad_span, index }
     }
