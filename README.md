@@ -3,7 +3,8 @@
 A library for C++ that loads a row of hanging spans with ice and wind, an hour at a time. You give
 it pylons, a wire, ground heights and weather. It builds, melts and sheds the ice, rebalances the
 spans and their hinged insulators, and returns pylon loads, ground clearances and permanent stretch.
-It can also look for the worst shedding before it happens. It keeps no files.
+It can also look for the worst shedding before it happens, and cut wire out of a span that hangs too
+low. It keeps no files.
 
 ## Build it and run the demo
 
@@ -41,8 +42,8 @@ int main() {
                .elastic_limit = 60e3, .hardening = 20e6, .breaking_strength = 140e3},
       // Position, height, the insulator's length and mass, and ratings. A length of 0 is an anchor.
       .pylons = {{0, 20, 0, 0, {}}, {300, 23, 3, 90, ratings}, {600, 20, 0, 0, {}}},
-      // Tension and temperature as strung, and today's ice, stretch, break and thickest ice.
-      .spans = {{28e3, 15, {0.02, 0, false, 0.02}}, {28e3, 15, {0.02, 0, false, 0.02}}},
+      // Tension and temperature as strung, and today's ice, stretch, break, thickest ice and cut.
+      .spans = {{28e3, 15, {0.02, 0, false, 0.02, 0}}, {28e3, 15, {0.02, 0, false, 0.02, 0}}},
       // Position, height and required clearance.
       .ground = {{150, 0, 8}, {450, 4, 8}},
   };
@@ -93,8 +94,8 @@ unknown, so **any stretch or break that it caused may be missed,** and a later s
 `safe`.
 
 To resume a run, keep the last report's `conditions` in your asset records, and put them in the next
-survey's spans. With the same settings, the new line goes on with the same ice, stretch, breaks and
-loads, but counts its ticks and violations afresh. A condition holds:
+survey's spans. With the same settings, the new line goes on with the same ice, stretch, breaks, cuts
+and loads, but counts its ticks and violations afresh. A condition holds:
 
 | Field | Meaning |
 |-|-|
@@ -102,6 +103,7 @@ loads, but counts its ticks and violations afresh. A condition holds:
 | `stretch` | Its permanent stretch, as a fraction of its length when new. |
 | `is_broken` | Whether this span has reached its breaking strength. Clear it when you replace the wire. |
 | `thickest_ice` | The thickest that its ice has been since it was last bare, which says when it drops. In a survey, a value below `ice` counts as `ice`, and on a bare span it counts as zero. |
+| `cut` | The total that has been cut from its wire. Leave the span's strung tension and temperature as they were before any cut. Clear it when you replace the wire. In a survey, a total that [cuts](#cut-a-low-span) couldn't reach is refused as a `bad_span`. |
 
 The records don't hold the point that the solver starts from. So a resumed line's numbers are the
 same only to the solver's tolerance, which comes to well under a newton on lines like the demo's.
@@ -146,6 +148,35 @@ the solver's tolerance, and ties are judged to that tolerance.
 
 With 1,000 iced spans and 30,000 ground points, a study takes about 0.1 seconds if there's an anchor
 every ten spans. With no inner anchors it takes about 10 seconds, and under 15 MB.
+
+## Cut a low span
+
+Give a span's number and a length, before the first step or between steps. On a lone span of 300 m,
+10 cm gains 0.66 m of clearance. In the first example, this could go before `finish()`:
+
+```cpp
+line.cut(1, 0.3);  // Takes 0.3 m out of span 1, or throws iceline::Refused.
+iceline::Report raised = line.step({{.temperature = -2, .crosswind = 5, .rain = 0}});
+if (raised.verdict == iceline::Verdict::unbalanced) return 1;
+std::printf("Point 1 went from %.2f m to %.2f m\n", report.clearances[1], raised.clearances[1]);
+```
+
+The length is measured as the wire was when strung. So cutting 0.3 m from a wire that was strung
+300 m long leaves it 0.1% shorter at any tension and temperature, with 0.1% less weight and wind on
+it. Its ice keeps its thickness. Cuts to one span add up, and a cut of zero changes nothing.
+
+A cut takes no tick, and gives no report. The next step or study balances the shorter wire, and
+judges it as ever. **A cut that's accepted may still overload a pylon, or stretch or break the
+wire.** With the wire above, 3 m from a lone span breaks it.
+
+A span that doesn't exist is refused as `no_such_span`, and that's checked first. A cut is refused
+as a `bad_span` if its length is negative or not finite, or if it would bring that span's total
+above 1% of the distance along the line between its pylons. Exactly 1% is allowed. A refused cut
+changes nothing.
+
+Each later report has the total in its `conditions`, so a resumed line keeps its cuts, and they
+count toward its limit. **A report from before a cut doesn't have it.** If you stop before the next
+step, add the length to that span's `cut` in your records.
 
 ## The model
 
@@ -195,10 +226,15 @@ A year of hours on 1,000 spans with 30,000 ground points takes about 10 seconds 
 - **The most ice that each span has in an hour** is on the wire in one of that step's balances, with
   that span's weather, unless the step is flagged. However long the line is, the solver is given
   every span with its own ice and weather. The load that they make is only tested.
-- **A report's conditions** are the spans' own ice, thickest ice, stretch and marks. A line that's
-  strung from them starts with the same ice, thickest ice and marks, and no less stretch. A span has
-  no other state but its length and the solver's starting point. That a resumed line goes on with
-  the same stretch and loads is only tested.
+- **A cut** is accepted exactly when its span exists and it meets the rule in sensible.stet, and is
+  otherwise refused with the fault given above, naming that span. It adds its length to that span's
+  total, which never shrinks, and changes nothing else. A refused cut changes nothing. Every balance
+  of a step or a study is made from spans with the line's totals. How much shorter and lighter that
+  makes a wire is only tested, and so is that a line with no cuts hangs as it was strung.
+- **A report's conditions** are the spans' own ice, thickest ice, stretch, marks and cuts. A line
+  that's strung from them starts with the same ice, thickest ice, marks and cuts, and no less
+  stretch. A span has no other state but its length when new and the solver's starting point. That a
+  resumed line goes on with the same stretch and loads is only tested.
 - **Input** is accepted exactly when it meets the rules in sensible.stet, which include the limits
   on weather, each span can be strung, and the hour's ice doesn't overflow. It's only tested which
   spans can be strung, that weather within the limits never overflows the ice, and that the right
@@ -210,8 +246,8 @@ A year of hours on 1,000 spans with 30,000 ground points takes about 10 seconds 
 within a micrometer of its clamp.
 
 **Only tested:** that the numbers are right, and so that the pylons carry all of the weight and
-wind. Random storms, on random hills and wires, are compared with a separate model for their ice,
-loads, sag, swing, stretch and clearances, and simple cases with textbook formulas. That model has
-the same constants, and nothing has been compared with field measurements. It's run on lines of up
-to 80 spans, and the total weight is checked on one of 1,000. Also only tested are that the solver
-finds a balance or soon gives up, and the C++ wrapper, which test/hosts.sh builds and runs.
+wind. Random storms and cuts, on random hills and wires, are compared with a separate model for
+their ice, loads, sag, swing, stretch and clearances, and simple cases with textbook formulas. That
+model has the same constants, and nothing has been compared with field measurements. It's run on
+lines of up to 80 spans, and the total weight is checked on one of 1,000. Also only tested are that
+the solver finds a balance or soon gives up, and the C++ wrapper, which test/hosts.sh builds and runs.
