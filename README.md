@@ -193,52 +193,63 @@ A year of hours on 1,000 spans with 30,000 ground points takes about 10 seconds 
 
 ## What's proved
 
+The proofs cover what's done with each balance, and not the physics. **Every tension, force, swing
+and height of the wire is only tested,** so each rule below takes those numbers as they're worked
+out.
+
+Steps:
+
 - **Stretch** never shrinks from one report to the next, or below what the survey gave. Each balance
-  leaves at least the stretch that its tension demands. Working out that tension is only tested.
-- **A step is flagged** `unbalanced` exactly when the solver fails to give a balance that the step
-  asks for. It's then never `safe`, and has no loads or clearances from either balance.
-- **Every other step** has a clearance for each ground point at the hour's end. If any ice was lost,
-  it has another under the heaviest ice, and if none was, `under_lost_ice` is empty. Each is
-  measured from that point's own position and height, to the span whose clamps the point is between,
-  less that span's radius with that balance's ice. The height of the curve there is only tested.
-- **Its verdict** follows the table's order, so it's `safe` exactly when no span is marked broken,
-  and in both balances each clearance is enough and no pylon is reported overloaded or lifted. No
-  step is safe if any balance that it made had a point too low, a pylon above a rating, or wires
-  bearing down on a hinged insulator with 1 N or less. That no other insulator is reported lifted is
-  only tested.
-- **A pylon is marked overloaded,** in either balance, exactly when one of its rated loads, as
-  reported, isn't within that rating.
-- **A study** accepts just the weather that a step does, and can only read the line. It's
-  `unbalanced` exactly when one of its balances fails, and then has no worst values. Otherwise it
-  has run both trials of every group in every section, except those that would shed only bare spans.
-  None that it ran has a worse verdict, clearance, tension or load than the study gives, or an
-  overload or a lift that it doesn't mark. But a trial rebalances only its own section. **That this
-  matches the trial's real step is only tested,** by taking every such step on random lines of up to
-  ten spans. So are the trial that sheds nothing, and that a named trial gives its value.
-- **A span is marked broken** exactly when the survey marked it, or its tension has reached the
-  breaking strength in some balance. The mark stays, and no safe step reports such a tension.
-- **Each continuous run** of ticks in which a point is too low in either balance is reported exactly
-  once, with its first and last tick, and the least clearance reported in it, from both balances.
-  Unbalanced steps neither start nor end a run.
+  that a step finds leaves at least the stretch that its tension demands.
+- **A span is marked broken** exactly when the survey marked it, or it has reached its breaking
+  strength in a balance that a step found. The mark stays, and no safe step reports such a tension.
+- **A step is `unbalanced`** exactly when the solver fails to find one of its balances. It's then
+  never `safe`, and has no loads or clearances from either balance.
+- **Every other step has a clearance for each ground point** at the hour's end. It has another under
+  the heaviest ice exactly when ice was lost. Each is measured from that point to the underside of
+  the span over it, with that balance's ice.
+- **Its verdict** follows the table's order. So it's `safe` exactly when no span is marked broken
+  and, in both balances, each clearance is enough and no pylon is marked overloaded or lifted.
+- **A pylon is marked overloaded** exactly when one of its reported loads isn't within its rating.
+- **No step is safe with a lifted insulator,** which is a hinged one that the wires bear down on
+  with 1 N or less. That just those pylons are marked lifted is only tested.
+- **Each continuous violation** is reported exactly once, by a step or by `finish()`, with its first
+  and last tick, and its least clearance in either balance. Unbalanced steps neither start nor end
+  one.
 - **Ice** is always finite and never negative. It never grows in a thaw, and a frost takes none
-  unless you shed the span. A span that you shed starts afresh, and any other is iced with its own
+  unless you shed the span. A span that you shed ends the hour bare, and any other follows its own
   weather and your `shed_fraction`. How much grows or melts, and when it drops, is only tested.
-- **The most ice that each span has in an hour** is on the wire in one of that step's balances, with
-  that span's weather, unless the step is flagged. However long the line is, the solver is given
-  every span with its own ice and weather. The load that they make is only tested.
-- **A cut** is accepted exactly when its span exists and it meets the rule in sensible.stet, and is
-  otherwise refused with the fault given above, naming that span. It adds its length to that span's
-  total, which never shrinks, and changes nothing else. A refused cut changes nothing. Every balance
-  of a step or a study is made from spans with the line's totals. How much shorter and lighter that
-  makes a wire is only tested, and so is that a line with no cuts hangs as it was strung.
+- **The most ice that each span has in an hour** is in one of that step's balances, with that span's
+  own weather, unless the step is unbalanced.
+
+Studies:
+
+- **A study changes nothing,** and accepts just the weather that a step does. It's `unbalanced`
+  exactly when one of its balances fails, and then has no worst values.
+- **Any other study** runs both trials of every group in every section, unless it finds that a trial
+  would shed only bare spans. No trial that it runs shows a worse verdict, clearance, tension or load
+  than the study gives, or an overload or a lift that it doesn't mark.
+- It's **only tested that a trial shows what the real step would,** and so that a `safe` study means
+  that those steps are safe. That includes giving each trial the right ice, weather and ground
+  points, running the one that sheds nothing, and naming the right trial for each value. The test
+  takes every trial as a real step, on random lines of up to ten spans.
+
+Cuts, records and input:
+
+- **A cut** is accepted or refused exactly as [described above](#cut-a-low-span), with a margin of a
+  billionth of the limit for rounding. It adds its length to that span's total, which never shrinks,
+  and changes nothing else. A refused cut changes nothing.
+- **Every later balance** of a step or a study is made from spans that carry those totals. It's
+  **only tested that this makes the wire shorter and lighter,** and by how much, and that a line with
+  no cuts hangs as it was strung.
 - **A report's conditions** are the spans' own ice, thickest ice, stretch, marks and cuts. A line
   that's strung from them starts with the same ice, thickest ice, marks and cuts, and no less
-  stretch. A span has no other state but its length when new and the solver's starting point. That a
-  resumed line goes on with the same stretch and loads is only tested.
-- **Input** is accepted exactly when it meets the rules in sensible.stet, which include the limits
-  on weather, each span can be strung, and the hour's ice doesn't overflow. It's only tested which
-  spans can be strung, that weather within the limits never overflows the ice, and that the right
-  reason is given. A refused step changes nothing.
+  stretch. It's only tested that such a survey is accepted, and that the line goes on with the same
+  stretch and loads.
+- **Input** is accepted exactly when it meets the rules in sensible.stet (such as the limits on
+  weather), each span can be strung, and the hour's ice doesn't overflow. A refused step changes
+  nothing. It's only tested which spans can be strung, that weather within the limits never
+  overflows the ice, and that a refused survey or hour is given the right reason.
 - **No input** makes this package's own code panic, short of 2^63 steps. Running out of memory still
   ends the process.
 
