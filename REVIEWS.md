@@ -47,3 +47,68 @@ Earlier tickets settled these gaps, which are still as README.md says:
 - A study doesn't try every pattern. But on 2,773 random lines of four to six spans whose study was
   `safe`, no other pattern was unsafe, and the most that one added to a swing was about 0.2°. Those
   lines had no ratings and ample clearance.
+
+## 2027-01-08, of 1a7c72a (a second look at the same code)
+**One bug was found.** It's rare, and never gives a false `safe`. Tried from C++:
+- 72,000 hours on lines that were also mirrored, and moved to negative positions and heights. They
+  agreed to 0.002 mm, as did mirrored studies. Their 24,000 violations matched a count made from the
+  clearances, and 318,000 trials that studies named gave the same verdict, lift or force (to 3 N)
+  as real steps.
+- A hunt for `unbalanced` hours, with six wires, up to 10,000 spans, spans of 0.3 to 3,000 m, cliffs,
+  slack spans, weightless insulators and extreme hardening. On random lines of up to five spans,
+  3 of 78 million hours were. Those led to the bug.
+- Other rounding modes, floating-point traps, `-ffast-math`, sanitizers, a shared object, a fork,
+  a 32 KB stack, and lines that are made, stepped and freed on different threads.
+- Size: a study of 1,000 spans and 300,000 unsorted points, with an anchor every ten, took 0.8 s.
+  Ten times that line took 21 s, or 145 s if every pylon is an anchor, which no real line would be.
+
+### Bug: a resumed line can stay `unbalanced` where the old one balances, whatever `max_iterations` is
+**Input.** README.md's wire and default settings, with these, and three new, bare spans strung to
+22 kN at 15 °C:
+
+    .pylons = {{0, 20, 0, 0, {}}, {700, 113, 3, 90, {}}, {710, 110, 3, 90, {}}, {720, 110, 0, 0, {}}}
+    .ground = {{350, 2, 8}}
+
+Take 11 steps at -2 °C, with no wind and 10 mm of rain, which leave 38.9 mm of ice. String a second
+line from the last report's conditions. Then step both at -2 °C, with no wind or rain.
+
+**The right answer** is the old line's: `too_low`, clearing 7.74 m, with 108 kN in span 0, and one
+violation. NOTES.md's rule 10 promises the same loads. The only exception is for "few iterations",
+or in README.md's words, "if you lower `max_iterations`".
+
+**What it did.** The resumed line was `unbalanced` for all of 1,000 such hours, and so was its study.
+It gave no loads or clearances, and no violation. It's the same with `max_iterations` of 1,000,000.
+Yet it balances at -3 °C or 0 °C.
+
+Every case that I looked at has a long span beside two short ones. About 1 in 20,000 random iced
+surveys of that shape fail their first step. Some fail over a wide range, with no stretch at all.
+Put those pylons at 0, 750, 775 and 795 m, with heights of 20, 253, 250 and 251 m, and string them to
+10 kN. Surveyed with 25 mm of ice, a calm hour is `unbalanced` at each degree from -20 to 0 °C. If that
+ice grows on the line by 1 mm an hour, at -2 °C, every hour balances, and the last has 46.5 kN.
+
+### For the owner to decide
+These follow today's rules, but could hurt a user. The likeliest is first. Lines are as in
+TICKET.md's cases, unless it says otherwise.
+
+1. **Wind can turn `too_low` into `safe`,** because it holds the wire aside for the whole hour. A
+   study of seven spans with 20 mm of ice, at -2 °C, is `too_low` in a calm (7.87 m), but `safe` at
+   15 m/s (8.09 m). So studying the forecast's strongest wind isn't the cautious choice. A windy
+   step can also split a violation in two. Should a lull be judged too, or README.md warn of this?
+2. **A step misses the uneven pull when spans shed at different times in one hour.** Take those
+   seven spans, with inner pylons rated for 2,500 N along the line, at 10 m/s. With spans 0 to 2 at
+   6 °C and the rest at 12 °C, the step is `overloaded`, with 2,875 N on pylon 3. With 7 °C in place
+   of 6 it's `safe`, with 70 N, though at the library's rates of melting the two groups drop 24
+   minutes apart. Should the order of shedding within an hour count?
+3. **Replacing a wire as README.md says keeps the old wire's stretch.** It says to clear `is_broken`
+   and `cut`, but not `stretch`. Break a lone span by shedding 50 mm at -2 °C and 45 m/s, and resume
+   so, with an anchor rated for 30 kN along the line. At -20 °C it's `safe` with 15 kN, where a new
+   wire is `overloaded` with 35 kN. Should README.md say to clear the whole condition?
+4. **A survey takes codes for missing data as real.** A lone span that needs 14 m is `too_low`
+   (13.57 m). It's `safe` with a ground height of -9999, or a strung temperature of 99.9 (16.59 m).
+   README.md only warns of codes in the weather. Should surveys have limits too?
+5. **No rating can limit an upward pull on an anchor.** Take two spans, with anchors 100, 20 and
+   100 m high, and the middle one rated for 3 kN of each force. At -20 °C it's pulled up with 14 kN,
+   and the step is `safe`. Should there be an upward rating?
+6. **A low wire that was found is dropped if the hour's second balance fails.** A lone span that needs
+   12 m sheds 25 mm at -2 °C, with `max_iterations` of 5. The first balance's stretch is kept, but
+   its 11.03 m is in no report or violation. The hour is `unbalanced`. Should it start a violation?
