@@ -161,3 +161,47 @@ test "a trial isn't named for being worse by no more than the solver's error" {
   expect study.peak_tensions.all(it => it.trial == no_shedding)
   expect study.pylons.all(it => it.downward.trial == no_shedding)
 }
+
+// This drops 20 mm of ice within the hour.
+const thaw = Weather { temperature: 7.0, crosswind: 10.0, rain: 0.0 }
+
+fn rated_site() -> Site {
+  var site = iced_site(7, 0.02)
+  for i in 1..=6 { site.pylons[i].ratings.along = 3000.0 }
+  site
+}
+
+test "a study of a thaw sheds spans while the others have all their ice, though a step doesn't" {
+  var line = Line(rated_site().survey())
+  study = line.study([thaw])
+  (along, least) = (study.pylons[3].along, study.clearances[3])
+  expect study.verdict == :overloaded and study.pylons[3].is_overloaded
+  expect along.value.is_near(3720.0, 5.0) and shed_by(along.trial) == [3, 4, 5, 6]
+  expect least.value.is_near(7.51, 0.005) and shed_by(least.trial) == [0, 1, 2, 4, 5, 6]
+
+  report = line.step([thaw], [3, 4, 5, 6])
+  expect report.tick == 0 and report.verdict == :safe
+  expect report.conditions.all(it => it.ice == 0.0)
+}
+
+test "a study has the hour's heaviest ice, whether the weather thins it or takes none" {
+  (weather, along, least) = each(
+    (Weather { ..thaw, temperature: 6.0 }, 3670.0, 7.56),
+    (frost, 3350.0, 7.87),
+    (Weather { ..frost, crosswind: 25.0 }, 4600.0, 9.29),
+  )
+
+  study = study_of(rated_site(), weather)
+  expect study.verdict == :overloaded
+  expect study.pylons[3].along.value.is_near(along, 5.0)
+  expect study.clearances[3].value.is_near(least, 0.005)
+}
+
+test "in a thaw, an anchor bears the ice that the next section hasn't lost yet" {
+  var site = iced_site(2, 0.02)
+  site.pylons[1] = Pylon { ..site.pylons[0], position: 300.0, ratings: Ratings { along: 20e3 } }
+  study = study_of(site, thaw)
+  along = study.pylons[1].along
+  expect study.verdict == :overloaded and along.value.is_near(30.83e3, 5.0)
+  expect shed_by(along.trial) == [0] or shed_by(along.trial) == [1]
+}
