@@ -1,5 +1,5 @@
 // Checks studies against a slow, plain model, which strings the whole line again for each trial and
-// takes a real step. It lists the trials by itself, and calls none of the study's code.
+// takes real steps. It lists the trials by itself, and calls none of the study's code.
 
 import random { Rng }
 import ../iceline { Line }
@@ -7,7 +7,7 @@ import ../physics/ice { Weather }
 import ../report { Loads, Report, Verdict }
 import ../sites { Site, iced_site }
 import ../study { Study, Worst }
-import ../survey { GroundPoint, Settings }
+import ../survey { Condition, GroundPoint, Settings }
 import ../trial { Trial, no_shedding }
 import ./storms { Cut, Hour, hilly_site, make_cuts, run_storm }
 
@@ -31,22 +31,72 @@ fn lists_to_shed(site: Site) -> List<List<Int>> {
   lists
 }
 
+// A trial's own step, and its shedding while all the other spans have their heaviest ice.
 data Step { shed: List<Int>, verdict: Verdict, balances: List<Loads> }
 
 fn take_every_step(site: Site, past: [Hour], cuts: [Cut], weather: [Weather]) -> List<Step> {
+  laden = under_heaviest_ice(site, past, cuts, weather)
   lists_to_shed(site).map(shed => {
-    var line = Line(site.survey())
-    for hour in past {
-      make_cuts(edit line, hour.cuts)
-      _ = line.step(hour.weather, hour.shed)
+    var early = copy laden
+    for span in shed { early[span].ice = 0.0 }
+    reports = [step_after(site, past, cuts, weather, shed), hold_ice(site, early, weather)]
+    expect reports.all(report => report.verdict != :unbalanced)
+    verdict = worst_of(reports.map(report => report.verdict))
+    Step { shed, verdict, balances: reports.flat_map(balances_of) }
+  })
+}
+
+fn step_after(site: Site, past: [Hour], cuts: [Cut], weather: [Weather], shed: [Int]) -> Report {
+  var line = Line(site.survey())
+  for hour in past {
+    make_cuts(edit line, hour.cuts)
+    _ = line.step(hour.weather, hour.shed)
+  }
+
+  make_cuts(edit line, cuts)
+  line.step(weather, shed)
+}
+
+// Returns the spans with their heaviest ice of the next hour, and the stretch that it leaves.
+fn under_heaviest_ice(
+  site: Site,
+  past: [Hour],
+  cuts: [Cut],
+  weather: [Weather],
+) -> List<Condition> {
+  var conditions = past.last()?.report.conditions else site.spans.map(span => span.condition)
+  for i, next in step_after(site, past, cuts, weather, []).conditions {
+    (conditions[i].ice, conditions[i].cut) = (max(conditions[i].ice, next.ice), next.cut)
+  }
+
+  hold_ice(site, conditions, weather).conditions
+}
+
+// Strings spans in these conditions, and loads them as this weather would if it left their ice
+// alone.
+fn hold_ice(take site: Site, conditions: [Condition], weather: [Weather]) -> Report {
+  for i, condition in conditions { site.spans[i].condition = condition }
+  var line = Line(site.survey())
+  line.step(List.filled_by(conditions.size, i => {
+    Weather { temperature, crosswind, .. } = weather[i]
+    if temperature <= 0.0 or conditions[i].ice == 0.0 {
+      return Weather { temperature, crosswind, rain: 0.0 }
     }
 
-    make_cuts(edit line, cuts)
-    Report { verdict, spans, pylons, clearances, under_lost_ice, .. } = line.step(weather, shed)
-    expect verdict != :unbalanced
-    both = [Loads { spans, pylons, clearances }, under_lost_ice]
-    Step { shed, verdict, balances: both.filter(loads => not loads.spans.is_empty()) }
-  })
+    // Melting ice holds its wire at 0 °C anyway. Air that cold is denser, so it takes less wind.
+    easing = (273.15 / (273.15 + temperature)).sqrt()
+    Weather { temperature: 0.0, crosswind: crosswind * easing, rain: 0.0 }
+  }))
+}
+
+fn balances_of(report: Report) -> List<Loads> {
+  at_end = Loads { spans: report.spans, pylons: report.pylons, clearances: report.clearances }
+  [at_end, report.under_lost_ice].filter(loads => not loads.spans.is_empty())
+}
+
+fn worst_of(verdicts: [Verdict]) -> Verdict {
+  order = [Verdict.broken, Verdict.overloaded, Verdict.too_low, Verdict.lifted, Verdict.safe]
+  order.filter(verdict => verdicts.has(verdict))[0]
 }
 
 fn named_step(steps: [Step], trial: Trial) -> read Step {
@@ -69,8 +119,7 @@ fn expect_greatest(worst: Worst, steps: [Step], margin: F64, measure: fn(Loads) 
 }
 
 fn expect_summary(study: Study, site: Site, steps: [Step]) {
-  order = [Verdict.broken, Verdict.overloaded, Verdict.too_low, Verdict.lifted, Verdict.safe]
-  expect study.verdict == order.filter(verdict => steps.any(step => step.verdict == verdict))[0]
+  expect study.verdict == worst_of(steps.map(step => step.verdict))
   expect named_step(steps, study.trial).verdict == study.verdict
   expect (study.trial == no_shedding) == (steps[0].verdict == study.verdict)
 
@@ -120,7 +169,7 @@ fn studied_site(edit rng: Rng) -> Site {
   site
 }
 
-test "partway through a storm, a study gives the worst of its trials' own steps" (seed: Int) {
+test "partway through a storm, a study gives the worst of its trials' balances" (seed: Int) {
   set_time_limit(120s)
   var rng = random.new(seed)
   site = studied_site(edit rng)
@@ -134,11 +183,27 @@ test "partway through a storm, a study gives the worst of its trials' own steps"
   }
 }
 
+test "a thaw hides no shedding, whether it thins or drops the ice of some spans or all" (
+  seed: Int,
+) {
+  set_time_limit(120s)
+  var rng = random.new(seed), site = studied_site(edit rng)
+  for edit span in site.spans { span.condition.ice = max(0.03 * rng.float() - 0.005, 0.0) }
+  (warmth, share_thawing) = (20.0 * rng.float(), each(0.3, 1.0))
+  weather = site.spans.map(_ => Weather {
+    temperature: if rng.chance(share_thawing) { warmth } else { -2.0 },
+    crosswind: 10.0 + rng.normal(),
+    rain: 10.0 * rng.float(),
+  })
+
+  expect_summary(Line(site.survey()).study(weather), site, take_every_step(site, [], [], weather))
+}
+
 test "a study finds the one trial that isn't safe, though it's a pair in the middle" {
   var site = iced_site(6, 0.02)
   site.ground.clear()
   site.pylons[3].height = 8.0
-  frost = [Weather { temperature: -2.0, crosswind: 0.0, rain: 0.0 }]
+  frost = List.filled(6, Weather { temperature: -2.0, crosswind: 0.0, rain: 0.0 })
   steps = take_every_step(site, [], [], frost)
   expect steps.filter(step => step.verdict != :safe).map(step => step.shed) == [[2, 3]]
   expect_summary(Line(site.survey()).study(frost), site, steps)
