@@ -24,6 +24,8 @@ None.
     values that it gives.
 13. After a cut, every balance of every step and study has the shorter wire.
 14. A refused cut changes nothing.
+15. A thaw can't hide a shedding: no study is safe if one of its trials is unsafe while the other
+    spans keep their heaviest ice.
 
 ## Other rules
 - A tick is one accepted step, counted from 0.
@@ -62,7 +64,6 @@ None.
   pylon that's pulled upward in every trial.
 - An anchor's load is the sum from both of its sides, so in a trial it includes the next section's
   pull. Its swing is zero, so a rating for that never applies.
-- In a trial, a span that isn't told to shed still loses whatever ice the weather takes.
 - A worst value names the trial that sheds nothing if that's within 0.1 mm of clearance, 0.001° of
   swing, or the force that stretches a span's wire by 2 µm. On README.md's line that's 0.23 N for a
   span, and a pylon adds those on its two sides. The value itself is still the worst of any trial.

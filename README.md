@@ -116,9 +116,11 @@ rain of 99.9, so take those out first.
 
 ## Study the worst shedding
 
-A study tries many patterns of shedding, and changes nothing. Each trial is what the next step would
-report, in both of its balances, with your weather and one list of spans to shed. The weather is
-accepted or refused as a step's is. This could go before the step above:
+A study tries many patterns of shedding, and changes nothing. Each trial has both balances of the
+next step, with your weather and one list of spans to shed. It has a third in the same weather, in
+which those spans are bare and every other span of the line still has its heaviest ice of the hour.
+That one starts from the first balance's stretch, and affects no other. All three count alike. The
+weather is accepted or refused as a step's is. This could go before the step above:
 
 ```cpp
 iceline::Study study = line.study({{.temperature = -2, .crosswind = 5, .rain = 0}});
@@ -143,11 +145,16 @@ patterns aren't tried, and could be worse,** so a `safe` study doesn't make ever
 
 Each worst value has a `value` and a `trial`, which `spans_to_shed` turns into the list for `step`.
 The trial that sheds nothing is named if it's as bad. If any trial is unbalanced, so is the study:
-it names that trial, and its lists are empty. Like a resumed line, a trial matches its step only to
-the solver's tolerance, and ties are judged to that tolerance.
+it names that trial, and its lists are empty. Like a resumed line, a trial's first two balances
+match its step only to the solver's tolerance, and ties are judged to that tolerance.
+
+**In a thaw, a study can be worse than the step with the trial that it names,** since a step has no
+third balance. If the weather drops all of the ice, that step may be `safe` where the study is
+`overloaded`. If the weather takes no ice, the third balance is the same as the second.
 
 With 1,000 iced spans and 30,000 ground points, a study takes about 0.1 seconds if there's an anchor
-every ten spans. With no inner anchors it takes about 10 seconds, and under 15 MB.
+every ten spans. With no inner anchors it takes about 10 seconds, and under 15 MB. A thaw can
+double those times.
 
 ## Cut a low span
 

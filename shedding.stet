@@ -1,13 +1,15 @@
 // Runs the trials of a shedding study.
 //
-// A trial is a step, but taking each as one would be far too slow. The balance under the heaviest
-// ice is the same whatever is shed, so it's made once. And an anchor hides each section from the
-// next, so a trial only rebalances its own. The rest of the line is as it is with no shedding.
+// A trial is a step, and one more balance in which its spans have shed before any other has lost
+// ice. Taking each as a step would be far too slow. The balance under the heaviest ice is the same
+// whatever is shed, so it's made once. And an anchor hides each section from the next, so a trial
+// only rebalances its own. The rest of the line is as it is with no shedding.
 
 part of iceline
 
-// Tries many patterns of shedding, each as the next step with this weather, and returns the worst
-// that they do. Other patterns could be worse. `weather` is as for a step. The line is unchanged.
+// Tries many patterns of shedding, and returns the worst that they do. Each is tried as the next
+// step with this weather, and also while every other span still has its heaviest ice of that hour.
+// Other patterns could be worse. `weather` is as for a step. The line is unchanged.
 export fn Line.study(self, weather: [Weather]) -> Study fails Problem {
   claim succeeds == (is_sensible_hour(weather, [], @spans.size) and @can_ice(weather))
 
@@ -49,12 +51,16 @@ export fn Line.study(self, weather: [Weather]) -> Study fails Problem {
   weathered = @weathered_ice(weather)
   hour = @rehearse(weathered, @weather_by_span(weather)) else return unbalanced_by(no_shedding)
   var study = hour.unshed
-  for spans in sections_of(@pylons) {
+  for stage in hour.stages {
     invariant study.has_sizes(@spans.size, @ground.size) and study.verdict is not :unbalanced
 
-    section = hour.section(spans)
-    prove section.line.has_lengths_of(self, spans.start)
-    if section.run_trials(edit study) is some(trial) { return unbalanced_by(trial) }
+    for spans in sections_of(@pylons) {
+      invariant study.has_sizes(@spans.size, @ground.size) and study.verdict is not :unbalanced
+
+      section = hour.section(spans, stage)
+      prove section.line.has_lengths_of(self, spans.start)
+      if section.run_trials(edit study) is some(trial) { return unbalanced_by(trial) }
+    }
   }
 
   study.settle_ties(hour.unshed, @tension_margins())
@@ -74,14 +80,17 @@ unique type Rehearsal {
   // A copy of the line that has borne the hour's heaviest ice.
   line: Line,
   weather: List<Weather>,
-  // The ice and the balance that the hour ends with.
-  sleeves: List<Sleeve>,
-  shape: Shape,
+  // The hour's end and, if the weather takes any ice, the time when every span has its heaviest.
+  stages: List<Stage>,
   // A study of just this trial.
   unshed: Study,
 }
-  claim @weather.size == @line.spans.size and @sleeves.size == @line.spans.size
-  claim @shape.spans.size == @line.spans.size
+  claim @weather.size == @line.spans.size
+  claim every stage in @stages { stage.sleeves.size == @line.spans.size }
+
+// The whole line's ice and balance, at a time in the hour when each trial sheds its spans.
+type Stage { sleeves: List<Sleeve>, shape: Shape }
+  claim @shape.spans.size == @sleeves.size
 
 // Runs the trial that sheds nothing, or returns none if it's unbalanced. If the weather takes no
 // ice, its second balance is the same as its first.
@@ -99,15 +108,24 @@ fn Line.rehearse(self, take sleeves: List<Sleeve>, take weather: List<Weather>) 
 
   points = List.filled_by(@ground.size, i => i)
   var line = @excerpt(SpanRange { start: 0, end: @spans.size }, points)
-  under_most_ice = try line.bear(heavier_ice(@ice(), sleeves), weather)
+  heaviest = heavier_ice(@ice(), sleeves)
+  under_most_ice = try line.bear(heaviest, weather)
   shape = try line.balance(sleeves, weather)
   var unshed = Study(@spans.size, @ground.size)
   unshed.include(line.outcome(no_shedding, under_most_ice, 0, points))
   unshed.include(line.outcome(no_shedding, line.measure(shape, sleeves), 0, points))
-  Rehearsal { line, weather, sleeves, shape, unshed }
+
+  is_thawing = any i, sleeve in sleeves { sleeve.thickness < heaviest[i].thickness }
+  var stages: List<Stage> = [Stage { sleeves, shape }]
+  if is_thawing {
+    // The line has settled under this ice, so this gives its first balance again at once.
+    stages.push(Stage { sleeves: heaviest, shape: try line.balance(heaviest, weather) })
+  }
+
+  Rehearsal { line, weather, stages, unshed }
 }
 
-// One section of a rehearsal, as a line of its own.
+// One section at one stage of a rehearsal, as a line of its own.
 unique type Section {
   line: Line,
   weather: List<Weather>,
@@ -123,8 +141,9 @@ unique type Section {
   claim @spans.start >= 0 and @spans.end == @spans.start + @line.spans.size
   claim @points.size == @line.ground.size
 
-fn Rehearsal.section(self, spans: SpanRange) -> Section {
+fn Rehearsal.section(self, spans: SpanRange, stage: Stage) -> Section {
   proved require 0 <= spans.start < spans.end <= @line.spans.size
+  proved require stage.sleeves.size == @line.spans.size
 
   claim result.spans == spans and every point in result.points { 0 <= point < @line.ground.size }
 
@@ -138,14 +157,15 @@ fn Rehearsal.section(self, spans: SpanRange) -> Section {
     if near <= point.position and (is_last or point.position < far) { points.push(i) }
   }
 
+  hanging = stage.shape.spans
   Section {
     line: @line.excerpt(spans, points),
     weather: @weather[start..end],
-    sleeves: @sleeves[start..end],
+    sleeves: stage.sleeves[start..end],
     spans,
     points,
-    force_before: if is_first { Vector.zero() } else { @shape.spans[start - 1].curve.far_force() },
-    force_after: if is_last { Vector.zero() } else { @shape.spans[end].curve.near_force() },
+    force_before: if is_first { Vector.zero() } else { hanging[start - 1].curve.far_force() },
+    force_after: if is_last { Vector.zero() } else { hanging[end].curve.near_force() },
   }
 }
 

@@ -15,7 +15,7 @@ pub data Study {
   pylons: List<WorstLoads> = [],
 }
 
-// The worst value in either balance of any trial, and a trial that gives it. That's the one that
+// The worst value in any balance of any trial, and a trial that gives it. That's the one that
 // sheds nothing, if it's as bad to within the solver's error.
 pub data Worst { value: F64, trial: Trial } where not value.is_nan()
 

@@ -1,6 +1,6 @@
 // Studies 1,000 iced spans over hills, with 30,000 ground points. It takes the number of spans from
 // one anchor to the next, and optionally how many seconds of processor time the study may use. It
-// fails if the study doesn't balance, or a step doesn't bear out its least clearance.
+// fails if the study doesn't balance, or real steps don't bear out its least clearance.
 #include <algorithm>
 #include <cmath>
 #include <cstdio>
@@ -13,6 +13,23 @@ using namespace iceline;
 
 static const int span_count = 1000;
 static const Weather thaw = {.temperature = 1, .crosswind = 10, .rain = 0};
+
+static double least_of(const std::vector<double> &clearances) {
+  return clearances.empty() ? -INFINITY : std::ranges::min(clearances);
+}
+
+// Returns the least clearance in a trial's three balances, or minus infinity if one fails.
+static double least_clearance(Survey survey, const std::vector<int64_t> &shed) {
+  Report report = Line(survey).step({thaw}, shed);
+
+  // This line's first balance has those spans bare, and all of the others' ice.
+  Report unshed = Line(survey).step({thaw});
+  for (int i = 0; i < span_count; i++) survey.spans[i].condition.stretch = unshed.conditions[i].stretch;
+  for (int64_t span : shed) survey.spans[span].condition.ice = 0;
+  Report early = Line(survey).step({thaw});
+  return std::min({least_of(report.under_lost_ice.clearances), least_of(report.clearances),
+                   least_of(early.under_lost_ice.clearances)});
+}
 
 int main(int argc, char **argv) {
   int section_size = argc > 1 ? std::atoi(argv[1]) : 10;
@@ -37,11 +54,8 @@ int main(int argc, char **argv) {
   }
 
   Worst least = std::ranges::min(study.clearances, {}, &Worst::value);
-  Report report = line.step({thaw}, spans_to_shed(least.trial));
-  std::vector<double> both = report.under_lost_ice.clearances;
-  both.insert(both.end(), report.clearances.begin(), report.clearances.end());
-  if (both.empty() || !(std::abs(std::ranges::min(both) - least.value) < 1e-3)) {
-    std::puts("The step didn't give the study's least clearance.");
+  if (!(std::abs(least_clearance(survey, spans_to_shed(least.trial)) - least.value) < 1e-3)) {
+    std::puts("The steps didn't give the study's least clearance.");
     return 1;
   }
 }

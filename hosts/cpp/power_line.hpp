@@ -78,7 +78,8 @@ struct Study {
   std::vector<WorstLoads> pylons;
 };
 
-// Returns the list that makes Line::step carry out a study's trial.
+// Returns the list that makes Line::step carry out a study's trial. In a thaw, that step can be
+// milder than the study.
 inline std::vector<int64_t> spans_to_shed(const Trial &trial) {
   std::vector<int64_t> shed;
   for (int64_t span = trial.spans.start; span < trial.spans.end; span++) {
@@ -159,8 +160,9 @@ class Line {
     };
   }
 
-  // Tries many patterns of shedding, each as the next step with this weather, and returns the worst
-  // that they do. Other patterns could be worse.
+  // Tries many patterns of shedding, and returns the worst that they do. Each is tried as the next
+  // step with this weather, and also while every other span still has its heaviest ice of that hour.
+  // Other patterns could be worse.
   Study study(const std::vector<Weather> &weather) const {
     auto result = iceline_Line_study(handle(), {weather.data(), weather.size()});
     if (result.kind == iceline_StudyOrProblem_failed) throw Refused(result.failed);
