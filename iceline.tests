@@ -243,6 +243,23 @@ test "a code for missing data is refused, and leaves the line as it was" {
   expect line.step([calm(-2.0)]) == untouched.step([calm(-2.0)])
 }
 
+test "a span is measured as ever at the limits of height and of strung temperature" {
+  (level, strung_temperature, height, verdict) = each(
+    (-900.0, 15.0, 13.57, Verdict.too_low),
+    (8980.0, 15.0, 13.57, Verdict.too_low),
+    (0.0, 90.0, 16.29, Verdict.safe),
+    (0.0, -90.0, 10.04, Verdict.too_low),
+  )
+
+  var site = flat_site(1)
+  site.ground = [point(150.0, level, 14.0)]
+  for edit pylon in site.pylons { pylon.height += level }
+  site.spans[0].strung_temperature = strung_temperature
+  var line = Line(site.survey())
+  report = line.step([calm(15.0)])
+  expect report.verdict == verdict and report.clearances[0].is_near(height, 0.005)
+}
+
 test "a wire that's strung above its elastic limit starts with the stretch that this caused" {
   var site = flat_site(1)
   site.spans[0].strung_tension = 80e3

@@ -131,8 +131,34 @@ test "impossible weather is refused" {
   expect check_hour([mild, bad], [], 2) fails Problem { fault: :bad_weather, index: 1 }
 }
 
-test "the weather's limits don't apply to the temperature that a span was strung at" {
-  expect problem_after((edit site) => site.spans[1].strung_temperature = each(-273.0, 99.9)) is none
+test "a height that's off the earth, such as a code for missing data, is refused" {
+  bad = each(-9999.0, -999.0, -900.01, 9000.01, 9999.0)
+  expect problem_after((edit site) => site.ground[0].height = bad) == (:bad_ground_point, 0)
+  i = each(0, 1, 3)
+  expect problem_after((edit site) => site.pylons[i].height = bad) == (:bad_pylon, i)
+}
+
+test "a strung temperature has its own limits, which aren't the weather's" {
+  (good, bad) = (each(-90.0, 60.1, 90.0), each(99.9, 90.01, -90.01, -273.0))
+  i = each(0, 1)
+  expect problem_after((edit site) => site.spans[i].strung_temperature = good) is none
+  expect problem_after((edit site) => site.spans[i].strung_temperature = bad) == (:bad_span, i)
+}
+
+test "of several codes, the first pylon's is named, or else the first span's or point's" {
+  var site = flat_site(3)
+  for i in [1, 2] {
+    site.pylons[i].height = -9999.0
+    site.spans[i].strung_temperature = 99.9
+    site.ground[i].height = -9999.0
+  }
+
+  site.ground[0].position = -1.0
+  expect site.survey().check() fails Problem { fault: :bad_pylon, index: 1 }
+  site.pylons = flat_site(3).pylons
+  expect site.survey().check() fails Problem { fault: :bad_span, index: 1 }
+  site.spans = flat_site(3).spans
+  expect site.survey().check() fails Problem { fault: :bad_ground_point, index: 1 }
 }
 
 test "each fault has its own message, which names the item if it's in a list" {
