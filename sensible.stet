@@ -45,7 +45,7 @@ spec fn is_sensible_wire(wire: Wire) -> Bool {
 
 spec fn is_sensible_pylon(pylon: Pylon) -> Bool {
   pylon.position.is_finite()
-    and pylon.height.is_finite()
+    and -900.0 <= pylon.height <= 9000.0
     and is_at_least(pylon.insulator_length, 0.0)
     and is_at_least(pylon.insulator_mass, 0.0)
     and is_at_least(pylon.ratings.along, 0.0)
@@ -56,7 +56,7 @@ spec fn is_sensible_pylon(pylon: Pylon) -> Bool {
 
 spec fn is_sensible_span(span: Span, near: Pylon, far: Pylon) -> Bool {
   is_above(span.strung_tension, 0.0)
-    and is_above(span.strung_temperature, -273.15)
+    and -90.0 <= span.strung_temperature <= 90.0
     and is_at_least(span.condition.ice, 0.0)
     and is_at_least(span.condition.stretch, 0.0)
     and is_at_least(span.condition.thickest_ice, 0.0)
@@ -71,7 +71,7 @@ spec fn is_sensible_total_cut(total: F64, near: Pylon, far: Pylon) -> Bool {
 spec fn is_sensible_point(point: GroundPoint, first: Pylon, last: Pylon) -> Bool {
   point.position.is_finite()
     and first.position <= point.position <= last.position
-    and point.height.is_finite()
+    and -900.0 <= point.height <= 9000.0
     and is_at_least(point.required_clearance, 0.0)
 }
 
