@@ -45,7 +45,6 @@ None.
 - A line may have no ground points. One that's beyond the end pylons is refused.
 - The first and last pylons have to be anchors. An anchor is never counted as lifted.
 - A hinged insulator is lifted when the wires bear down on it with 1 N or less.
-- A strung temperature only has to be finite and above absolute zero.
 - Rain freezes at or below 0 °C. Above that, ice melts and holds its wire at 0 °C.
 - The share that has melted is measured from the thickest that the ice has been since the span was
   last bare. A surveyed thickest that's negative or not finite is refused as a bad span.

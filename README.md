@@ -110,9 +110,11 @@ same only to the solver's tolerance, which comes to well under a newton on lines
 And if you lower `max_iterations`, a step may be `unbalanced` on one line and not on the other.
 
 A step is refused as `bad_weather`, naming the first item at fault, unless each item has a
-temperature from -90 to 60 °C, a crosswind from -90 to 90 m/s, and rain from 0 to 400 mm. The ends
+temperature from -90 to 60 °C, a crosswind from -90 to 90 m/s, and rain from 0 to 400 mm. A survey is
+refused as a `bad_pylon`, `bad_span` or `bad_ground_point`, naming it, unless each pylon and ground
+point has a height from -900 to 9,000 m, and each strung temperature is from -90 to 90 °C. The ends
 are allowed. **A code for missing data that's inside these limits is still taken as real,** such as
-rain of 99.9, so take those out first.
+rain of 99.9, a height of -99 or a strung temperature of 0, so take those out first.
 
 ## Study the worst shedding
 

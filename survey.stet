@@ -1,6 +1,6 @@
 // What the caller says about a line and its weather, and the checks that it has to pass.
 
-import ./physics/ice { Weather, absolute_zero }
+import ./physics/ice { Weather }
 import ./physics/pylon { Pylon }
 import ./physics/wire { Wire }
 import ./sensible { is_sensible_hour, is_sensible_settings, is_sensible_survey }
@@ -12,7 +12,7 @@ pub data Survey { wire: Wire, pylons: [Pylon], spans: [Span], ground: [GroundPoi
 pub data Span {
   // The horizontal tension that the new wire was strung to, in newtons, bare and in still air.
   strung_tension: F64,
-  // Its temperature at the time, in degrees Celsius.
+  // Its temperature at the time, in degrees Celsius, from -90 to 90.
   strung_temperature: F64,
   // How the span is now. Leave it zero for a new, bare wire, or copy it from an earlier report.
   condition: Condition = Condition {},
@@ -33,7 +33,8 @@ pub data Condition {
   cut: F64 = 0.0,
 }
 
-// A place under the line. All three are in meters, and the points may come in any order.
+// A place under the line. All three are in meters, and the height is from -900 to 9,000. The points
+// may come in any order.
 pub data GroundPoint { position: F64, height: F64, required_clearance: F64 }
 
 pub data Settings {
@@ -70,15 +71,16 @@ export fn Problem.message(self) -> Text {
     :bad_wire => "the wire's numbers must be finite, and all but its expansion above zero"
     :bad_settings => "shed_fraction must be above 0 and at most 1, and max_iterations at least 1"
     :span_count => "a line needs at least one span, and one more pylon than spans"
-    :bad_pylon =>
-      "pylon {@index} has a number that isn't finite, or a negative length, mass or rating"
+    :bad_pylon => "pylon {@index} has a number that isn't finite, a negative length, mass or "
+      + "rating, or a height that isn't from -900 to 9,000 m"
     :pylon_out_of_order => "pylon {@index} isn't past the one before it"
     :end_not_anchored => "pylon {@index} ends the line, so its insulator_length must be 0"
     :bad_span => "span {@index} has an impossible tension, temperature, ice, stretch or cut "
-      + "(cuts must be 0 or more, and total at most 1% of the distance between its pylons)"
+      + "(its strung temperature must be from -90 to 90 °C, "
+      + "and cuts must be 0 or more, and total at most 1% of the distance between its pylons)"
     :cannot_be_strung => "span {@index} can't hang at its strung tension without breaking"
-    :bad_ground_point =>
-      "ground point {@index} has a number that isn't finite, or a negative clearance"
+    :bad_ground_point => "ground point {@index} has a number that isn't finite, a negative "
+      + "clearance, or a height that isn't from -900 to 9,000 m"
     :ground_off_line => "ground point {@index} isn't between the first and last pylons"
     :weather_count => "give one weather for the whole line, or one for each span"
     :bad_weather => "weather {@index} must have a temperature from -90 to 60 °C, "
@@ -164,7 +166,7 @@ fn is_possible_wire(wire: Wire) -> Bool {
 fn is_possible_pylon(pylon: Pylon) -> Bool {
   ratings = pylon.ratings
   pylon.position.is_finite()
-    and pylon.height.is_finite()
+    and is_height(pylon.height)
     and is_amount(pylon.insulator_length)
     and is_amount(pylon.insulator_mass)
     and [ratings.along, ratings.across, ratings.downward, ratings.swing].all(is_amount)
@@ -172,7 +174,7 @@ fn is_possible_pylon(pylon: Pylon) -> Bool {
 
 fn is_possible_span(span: Span, near: Pylon, far: Pylon) -> Bool {
   is_positive(span.strung_tension)
-    and is_temperature(span.strung_temperature)
+    and is_strung_temperature(span.strung_temperature)
     and is_amount(span.condition.ice)
     and is_amount(span.condition.stretch)
     and is_amount(span.condition.thickest_ice)
@@ -187,7 +189,7 @@ fn is_possible_total_cut(total: F64, near: Pylon, far: Pylon) -> Bool {
 }
 
 fn is_possible_point(point: GroundPoint) -> Bool {
-  point.position.is_finite() and point.height.is_finite() and is_amount(point.required_clearance)
+  point.position.is_finite() and is_height(point.height) and is_amount(point.required_clearance)
 }
 
 // These limits keep out codes for missing data, such as 99.9 and 9999.
@@ -199,4 +201,7 @@ fn is_possible_weather(weather: Weather) -> Bool {
 
 fn is_positive(x: F64) -> Bool { x.is_finite() and x > 0.0 }
 fn is_amount(x: F64) -> Bool { x.is_finite() and x >= 0.0 }
-fn is_temperature(x: F64) -> Bool { x.is_finite() and x > absolute_zero }
+
+// Like the weather's, these limits keep out codes such as -999, 9999 and 99.9.
+fn is_height(x: F64) -> Bool { -900.0 <= x <= 9000.0 }
+fn is_strung_temperature(x: F64) -> Bool { -90.0 <= x <= 90.0 }

@@ -16,7 +16,7 @@ pub data Weather {
   rain: F64,
 }
 
-pub const absolute_zero = -273.15
+const absolute_zero = -273.15
 
 const ice_density = 900.0     // kg/m³
 const water_density = 1000.0  // kg/m³

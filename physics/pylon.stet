@@ -7,7 +7,8 @@ import ./wire { gravity }
 pub data Pylon {
   // The distance along the line, in meters.
   position: F64,
-  // The height of the point that the insulator hangs from, in meters above any fixed level.
+  // The height of the point that the insulator hangs from, in meters above any fixed level. It's
+  // from -900 to 9,000.
   height: F64,
   // In meters. Zero makes the pylon an anchor, which holds the wire rigidly.
   insulator_length: F64,

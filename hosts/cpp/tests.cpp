@@ -74,6 +74,10 @@ static void bad_input_is_refused_with_a_reason() {
   Survey survey = flat_line(2);
   survey.ground[1].position = 601;
   EXPECT(refusal([&] { Line line(survey); }) == "ground point 1 isn't between the first and last pylons");
+  survey.ground[0].height = -9999;
+  EXPECT(refusal([&] { Line line(survey); }) ==
+         "ground point 0 has a number that isn't finite, a negative clearance, "
+         "or a height that isn't from -900 to 9,000 m");
   EXPECT(refusal([] { Line line(Survey{}); }).starts_with("the wire's numbers"));
   EXPECT(refusal([] { Line line(flat_line(2), Settings{}); }).starts_with("shed_fraction"));
 
@@ -117,7 +121,8 @@ static void a_pylon_is_overloaded_above_its_rating() {
 
   survey.pylons[3].ratings.along = -1;
   EXPECT(refusal([&] { Line line(survey); }) ==
-         "pylon 3 has a number that isn't finite, or a negative length, mass or rating");
+         "pylon 3 has a number that isn't finite, a negative length, mass or rating, "
+         "or a height that isn't from -900 to 9,000 m");
 }
 
 static void the_settings_say_when_ice_drops() {
@@ -223,7 +228,8 @@ static void a_bad_cut_is_refused_with_a_reason() {
   for (double length : {-0.1, 3.01, double(INFINITY), double(NAN)}) {
     EXPECT(refusal([&] { line.cut(1, length); }) ==
            "span 1 has an impossible tension, temperature, ice, stretch or cut "
-           "(cuts must be 0 or more, and total at most 1% of the distance between its pylons)");
+           "(its strung temperature must be from -90 to 90 °C, "
+           "and cuts must be 0 or more, and total at most 1% of the distance between its pylons)");
   }
   Report report = line.step({mild});
   EXPECT(report.tick == 0 && std::abs(report.clearances[1] - 13.57) < 0.005);
