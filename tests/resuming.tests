@@ -1,0 +1,49 @@
+// A line that's resumed, or surveyed with its ice, starts its first search from the bare wire as it
+// was strung. That can be far from its balance, above all with a long span beside short ones.
+
+import ../iceline { Line }
+import ../physics/ice { Weather }
+import ../sites { Site, flat_site }
+import ../survey { GroundPoint }
+
+const frost = Weather { temperature: -2.0, crosswind: 0.0, rain: 0.0 }
+
+// Returns bare spans between pylons with these positions and heights.
+fn uneven_site(places: [(F64, F64)], strung_tension: F64) -> Site {
+  var site = flat_site(places.size - 1)
+  for i, edit pylon in site.pylons { (pylon.position, pylon.height) = places[i] }
+  for edit span in site.spans { span.strung_tension = strung_tension }
+  site.ground = [GroundPoint { position: 350.0, height: 2.0, required_clearance: 8.0 }]
+  site
+}
+
+test "a long iced span beside two short ones goes on as it was when it's resumed" {
+  var site = uneven_site([(0.0, 20.0), (700.0, 113.0), (710.0, 110.0), (720.0, 110.0)], 22e3)
+  var line = Line(site.survey())
+  reports = List.filled_by(11, _ => line.step([Weather { ..frost, rain: 10.0 }]))
+  for i, condition in reports[10].conditions { site.spans[i].condition = condition }
+  expect site.spans.all(span => span.condition.ice.is_near(0.0389, 5e-5))
+
+  is_resumed = each(false, true)
+  if is_resumed { line = Line(site.survey()) }
+  expect line.study([frost]).verdict == :too_low
+  report = line.step([frost])
+  expect report.verdict == :too_low and report.clearances[0].is_near(7.74, 0.005)
+  expect report.spans[0].peak_tension.is_near(108.2e3, 50.0)
+  if is_resumed {
+    expect line.finish().map(it => (it.first_tick, it.last_tick)) == [(0, 0)]
+  }
+}
+
+test "a slack span beside two short ones balances in any frost, if it's surveyed with its ice" {
+  var site = uneven_site([(0.0, 20.0), (750.0, 253.0), (775.0, 250.0), (795.0, 251.0)], 10e3)
+  for edit span in site.spans { span.condition.ice = 0.025 }
+  var line = Line(site.survey())
+  temperature = F64(each(-20..=0))
+  report = line.step([Weather { ..frost, temperature }])
+  expect report.verdict == :too_low
+  if temperature == -2.0 {
+    expect report.clearances[0].is_near(4.78, 0.005)
+    expect report.spans[0].peak_tension.is_near(46.5e3, 50.0)
+  }
+}
