@@ -1,4 +1,4 @@
-import random
+import random { Rng }
 import vectors { vec3 }
 import ./wire { gravity }
 import ./samples { drake }
@@ -43,8 +43,7 @@ test "a row isn't balanced if the corrections run out, or if a load isn't a numb
   expect balance(two_spans, [span(300.2, 5000.0), span(300.2, F64.nan())]) is none
 }
 
-fn balance_rough_country(seed: Int, max_iterations: Int = 100) -> Shape? {
-  var rng = random.new(seed)
+fn rough_country(edit rng: Rng) -> (List<Pylon>, List<LoadedSpan>) {
   count = rng.between(1, 40)
   var pylons: List<Pylon> = [pylon_at(0.0, 0.0, 0.0)], spans = List<LoadedSpan>()
   for i in 1..=count {
@@ -63,11 +62,28 @@ fn balance_rough_country(seed: Int, max_iterations: Int = 100) -> Shape? {
     })
   }
 
+  (pylons, spans)
+}
+
+fn balance_rough_country(seed: Int, max_iterations: Int = 100) -> Shape? {
+  var rng = random.new(seed)
+  (pylons, spans) = rough_country(edit rng)
   balance(pylons, spans, max_iterations)
 }
 
 test "rough country under uneven loads balances from a cold start" (seed: Int) {
   expect balance_rough_country(seed) is not none
+}
+
+test "a row comes to the same balance wherever its search starts" (seed: Int) {
+  var rng = random.new(seed)
+  (pylons, spans) = rough_country(edit rng)
+  start = spans.map(_ => vec3(200e3.pow(rng.float()), 0.0, 10e3 * rng.normal()))
+  usual = balance(pylons, spans) else panic("unbalanced from the usual start")
+  shape = Row { wire: drake, pylons, spans }.balance(start, 100) else panic("unbalanced")
+
+  // Each search may leave a gap of 1 µm, which is 1.7 N on the shortest span.
+  for i, span in shape.spans { expect (span.pull - usual.spans[i].pull).length() < 4.0 }
 }
 
 test "a row with many slack insulators balances, where plain Newton steps stall" {

@@ -1,6 +1,7 @@
 // A line that's resumed, or surveyed with its ice, starts its first search from the bare wire as it
 // was strung. That can be far from its balance, above all with a long span beside short ones.
 
+import random { Rng }
 import ../iceline { Line }
 import ../physics/ice { Weather }
 import ../sites { Site, flat_site }
@@ -45,5 +46,33 @@ test "a slack span beside two short ones balances in any frost, if it's surveyed
   if temperature == -2.0 {
     expect report.clearances[0].is_near(4.78, 0.005)
     expect report.spans[0].peak_tension.is_near(46.5e3, 50.0)
+  }
+}
+
+// Returns a long, steep span with two or three short ones after it.
+fn lopsided_site(edit rng: Rng) -> Site {
+  var position = 0.0, height = 20.0, places: List<(F64, F64)> = [(position, height)]
+  for span in 0..rng.between(3, 4) {
+    run = if span == 0 { 500.0 + 700.0 * rng.float() } else { 5.0 + 25.0 * rng.float() }
+    (position, height) = (position + run, height + run * (0.8 * rng.float() - 0.4))
+    places.push((position, height))
+  }
+
+  uneven_site(places, 8e3 + 20e3 * rng.float())
+}
+
+test "a long span beside short ones hangs the same when it's resumed in a storm" (seed: Int) {
+  set_time_limit(120s)
+  var rng = random.new(seed)
+  for _ in 0..20 {
+    var site = lopsided_site(edit rng), line = Line(site.survey())
+    for _ in 0..15 {
+      report = line.step([Weather { ..frost, rain: 10.0 }])
+      for i, condition in report.conditions { site.spans[i].condition = condition }
+      var fresh = Line(site.survey())
+      resumed = fresh.step([frost])
+      expect report.verdict != :unbalanced and resumed.verdict == report.verdict
+      for i, span in report.spans { expect resumed.spans[i].sag.is_near(span.sag, 1e-3) }
+    }
   }
 }
