@@ -41,7 +41,8 @@ None.
   clearance may be negative.
 - The underside is one radius below the wire's center, even on a slope. With 30 mm of ice on a
   slope of 0.4, that's about 3 mm too high.
-- A balance is given up once 100 corrections don't halve its error, whatever `max_iterations` is.
+- If the search for a balance fails, a second one is made in another way. Each may take
+  `max_iterations` corrections, and is given up sooner if 100 of them don't halve its error.
 - A line may have no ground points. One that's beyond the end pylons is refused.
 - The first and last pylons have to be anchors. An anchor is never counted as lifted.
 - A hinged insulator is lifted when the wires bear down on it with 1 N or less.
@@ -57,8 +58,8 @@ None.
   rounding would refuse some that come to exactly 1%, such as thirty of 0.1 m.
 - A cut leaves a span's stretch, which is a fraction, as it was. A broken span may be cut, and stays
   marked.
-- A resumed line may differ from the old one in whether it balances within few iterations. So may a
-  trial from its step, which it also matches only to the solver's tolerance.
+- A trial may differ from its step in whether it balances, in the same cases that README.md gives
+  for a resumed line.
 - A downward rating doesn't limit an upward force. The greatest downward force is negative for a
   pylon that's pulled upward in every trial.
 - An anchor's load is the sum from both of its sides, so in a trial it includes the next section's

@@ -41,8 +41,8 @@ pub data Settings {
   // The share of its thickness that ice loses in a thaw before the rest drops. With 1, it stays on
   // until it has all melted.
   shed_fraction: F64 = 0.2,
-  // How many corrections a balance may take before its step is flagged as unbalanced. It's flagged
-  // sooner if 100 in a row don't halve its error.
+  // How many corrections a search for a balance may take. It ends sooner if 100 in a row don't
+  // halve its error. The solver has two ways to search, and a step is unbalanced if both fail.
   max_iterations: Int = 100,
 }
 

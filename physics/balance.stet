@@ -41,16 +41,28 @@ pub const tolerance = 1e-6
 // So the search gives up if this many of them don't halve the widest gap.
 const max_stalls = 100
 
-// Returns the row's shape at rest, or none if this many corrections to `start` don't find it.
+// Which way a span may pull during a search. At the balance, every span pulls forward.
+//
+// Keeping them all forward can jam, since a span whose pull has fallen to nothing may cut every
+// step short. Letting them go either way can't. But at enormous tensions, where rounding decides
+// whether the gaps close, it misses some balances that the first way finds.
+type Pulling = forward | either_way
+
+// Returns the row's shape at rest, or none if neither search finds it with this many corrections to
+// `start`.
 pub fn Row.balance(self, start: [Vector], max_iterations: Int) -> Shape? {
   require start.size == @spans.size
 
   claim if result is some(shape) { shape.spans.size == @spans.size and shape.is_balanced() }
 
   // No wire doubles back, which would put its clamps out of order.
-  claim if result is some(shape) and start.all(pull => pull.x > 0.0) {
-    shape.spans.all(span => span.pull.x > 0.0)
-  }
+  claim if result is some(shape) { shape.spans.all(span => span.pull.x > 0.0) }
+
+  @search(start, max_iterations, :forward) else @search(start, max_iterations, :either_way)
+}
+
+fn Row.search(self, start: [Vector], max_iterations: Int, pulling: Pulling) -> Shape? {
+  require start.size == @spans.size
 
   var shape = @shape(start)
   var leans = shape.insulators.map(insulator => insulator.direction)
@@ -63,10 +75,10 @@ pub fn Row.balance(self, start: [Vector], max_iterations: Int) -> Shape? {
 
     step = try @newton_step(shape, leans)
     leans = next_leans(shape, leans, step)
-    shape = try @follow(shape, step)
+    shape = try @follow(shape, step, pulling)
   }
 
-  if shape.is_balanced() { shape } else { none }
+  if shape.is_balanced() and shape.spans.all(span => span.pull.x > 0.0) { shape } else { none }
 }
 
 pub fn Shape.is_balanced(self) -> Bool { @gaps.all(gap => gap.length() <= tolerance) }
@@ -108,16 +120,16 @@ fn Row.shape(self, pulls: [Vector]) -> Shape {
 // After this many halvings, a step is lost in the rounding of the pull that it's added to.
 const max_halvings = 60
 
-// Takes as much of Newton's step as keeps every span pulling forward, and doesn't go far past the
+// Takes as much of Newton's step as keeps every span pulling as it may, and doesn't go far past the
 // least energy in that direction.
-fn Row.follow(self, shape: Shape, step: [Vector]) -> Shape? {
+fn Row.follow(self, shape: Shape, step: [Vector], pulling: Pulling) -> Shape? {
   require shape.spans.size == @spans.size, step.size == @spans.size
 
   descent = -energy_slope(shape, step)
   var share = 1.0
   for _ in 0..max_halvings {
     pulls = List.filled_by(step.size, i => shape.spans[i].pull + step[i] * share)
-    if pulls.all(pull => pull.x > 0.0) {
+    if pulling is :either_way or pulls.all(pull => pull.x > 0.0) {
       tried = @shape(pulls)
       if energy_slope(tried, step) <= descent / 10.0 { return tried }
     }
