@@ -101,9 +101,13 @@ and loads, but counts its ticks and violations afresh. A condition holds:
 |-|-|
 | `ice` | The radial thickness of the span's ice. |
 | `stretch` | Its permanent stretch, as a fraction of its length when new. |
-| `is_broken` | Whether this span has reached its breaking strength. Clear it when you replace the wire. |
+| `is_broken` | Whether this span has reached its breaking strength. |
 | `thickest_ice` | The thickest that its ice has been since it was last bare, which says when it drops. In a survey, a value below `ice` counts as `ice`, and on a bare span it counts as zero. |
-| `cut` | The total that has been cut from its wire. Leave the span's strung tension and temperature as they were before any cut. Clear it when you replace the wire. In a survey, a total that [cuts](#cut-a-low-span) couldn't reach is refused as a `bad_span`. |
+| `cut` | The total that has been cut from its wire. Leave the span's strung tension and temperature as they were before any cut. In a survey, a total that [cuts](#cut-a-low-span) couldn't reach is refused as a `bad_span`. |
+
+**To record a new wire, clear that span's whole condition,** and give the tension and temperature
+that the new wire was strung at, as in `survey.spans[0] = {28e3, 15, {}}`. A survey's stretch is
+taken as given. If you leave the old wire's, the new one hangs too slack, which can hide an overload.
 
 The records don't hold the point that the solver starts from. So a resumed line's numbers are the
 same only to the solver's tolerance, which comes to well under a newton on lines like the demo's.

@@ -1,6 +1,7 @@
 import ./physics/pylon { Ratings }
 import ./report { Verdict }
 import ./sites { Site, flat_site, iced_site }
+import ./survey { Span }
 
 fn calm(temperature: F64) -> Weather { Weather { temperature, crosswind: 0.0, rain: 0.0 } }
 
@@ -147,8 +148,28 @@ test "a broken span is marked, and stays broken on a new line until its mark is 
 
   site.spans[0].condition.is_broken = false
   line = Line(site.survey())
-  replaced = line.step([calm(-2.0)])
-  expect replaced.verdict == :safe and replaced.clearances[0].is_near(7.55, 0.005)
+  unmarked = line.step([calm(-2.0)])
+  expect unmarked.verdict == :safe and unmarked.clearances[0].is_near(7.55, 0.005)
+}
+
+test "a new wire is as tight as it was strung, but only if the old one's whole record is cleared" {
+  var site = iced_site(1, 0.05)
+  site.pylons[0].ratings.along = 30e3
+  var line = Line(site.survey())
+  gale = line.step([Weather { ..calm(-2.0), crosswind: 45.0 }], [0])
+  expect gale.verdict == :broken
+
+  site = recorded(site, gale)
+  site.spans[0].condition.is_broken = false
+  line = Line(site.survey())
+  stretched = line.step([calm(-20.0)])
+  expect stretched.verdict == :safe and stretched.pylons[0].force.x.is_near(15e3, 500.0)
+
+  site.spans[0] = Span { strung_tension: 28e3, strung_temperature: 15.0 }
+  line = Line(site.survey())
+  replaced = line.step([calm(-20.0)])
+  expect replaced.verdict == :overloaded and replaced.pylons[0].force.x.is_near(35.28e3, 5.0)
+  expect replaced.conditions == [Condition {}]
 }
 
 test "an unbalanced step keeps a surveyed mark, though that isn't its verdict" {

@@ -14,7 +14,8 @@ pub data Span {
   strung_tension: F64,
   // Its temperature at the time, in degrees Celsius, from -90 to 90.
   strung_temperature: F64,
-  // How the span is now. Leave it zero for a new, bare wire, or copy it from an earlier report.
+  // How the span is now. Copy it from an earlier report, or leave all of it zero for a new, bare
+  // wire, including one that replaces another.
   condition: Condition = Condition {},
 }
 
@@ -23,7 +24,7 @@ pub data Condition {
   ice: F64 = 0.0,
   // Permanent stretch, as a fraction of the wire's length when new.
   stretch: F64 = 0.0,
-  // Whether the span has reached its breaking strength. Clear this when its wire is replaced.
+  // Whether the span has reached its breaking strength.
   is_broken: Bool = false,
   // The thickest that the ice has been since the span was last bare, in meters. In a survey, a
   // value below `ice` counts as `ice`, and on a bare span it counts as zero.
