@@ -84,6 +84,10 @@ these that applies to either. Treat all but the last as unsafe.
 | `lifted` | An insulator is slack, or is being pulled upward. |
 | `safe` | None of those. |
 
+**Wind can raise a clearance,** in a step or a study, because it holds the wire aside for the whole
+hour. A line that's `too_low` in a calm may be `safe` in a gale, and an hour's one wind can't tell of
+a lull. So don't rely on the forecast's strongest wind, and **study a calm as well.**
+
 Any pylon, even an anchor, may be rated for its force `along` the line and `across` it (both in
 either direction), its `downward` force, and its `swing` in degrees. Zero means unrated, and exactly
 the rating is allowed. A rating that's negative or not finite is refused as a `bad_pylon`. An
@@ -143,7 +147,8 @@ std::printf("\nPylon 1 could be pulled with %.0f N\n", study.pylons[1].along.val
 A section is the spans from one anchor to the next. Its groups are each span, each two neighbors,
 and each run that begins with its first span. Each group has two trials: it sheds, or the rest of
 its section does. Other sections aren't told to shed, and one more trial sheds nothing. **Other
-patterns aren't tried, and could be worse,** so a `safe` study doesn't make every shedding safe.
+patterns aren't tried, and could be worse,** so a `safe` study doesn't make every shedding safe. Nor
+is any other wind tried, so study a calm too, where the wire may hang lower.
 
 | Field | Meaning |
 |-|-|

@@ -1,6 +1,7 @@
 import ../iceline { Line }
 import ../physics/ice { Weather }
 import ../physics/pylon { Pylon, Ratings }
+import ../report { Verdict }
 import ../sites { Site, flat_site, iced_site }
 import ../study { Study }
 import ../survey { Problem, Settings }
@@ -59,6 +60,12 @@ test "a shedding can swing an insulator past a rating that the wind alone doesn'
   swing = study.pylons[1].swing
   expect study.verdict == :overloaded
   expect swing.value.is_near(23.8, 0.05) and shed_by(swing.trial) == [1, 2]
+}
+
+test "a strong wind holds up a wire that a study of a calm finds too low" {
+  (crosswind, verdict, least) = each((25.0, Verdict.safe, 9.29), (0.0, Verdict.too_low, 7.87))
+  study = study_of(iced_site(7, 0.02), Weather { ..frost, crosswind })
+  expect study.verdict == verdict and study.clearances[3].value.is_near(least, 0.005)
 }
 
 test "sections shed one at a time, and the anchor between them bears the difference" {
