@@ -247,13 +247,16 @@ Studies:
 
 - **A study changes nothing,** and accepts just the weather that a step does. It's `unbalanced`
   exactly when one of its balances fails, and then has no worst values.
-- **Any other study** runs both trials of every group in every section, unless it finds that a trial
-  would shed only bare spans. No trial that it runs shows a worse verdict, clearance, tension or load
-  than the study gives, or an overload or a lift that it doesn't mark.
-- It's **only tested that a trial shows what the real step would,** and so that a `safe` study means
-  that those steps are safe. That includes giving each trial the right ice, weather and ground
-  points, running the one that sheds nothing, and naming the right trial for each value. The test
-  takes every trial as a real step, on random lines of up to ten spans.
+- **Any other study** runs both trials of every group in every section, from the ice that the hour
+  ends with, and from its heaviest ice. The trial's spans are bare, the section's others have that
+  ice, and each has its own weather. It only skips a trial where that would shed just bare spans. No
+  trial that it runs shows a worse verdict, clearance, tension or load than the study gives, or an
+  overload or a lift that it doesn't mark.
+- It's **only tested that a trial shows what the whole line would,** and so that a `safe` study means
+  that its steps are safe, and that no thaw hides a shedding. That includes giving each trial the
+  right stretch, ground points and pull from the next section, running the one that sheds nothing,
+  and naming the right trial for each value. The test makes all three balances of every trial by real
+  steps, on random lines of up to ten spans.
 
 Cuts, records and input:
 
@@ -268,9 +271,10 @@ Cuts, records and input:
   stretch. It's only tested that such a survey is accepted, and that the line goes on with the same
   stretch and loads.
 - **Input** is accepted exactly when it meets the rules in sensible.stet (such as the limits on
-  weather), each span can be strung, and the hour's ice doesn't overflow. A refused step changes
-  nothing. It's only tested which spans can be strung, that weather within the limits never
-  overflows the ice, and that a refused survey or hour is given the right reason.
+  weather, heights and strung temperatures), each span can be strung, and the hour's ice doesn't
+  overflow. A refused step changes nothing. It's only tested which spans can be strung, that weather
+  within the limits never overflows the ice, and that a refused survey or hour is given the right
+  reason.
 - **No input** makes this package's own code panic, short of 2^63 steps. Running out of memory still
   ends the process.
 

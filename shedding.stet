@@ -31,10 +31,21 @@ export fn Line.study(self, weather: [Weather]) -> Study fails Problem {
     every Line.outcome(_, _, _, _, _) returned outcome { result.covers(outcome) }
   }
 
-  // No section is left out.
+  // Every section's trials are run from the ice that the hour ends with.
   claim if succeeds and result.verdict is not :unbalanced {
     every spans in sections_of(@pylons) {
-      any Section.run_trials(section, _) returned none { section.spans == spans }
+      any Section.run_trials(section, _) returned none {
+        section.spans == spans and section.has_last_ice(self, weather)
+      }
+    }
+  }
+
+  // A thaw can't hide a shedding, because they're also run from the most ice that each span has.
+  claim if succeeds and result.verdict is not :unbalanced {
+    every spans in sections_of(@pylons) {
+      any Section.run_trials(section, _) returned none {
+        section.spans == spans and section.has_most_ice(self, weather)
+      }
     }
   }
 
@@ -50,17 +61,17 @@ export fn Line.study(self, weather: [Weather]) -> Study fails Problem {
   check_hour(weather, [], @spans.size)
   weathered = @weathered_ice(weather)
   hour = @rehearse(weathered, @weather_by_span(weather)) else return unbalanced_by(no_shedding)
-  var study = hour.unshed
-  for stage in hour.stages {
-    invariant study.has_sizes(@spans.size, @ground.size) and study.verdict is not :unbalanced
-
-    for spans in sections_of(@pylons) {
-      invariant study.has_sizes(@spans.size, @ground.size) and study.verdict is not :unbalanced
-
-      section = hour.section(spans, stage)
-      prove section.line.has_lengths_of(self, spans.start)
-      if section.run_trials(edit study) is some(trial) { return unbalanced_by(trial) }
+  prove hour.line.has_lengths_of(self, 0)
+  prove every line: Line {
+    every start in 0..@spans.size {
+      if line.has_lengths_of(hour.line, start) { line.has_lengths_of(self, start) }
     }
+  }
+
+  var study = hour.unshed
+  if hour.run_sections(hour.at_end, edit study) is some(trial) { return unbalanced_by(trial) }
+  if hour.before_thaw is some(stage) and hour.run_sections(stage, edit study) is some(trial) {
+    return unbalanced_by(trial)
   }
 
   study.settle_ties(hour.unshed, @tension_margins())
@@ -80,13 +91,14 @@ unique type Rehearsal {
   // A copy of the line that has borne the hour's heaviest ice.
   line: Line,
   weather: List<Weather>,
-  // The hour's end and, if the weather takes any ice, the time when every span has its heaviest.
-  stages: List<Stage>,
+  at_end: Stage,
+  // Every span under its heaviest ice. It's none if the weather takes no ice, as that's `at_end`.
+  before_thaw: Stage?,
   // A study of just this trial.
   unshed: Study,
 }
-  claim @weather.size == @line.spans.size
-  claim every stage in @stages { stage.sleeves.size == @line.spans.size }
+  claim @weather.size == @line.spans.size and @at_end.sleeves.size == @line.spans.size
+  claim if @before_thaw is some(stage) { stage.sleeves.size == @line.spans.size }
 
 // The whole line's ice and balance, at a time in the hour when each trial sheds its spans.
 type Stage { sleeves: List<Sleeve>, shape: Shape }
@@ -106,23 +118,68 @@ fn Line.rehearse(self, take sleeves: List<Sleeve>, take weather: List<Weather>) 
       and every Line.outcome(_, _, _, _, _) returned outcome { hour.unshed.covers(outcome) }
   }
 
+  claim if result is some(hour) {
+    most = hour.before_thaw else hour.at_end
+    identical(hour.line.pylons, @pylons) and every i, sleeve in most.sleeves {
+      sleeve.thickness == max(@spans[i].ice.thickness, hour.at_end.sleeves[i].thickness)
+    }
+  }
+
   points = List.filled_by(@ground.size, i => i)
   var line = @excerpt(SpanRange { start: 0, end: @spans.size }, points)
   heaviest = heavier_ice(@ice(), sleeves)
   under_most_ice = try line.bear(heaviest, weather)
   shape = try line.balance(sleeves, weather)
+  prove not (Line.balance returned none)
   var unshed = Study(@spans.size, @ground.size)
   unshed.include(line.outcome(no_shedding, under_most_ice, 0, points))
   unshed.include(line.outcome(no_shedding, line.measure(shape, sleeves), 0, points))
 
   is_thawing = any i, sleeve in sleeves { sleeve.thickness < heaviest[i].thickness }
-  var stages: List<Stage> = [Stage { sleeves, shape }]
+  var before_thaw: Stage? = none
   if is_thawing {
     // The line has settled under this ice, so this gives its first balance again at once.
-    stages.push(Stage { sleeves: heaviest, shape: try line.balance(heaviest, weather) })
+    before_thaw = Stage { sleeves: heaviest, shape: try line.balance(heaviest, weather) }
   }
 
-  Rehearsal { line, weather, stages, unshed }
+  prove not (Line.balance returned none)
+  Rehearsal { line, weather, at_end: Stage { sleeves, shape }, before_thaw, unshed }
+}
+
+// Includes every section's trials at this stage in the study, or returns the first that's
+// unbalanced.
+fn Rehearsal.run_sections(self, stage: Stage, edit study: Study) -> Trial? {
+  proved require stage.sleeves.size == @line.spans.size
+  proved require study.has_sizes(@line.spans.size, @line.ground.size)
+
+  claim (result is not none) == (Line.balance returned none)
+  claim study.covers_all_of(old study) and study.has_sizes(@line.spans.size, @line.ground.size)
+  claim every Line.outcome(_, _, _, _, _) returned outcome { study.covers(outcome) }
+  claim if study.verdict is :unbalanced { (old study).verdict is :unbalanced }
+
+  claim if result is none {
+    every spans in sections_of(@line.pylons) {
+      any Section.run_trials(section, _) returned none {
+        section.spans == spans
+          and identical(section.sleeves[..], stage.sleeves[spans.start..spans.end])
+          and identical(section.weather[..], @weather[spans.start..spans.end])
+      }
+    }
+  }
+
+  claim before Line.balance(line, _, _) {
+    any start in 0..@line.spans.size { line.has_lengths_of(@line, start) }
+  }
+
+  for spans in sections_of(@line.pylons) {
+    invariant study.has_sizes(@line.spans.size, @line.ground.size)
+
+    section = @section(spans, stage)
+    prove section.line.has_lengths_of(@line, spans.start)
+    if section.run_trials(edit study) is some(trial) { return trial }
+  }
+
+  none
 }
 
 // One section at one stage of a rehearsal, as a line of its own.
@@ -140,6 +197,28 @@ unique type Section {
   claim @weather.size == @line.spans.size and @sleeves.size == @line.spans.size
   claim @spans.start >= 0 and @spans.end == @spans.start + @line.spans.size
   claim @points.size == @line.ground.size
+
+// Whether each span has its own weather, and the ice that this leaves on it in `whole`.
+spec fn Section.has_last_ice(self, whole: Line, weather: [Weather]) -> Bool {
+  require is_sensible_hour(weather, [], whole.spans.size)
+
+  @spans.end <= whole.spans.size and every i, sleeve in @sleeves {
+    identical(@weather[i], weather_at(weather, @spans.start + i))
+      and whole.ice_after(weather, @spans.start + i) is some(next)
+      and sleeve.thickness == next.thickness
+  }
+}
+
+// Whether each span has its own weather, and the most ice that it has in that hour in `whole`.
+spec fn Section.has_most_ice(self, whole: Line, weather: [Weather]) -> Bool {
+  require is_sensible_hour(weather, [], whole.spans.size)
+
+  @spans.end <= whole.spans.size and every i, sleeve in @sleeves {
+    identical(@weather[i], weather_at(weather, @spans.start + i))
+      and whole.ice_after(weather, @spans.start + i) is some(next)
+      and sleeve.thickness == max(whole.spans[@spans.start + i].ice.thickness, next.thickness)
+  }
+}
 
 fn Rehearsal.section(self, spans: SpanRange, stage: Stage) -> Section {
   proved require 0 <= spans.start < spans.end <= @line.spans.size
@@ -210,7 +289,7 @@ fn Section.drops_ice(self, trial: Trial) -> Bool {
   any i, sleeve in @sleeves { sleeve.thickness > 0.0 and trial.sheds(@spans.start + i) }
 }
 
-// Returns the section as this trial leaves it at the end of the hour, or none if it's unbalanced.
+// Returns the section once this trial's spans have shed, or none if it's unbalanced.
 fn Section.run(self, trial: Trial) -> Outcome? {
   claim (result is none) == (Line.balance returned none)
   claim every Line.outcome(_, _, _, _, _) returned outcome { identical(result, outcome) }
@@ -221,6 +300,17 @@ fn Section.run(self, trial: Trial) -> Outcome? {
       and outcome.loads.spans.size == @line.spans.size
       and outcome.loads.pylons.size == @line.pylons.size
       and outcome.loads.clearances.size == @points.size
+  }
+
+  // The trial's spans lose their ice, and nothing else changes.
+  claim before Line.balance(line, _, by_span) {
+    identical(line, @line) and identical(by_span, @weather[..])
+  }
+
+  claim before Line.balance(_, given, _) {
+    given.size == @sleeves.size and every i, sleeve in given {
+      sleeve.thickness == if trial.sheds(@spans.start + i) { 0.0 } else { @sleeves[i].thickness }
+    }
   }
 
   sleeves = List.filled_by(@sleeves.size, i => {
