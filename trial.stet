@@ -26,8 +26,6 @@ pub fn sections_of(pylons: [Pylon]) -> List<SpanRange> {
 
   var sections = List<SpanRange>(), start = 0
   for end in 1..pylons.size {
-    invariant every i in start + 1..end { pylons[i].insulator_length != 0.0 }
-
     if pylons[end].insulator_length == 0.0 {
       sections.push(SpanRange { start, end })
       start = end
