@@ -61,7 +61,7 @@ export fn Line.study(self, weather: [Weather]) -> Study fails Problem {
   check_hour(weather, [], @spans.size)
   weathered = @weathered_ice(weather)
   hour = @rehearse(weathered, @weather_by_span(weather)) else return unbalanced_by(no_shedding)
-  prove hour.line.has_lengths_of(self, 0)
+  prove @has_most_ice((hour.before_thaw else hour.at_end).sleeves, hour.weather, weather)
   prove every line: Line {
     every start in 0..@spans.size {
       if line.has_lengths_of(hour.line, start) { line.has_lengths_of(self, start) }
@@ -118,6 +118,7 @@ fn Line.rehearse(self, take sleeves: List<Sleeve>, take weather: List<Weather>) 
       and every Line.outcome(_, _, _, _, _) returned outcome { hour.unshed.covers(outcome) }
   }
 
+  claim if result is some(hour) { hour.line.has_lengths_of(self, 0) }
   claim if result is some(hour) {
     most = hour.before_thaw else hour.at_end
     identical(hour.line.pylons, @pylons) and every i, sleeve in most.sleeves {
