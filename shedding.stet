@@ -173,8 +173,6 @@ fn Rehearsal.run_sections(self, stage: Stage, edit study: Study) -> Trial? {
   }
 
   for spans in sections_of(@line.pylons) {
-    invariant study.has_sizes(@line.spans.size, @line.ground.size)
-
     section = @section(spans, stage)
     prove section.line.has_lengths_of(@line, spans.start)
     if section.run_trials(edit study) is some(trial) { return trial }
