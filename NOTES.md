@@ -32,6 +32,8 @@ None.
 - A violation's least clearance is the least of both balances, over all of its ticks.
 - If only an hour's second balance fails, the first one's stretch or break is kept. Its clearances
   start no violation.
+- A step doesn't judge the start of an hour in which ice grows, or the order in which spans lose
+  their ice within an hour.
 - A violation is of one ground point, continuous in time. Two neighboring points that are both too
   close give two violations.
 - An unbalanced step counts as part of a violation that's under way.
@@ -44,6 +46,7 @@ None.
 - If the search for a balance fails, a second one is made in another way. Each may take
   `max_iterations` corrections, and is given up sooner if 100 of them don't halve its error.
 - A line may have no ground points. One that's beyond the end pylons is refused.
+- A ground point that's exactly at an inner anchor is measured only to the span after it.
 - The first and last pylons have to be anchors. An anchor is never counted as lifted.
 - A hinged insulator is lifted when the wires bear down on it with 1 N or less.
 - Rain freezes at or below 0 °C. Above that, ice melts and holds its wire at 0 °C.
@@ -58,8 +61,8 @@ None.
   rounding would refuse some that come to exactly 1%, such as thirty of 0.1 m.
 - A cut leaves a span's stretch, which is a fraction, as it was. A broken span may be cut, and stays
   marked.
-- A trial may differ from its step in whether it balances, in the same cases that README.md gives
-  for a resumed line.
+- A resumed line may differ from the old one in whether it balances, in the cases that README.md
+  gives. So may a trial from its step.
 - A downward rating doesn't limit an upward force. The greatest downward force is negative for a
   pylon that's pulled upward in every trial.
 - An anchor's load is the sum from both of its sides, so in a trial it includes the next section's
