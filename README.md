@@ -116,9 +116,9 @@ taken as given. If you leave the old wire's, the new one hangs too slack, which 
 The records don't hold the point that the solver starts from. So a resumed line's numbers are the
 same only to the solver's tolerance, which comes to well under a newton on lines like the demo's.
 A line that's resumed, or surveyed with its ice, **can still be `unbalanced` where a running one
-balances** if you lower `max_iterations`. At the default, that's only been seen where the tension
-would be millions of newtons, far past any real wire's strength. But it isn't proved that the solver
-always finds a balance.
+balances** if you lower `max_iterations`. At the default, the solver has only been seen to fail
+with numbers that no real line has, such as tensions of millions of newtons. But it isn't proved that
+it always finds a balance.
 
 A step is refused as `bad_weather`, naming the first item at fault, unless each item has a
 temperature from -90 to 60 °C, a crosswind from -90 to 90 m/s, and rain from 0 to 400 mm. A survey is
