@@ -1,16 +1,15 @@
 import ./physics/pylon { Ratings }
 import ./report { Verdict }
-import ./sites { Site, flat_site, iced_site }
 import ./survey { Span }
-
-fn calm(temperature: F64) -> Weather { Weather { temperature, crosswind: 0.0, rain: 0.0 } }
+import ./tests/helpers/sites { Site, flat_site, ground_point, iced_site }
+import ./tests/helpers/weathers { calm, frost, mild, slow_thaw }
 
 test "in the weather that it was strung in, a line hangs as strung, even on a hillside" {
   var site = flat_site(3)
   slope = each(0.0, 0.4)
   for edit pylon in site.pylons { pylon.height += slope * pylon.position }
   var line = Line(site.survey())
-  report = line.step([calm(15.0)])
+  report = line.step([mild])
   expect report.tick == 0 and report.verdict == :safe
   expect report.spans.all(span => span.pull.is_near(28e3, 0.01))
   expect report.pylons.all(pylon => pylon.swing < 1e-6)
@@ -28,7 +27,7 @@ test "a span follows the textbook's change of state equation" {
 
 test "in a wind, sag is along the tilted load, and the wire drops by less than that" {
   var line = Line(flat_site(1).survey())
-  report = line.step([Weather { ..calm(15.0), crosswind: each(30.0, -30.0) }])
+  report = line.step([Weather { ..mild, crosswind: each(30.0, -30.0) }])
   (span, weight) = (report.spans[0], 15.965)
   load = weight.hypot(15.499)
   expect span.sag.is_near(load * 300.0 * 300.0 / (8.0 * span.pull), 0.02)
@@ -38,7 +37,7 @@ test "in a wind, sag is along the tilted load, and the wire drops by less than t
 test "wind swings the insulators with it, by the ratio of wind to weight" {
   var line = Line(flat_site(6).survey())
   side = each(1.0, -1.0)
-  pylon = line.step([Weather { ..calm(15.0), crosswind: 20.0 * side }]).pylons[3]
+  pylon = line.step([Weather { ..mild, crosswind: 20.0 * side }]).pylons[3]
   (wind, weight) = (6.888 * 300.0, 15.965 * 300.0 + 45.0 * 9.807)
   expect pylon.force.y.is_near(wind * side, 10.0) and pylon.clamp.y * side > 1.0
   expect pylon.swing.is_near((wind / weight).atan().to_degrees(), 0.05)
@@ -46,8 +45,8 @@ test "wind swings the insulators with it, by the ratio of wind to weight" {
 
 test "when one span sheds, its neighbors pull the wire toward themselves" {
   var line = Line(iced_site(5, 0.02).survey())
-  even = line.step([calm(-2.0)])
-  uneven = line.step([calm(-2.0)], [2])
+  even = line.step([frost])
+  uneven = line.step([frost], [2])
   expect even.pylons[1..5].all(pylon => pylon.force.x.abs() < 1.0)
   expect uneven.conditions.map(condition => condition.ice) == [0.02, 0.02, 0.0, 0.02, 0.02]
 
@@ -63,17 +62,17 @@ test "when one span sheds, its neighbors pull the wire toward themselves" {
 
 test "the pylons of a long line carry the ice on all of its spans" {
   var line = Line(iced_site(40, 0.02).survey())
-  report = line.step([calm(-2.0)])
+  report = line.step([frost])
   expect report.pylons.sum(pylon => -pylon.force.z).is_near(546.7e3, 50.0)
   expect report.clearances.size == 40 and report.clearances.all(it => it.is_near(12.01, 0.005))
 }
 
 test "an anchor keeps a shedding from the spans beyond it" {
   var site = iced_site(4, 0.02)
-  site.pylons[2] = Pylon { ..site.pylons[0], position: 600.0 }
+  site.anchor(2)
   var line = Line(site.survey())
-  even = line.step([calm(-2.0)])
-  uneven = line.step([calm(-2.0)], [1])
+  even = line.step([frost])
+  uneven = line.step([frost], [1])
   expect uneven.spans[2].pull.is_near(even.spans[2].pull, 0.1)
   expect uneven.pylons[2].force.x > 10e3 and uneven.pylons[2].swing == 0.0
 }
@@ -116,39 +115,33 @@ test "a span that has shed, by thaw or on request, forgets how thick its ice was
 test "heavy ice leaves the wire longer for good, and a new line can start from that record" {
   var site = iced_site(2, 0.035), line = Line(site.survey())
   loaded = line.step([calm(-5.0)])
-  after = line.step([calm(15.0)], [0, 1])
+  after = line.step([mild], [0, 1])
   expect loaded.conditions[0].stretch > 0.001
   expect after.conditions[0].stretch == loaded.conditions[0].stretch
   expect after.spans[0].pull < 23e3
 
-  for i, condition in after.conditions { site.spans[i].condition = condition }
+  site.record(after.conditions)
   var resumed = Line(site.survey())
-  expect resumed.step([calm(15.0)]).spans[0].pull.is_near(after.spans[0].pull, 0.1)
-}
-
-// Returns the site as the asset records would have it after this report.
-fn recorded(take site: Site, report: Report) -> Site {
-  for i, condition in report.conditions { site.spans[i].condition = condition }
-  site
+  expect resumed.step([mild]).spans[0].pull.is_near(after.spans[0].pull, 0.1)
 }
 
 test "a broken span is marked, and stays broken on a new line until its mark is cleared" {
   var site = flat_site(2)
-  site.pylons[1] = Pylon { ..site.pylons[0], position: 300.0 }
+  site.anchor(1)
   site.spans[0].condition.ice = 0.05
   for edit point in site.ground { point.required_clearance = 5.0 }
   var line = Line(site.survey())
-  gale = line.step([Weather { ..calm(-2.0), crosswind: 45.0 }], [0])
+  gale = line.step([Weather { ..frost, crosswind: 45.0 }], [0])
   expect gale.verdict == :broken and gale.conditions.map(it => it.is_broken) == [true, false]
 
-  site = recorded(site, gale)
+  site.record(gale.conditions)
   line = Line(site.survey())
-  resumed = line.step([calm(-2.0)])
+  resumed = line.step([frost])
   expect resumed.tick == 0 and resumed.verdict == :broken and resumed.conditions == gale.conditions
 
   site.spans[0].condition.is_broken = false
   line = Line(site.survey())
-  unmarked = line.step([calm(-2.0)])
+  unmarked = line.step([frost])
   expect unmarked.verdict == :safe and unmarked.clearances[0].is_near(7.55, 0.005)
 }
 
@@ -156,10 +149,10 @@ test "a new wire is as tight as it was strung, but only if the old one's whole r
   var site = iced_site(1, 0.05)
   site.pylons[0].ratings.along = 30e3
   var line = Line(site.survey())
-  gale = line.step([Weather { ..calm(-2.0), crosswind: 45.0 }], [0])
+  gale = line.step([Weather { ..frost, crosswind: 45.0 }], [0])
   expect gale.verdict == :broken
 
-  site = recorded(site, gale)
+  site.record(gale.conditions)
   site.spans[0].condition.is_broken = false
   line = Line(site.survey())
   stretched = line.step([calm(-20.0)])
@@ -179,27 +172,25 @@ test "an unbalanced step keeps a surveyed mark, though that isn't its verdict" {
   report = line.step([calm(-40.0)])
   expect report.verdict == :unbalanced
     and report.conditions.map(it => it.is_broken) == [false, true]
-  expect line.step([calm(15.0)]).verdict == :broken
+  expect line.step([mild]).verdict == :broken
 }
 
 test "a cut on record raises the wire, and is in the next record" {
   var site = flat_site(1)
   site.spans[0].condition.cut = 0.1
   var line = Line(site.survey())
-  report = line.step([calm(15.0)])
+  report = line.step([mild])
   expect report.clearances[0].is_near(14.23, 0.005)
   expect report.conditions == [Condition { cut: 0.1 }]
 }
-
-const thaw = Weather { temperature: 2.0, crosswind: 3.0, rain: 0.0 }
 
 test "a thaw drops the ice in the same hour, even if a new line is strung for each" {
   var site = iced_site(3, 0.02), line = Line(site.survey())
   is_restarted = each(false, true)
   for hour in 1..=7 {
     if is_restarted { line = Line(site.survey()) }
-    report = line.step([thaw])
-    site = recorded(site, report)
+    report = line.step([slow_thaw])
+    site.record(report.conditions)
     if hour == 6 {
       expect report.conditions.all(it => it.ice.is_near(0.01651, 5e-6))
     }
@@ -214,7 +205,7 @@ test "surveyed ice drops by its thickest on record, which counts as no less than
   var site = flat_site(3)
   for edit span in site.spans { span.condition = Condition { ice: 0.01651, thickest_ice } }
   var line = Line(site.survey())
-  for condition in line.step([thaw]).conditions {
+  for condition in line.step([slow_thaw]).conditions {
     expect (condition.ice == 0.0) == is_dropped
     expect condition.thickest_ice == if is_dropped { 0.0 } else { 0.01651 }
   }
@@ -237,8 +228,8 @@ test "an unbalanced step is flagged, gives no loads and stretches nothing, but i
   expect report.conditions.all(condition => condition.stretch == 0.0 and condition.ice > 0.036)
 
   // The ice is no easier to balance in the hour that it drops, but the bare wire then is.
-  expect line.step([calm(15.0)], [0, 1]).verdict == :unbalanced
-  next = line.step([calm(15.0)])
+  expect line.step([mild], [0, 1]).verdict == :unbalanced
+  next = line.step([mild])
   expect next.tick == 2 and next.verdict == :safe
 }
 
@@ -255,13 +246,13 @@ test "a code for missing data is refused, and leaves the line as it was" {
   code = each(
     calm(99.9),
     calm(-99.9),
-    Weather { ..calm(-2.0), crosswind: 999.9 },
-    Weather { ..calm(-2.0), rain: 9999.0 },
+    Weather { ..frost, crosswind: 999.9 },
+    Weather { ..frost, rain: 9999.0 },
   )
 
   expect line.step([code]) fails Problem { fault: :bad_weather, index: 0 }
-  expect line.step([calm(-2.0), code, code]) fails Problem { fault: :bad_weather, index: 1 }
-  expect line.step([calm(-2.0)]) == untouched.step([calm(-2.0)])
+  expect line.step([frost, code, code]) fails Problem { fault: :bad_weather, index: 1 }
+  expect line.step([frost]) == untouched.step([frost])
 }
 
 test "a span is measured as ever at the limits of height and of strung temperature" {
@@ -273,11 +264,11 @@ test "a span is measured as ever at the limits of height and of strung temperatu
   )
 
   var site = flat_site(1)
-  site.ground = [point(150.0, level, 14.0)]
+  site.ground = [ground_point(150.0, level, 14.0)]
   for edit pylon in site.pylons { pylon.height += level }
   site.spans[0].strung_temperature = strung_temperature
   var line = Line(site.survey())
-  report = line.step([calm(15.0)])
+  report = line.step([mild])
   expect report.verdict == verdict and report.clearances[0].is_near(height, 0.005)
 }
 
@@ -286,7 +277,7 @@ test "a wire that's strung above its elastic limit starts with the stretch that 
   site.spans[0].strung_tension = 80e3
   var line = Line(site.survey())
   expect line.step([calm(40.0)]).conditions[0].stretch.is_near(0.001, 1e-6)
-  expect line.step([calm(15.0)]).spans[0].pull.is_near(80e3, 0.1)
+  expect line.step([mild]).spans[0].pull.is_near(80e3, 0.1)
 }
 
 test "a span that would break as it was strung is refused" {
@@ -301,16 +292,18 @@ test "a wire that would have had no length as it was strung is refused" {
   expect Line(site.survey()) fails Problem { fault: :cannot_be_strung, index: 0 }
 }
 
-fn point(position: F64, height: F64 = 0.0, required_clearance: F64 = 8.0) -> GroundPoint {
-  GroundPoint { position, height, required_clearance }
-}
-
 test "clearance is measured to the wire's underside, at points in any order" {
   var site = flat_site(2)
-  site.ground = [point(600.0), point(150.0, 2.0), point(0.0), point(525.0), point(300.0)]
+  site.ground = [
+    ground_point(600.0),
+    ground_point(150.0, 2.0),
+    ground_point(0.0),
+    ground_point(525.0),
+    ground_point(300.0),
+  ]
   site.ground.push(site.ground[1])
   var line = Line(site.survey())
-  clearances = line.step([calm(15.0)]).clearances
+  clearances = line.step([mild]).clearances
   expected = [20.0, 18.0 - 6.418, 20.0, 20.0 - 4.814, 20.0, 18.0 - 6.418]
   expect clearances.size == 6
   for i, height in expected { expect clearances[i].is_near(height - 0.01405, 0.001) }
@@ -319,21 +312,21 @@ test "clearance is measured to the wire's underside, at points in any order" {
 test "one low point among many makes a step unsafe, and exactly enough clearance doesn't" {
   var site = flat_site(3), line = Line(site.survey())
   i = each(0..3)
-  exact = line.step([calm(15.0)]).clearances[i]
+  exact = line.step([mild]).clearances[i]
   site.ground[i].required_clearance = exact
   line = Line(site.survey())
-  expect line.step([calm(15.0)]).verdict == :safe
+  expect line.step([mild]).verdict == :safe
 
   site.ground[i].required_clearance = exact + 1e-9
   line = Line(site.survey())
-  expect line.step([calm(15.0)]).verdict == :too_low
+  expect line.step([mild]).verdict == :too_low
 }
 
 test "a point beside a pylon is measured to the span that has swung over it" {
   var site = iced_site(2, 0.02)
-  site.ground = [point(300.1)]
+  site.ground = [ground_point(300.1)]
   var line = Line(site.survey())
-  report = line.step([calm(-2.0)], [0])
+  report = line.step([frost], [0])
   clamp = report.pylons[1].clamp
   expect clamp.x > 300.1
 
@@ -346,8 +339,8 @@ test "a shedding can drop the neighboring span too low" {
   var site = iced_site(3, 0.02)
   for edit point in site.ground { point.required_clearance = 11.5 }
   var line = Line(site.survey())
-  even = line.step([calm(-2.0)])
-  report = line.step([calm(-2.0)], [1])
+  even = line.step([frost])
+  report = line.step([frost], [1])
   expect even.verdict == :safe and report.verdict == :too_low
 
   // These were worked out separately, with parabolas.
@@ -360,7 +353,7 @@ test "a wire that has reached its breaking strength is never safe again" {
   var line = Line(site.survey())
   report = line.step([calm(-5.0)])
   expect report.spans[0].peak_tension > 140e3 and report.verdict == :broken
-  expect line.step([calm(15.0)], [0, 1]).verdict == :broken
+  expect line.step([mild], [0, 1]).verdict == :broken
 }
 
 test "surveyed ice stretches and breaks the wire, even if it drops in the first hour" {
@@ -405,9 +398,9 @@ test "ice that's shed in the hour that it grew loads the wire as if it were shed
 
 test "ice bears the wind of the hour in which it's lost, though an earlier report showed it" {
   var line = Line(iced_site(1, 0.05).survey(), Settings { shed_fraction: 0.01 })
-  expect line.step([calm(-2.0)]).verdict != :broken
+  expect line.step([frost]).verdict != :broken
   report = if each(true, false) {
-    line.step([Weather { ..calm(-2.0), crosswind: 45.0 }], [0])
+    line.step([Weather { ..frost, crosswind: 45.0 }], [0])
   } else {
     line.step([Weather { ..calm(2.0), crosswind: 45.0 }])
   }
@@ -419,18 +412,18 @@ test "ice that only an unbalanced step has shown still breaks the wire before it
   var site = iced_site(3, 0.02)
   site.wire.breaking_strength = 50e3
   var line = Line(site.survey(), Settings { max_iterations: 6 })
-  gales = [90.0, 0.0, -90.0].map(crosswind => Weather { ..calm(-2.0), crosswind })
+  gales = [90.0, 0.0, -90.0].map(crosswind => Weather { ..frost, crosswind })
   expect line.step(gales).verdict == :unbalanced
-  expect line.step([calm(-2.0)], [0, 1, 2]).verdict == :broken
+  expect line.step([frost], [0, 1, 2]).verdict == :broken
 }
 
 test "rain beyond an anchor doesn't change how far a span stretches" {
   var site = iced_site(2, 0.03)
-  site.pylons[1] = Pylon { ..site.pylons[0], position: 300.0 }
-  gale = Weather { ..calm(-2.0), crosswind: 35.0 }
+  site.anchor(1)
+  gale = Weather { ..frost, crosswind: 35.0 }
   stretches = [0.0, 1.0].map(rain => {
     var line = Line(site.survey())
-    _ = line.step([calm(-2.0)])
+    _ = line.step([frost])
     line.step([gale, Weather { ..gale, rain }], [0, 1]).conditions[0].stretch
   })
 
@@ -439,8 +432,8 @@ test "rain beyond an anchor doesn't change how far a span stretches" {
 
 test "a step is unbalanced if the ice that it dropped can't be balanced" {
   var line = Line(iced_site(2, 0.035).survey(), Settings { max_iterations: 1 })
-  expect line.step([calm(15.0)], [0, 1]).verdict == :unbalanced
-  expect line.step([calm(15.0)]).verdict == :safe
+  expect line.step([mild], [0, 1]).verdict == :unbalanced
+  expect line.step([mild]).verdict == :safe
 }
 
 test "frost lifts the insulator of a low pylon, though an anchor there holds" {
@@ -450,12 +443,12 @@ test "frost lifts the insulator of a low pylon, though an anchor there holds" {
   site.pylons[1].insulator_mass = each(0.0, 90.0)
   for i in [0, 2] { site.pylons[i].height = 20.0 }
   var line = Line(site.survey())
-  expect line.step([calm(15.0)]).verdict == :safe
+  expect line.step([mild]).verdict == :safe
   report = line.step([calm(-30.0)])
   expect report.verdict == :lifted
   expect report.pylons.map(pylon => pylon.is_lifted) == [false, true, false]
 
-  site.pylons[1] = Pylon { ..site.pylons[0], position: 300.0, height: -3.0 }
+  site.anchor(1)
   line = Line(site.survey())
   held = line.step([calm(-30.0)])
   expect held.verdict == :safe and held.pylons[1].force.z > 0.0
@@ -468,7 +461,7 @@ test "a break comes first, then an overload, then a low wire, and then a lifted 
   site.pylons[0].ratings.along = if is_frail { 20e3 } else { 90e3 }
   site.pylons[1].height = if is_tight { 0.0 } else { 23.0 }
   site.wire.breaking_strength = if is_weak { 30e3 } else { 140e3 }
-  site.ground = [point(0.0, required_clearance: if is_low { 25.0 } else { 8.0 })]
+  site.ground = [ground_point(0.0, required_clearance: if is_low { 25.0 } else { 8.0 })]
   var line = Line(site.survey())
   report = line.step([calm(-30.0)])
   expect report.pylons[1].is_lifted == is_tight
@@ -497,7 +490,7 @@ test "a wire breaks at exactly its breaking strength, whichever span has it" {
 
 test "a violation runs from the hour that ice brings the wire too low until it's shed" {
   var site = flat_site(1)
-  site.ground = [point(10.0), point(150.0, required_clearance: 13.0)]
+  site.ground = [ground_point(10.0), ground_point(150.0, required_clearance: 13.0)]
   var line = Line(site.survey())
   downpour = Weather { ..calm(-1.0), rain: 25.0 }
   reports = [
@@ -584,10 +577,10 @@ fn dipping_site() -> Site {
 
 test "an insulator is lifted in the hour that the ice which lifts it is shed" {
   var line = Line(dipping_site().survey())
-  report = line.step([calm(-2.0)], [2])
+  report = line.step([frost], [2])
   expect report.under_lost_ice.pylons[1].is_lifted and not report.pylons[1].is_lifted
   expect report.verdict == :lifted
-  expect line.step([calm(-2.0)], [2]).verdict == :safe
+  expect line.step([frost], [2]).verdict == :safe
 }
 
 test "an overload under lost ice counts for that hour alone, and hides no violation" {
@@ -595,13 +588,13 @@ test "an overload under lost ice counts for that hour alone, and hides no violat
   site.pylons[1].ratings.downward = 13e3
   for edit point in site.ground { point.required_clearance = 13.0 }
   var line = Line(site.survey())
-  report = line.step([calm(-2.0)], [0, 1, 2])
+  report = line.step([frost], [0, 1, 2])
   (laden, bare) = (report.under_lost_ice.pylons[1], report.pylons[1])
   expect report.verdict == :overloaded
   expect laden.is_overloaded and laden.force.z.is_near(-13.69e3, 5.0)
   expect not bare.is_overloaded and bare.force.z.is_near(-5.68e3, 5.0)
 
-  next = line.step([calm(-2.0)])
+  next = line.step([frost])
   expect next.verdict == :safe
   expect next.violations.map(it => (it.point, it.first_tick, it.last_tick))
     == [(0, 0, 0), (1, 0, 0), (2, 0, 0)]
@@ -619,7 +612,7 @@ test "a wind from either side can overload a pylon, by its force or its swing" {
   site.pylons[1].ratings = ratings
   var line = Line(site.survey())
   side = each(-1.0, 1.0)
-  report = line.step([Weather { ..calm(-2.0), crosswind: 20.0 * side }])
+  report = line.step([Weather { ..frost, crosswind: 20.0 * side }])
   pylon = report.pylons[1]
   expect pylon.force.y.is_near(5104.0 * side, 0.5) and pylon.swing.is_near(21.0, 0.05)
   expect report.verdict == verdict
@@ -630,16 +623,16 @@ test "an anchor at either end may bear exactly its rating, and no more" {
   var site = iced_site(2, 0.02), line = Line(site.survey())
   end = each(0, 2)
   (shortfall, verdict) = each((0.0, Verdict.safe), (1e-6, Verdict.overloaded))
-  site.pylons[end].ratings.along = line.step([calm(-2.0)]).pylons[end].force.x.abs() - shortfall
+  site.pylons[end].ratings.along = line.step([frost]).pylons[end].force.x.abs() - shortfall
   line = Line(site.survey())
-  expect line.step([calm(-2.0)]).verdict == verdict
+  expect line.step([frost]).verdict == verdict
 }
 
 test "an unbalanced step doesn't split a violation" {
   var site = flat_site(2)
   site.ground[0].required_clearance = 15.0
   var line = Line(site.survey(), Settings { max_iterations: 1 })
-  reports = [line.step([calm(15.0)]), line.step([calm(-40.0)]), line.step([calm(15.0)])]
+  reports = [line.step([mild]), line.step([calm(-40.0)]), line.step([mild])]
   expect reports.map(report => report.verdict) == [:too_low, :unbalanced, :too_low]
   expect reports.all(report => report.violations.is_empty())
   expect line.finish().map(it => (it.point, it.first_tick, it.last_tick)) == [(0, 0, 2)]
@@ -651,7 +644,7 @@ fn any_limit() -> Settings { Settings { max_iterations: each(100, Int.max_value(
 test "however wild the weather, a safe step has only finite numbers" (hours: List<Weather>) {
   set_time_limit(120s)
   var line = Line(flat_site(2).survey(), any_limit())
-  for weather in hours + [calm(15.0)] {
+  for weather in hours + [mild] {
     report = line.step([weather, calm(0.0)]) catch _ { continue }
     expect report.conditions.all(it => it.stretch.is_finite() and it.ice.is_finite())
     if report.verdict == :safe {
@@ -669,11 +662,7 @@ test "weather at its limits is accepted and balances, hour after hour" {
   }
 
   var line = Line(flat_site(3).survey())
-  for hour in [
-    [weather, weather, weather],
-    [weather, calm(0.0), weather],
-    List.filled(3, calm(15.0)),
-  ] {
+  for hour in [[weather, weather, weather], [weather, calm(0.0), weather], List.filled(3, mild)] {
     report = line.step(hour)
     expect report.verdict != :unbalanced and report.pylons.all(pylon => pylon.force.is_finite())
   }
@@ -721,7 +710,7 @@ test "however wild the survey, what a step reports is finite, and can go in the 
     expect (report.spans + lost.spans).all(it => it.pull > 0.0 and it.peak_tension.is_finite())
     expect (report.pylons + lost.pylons).all(it => it.force.is_finite() and it.clamp.is_finite())
     expect (report.clearances + lost.clearances).all(clearance => clearance.is_finite())
-    for i, condition in report.conditions { site.spans[i].condition = condition }
+    site.record(report.conditions)
     expect Line(site.survey()) succeeds
   }
 }
@@ -739,7 +728,7 @@ test "a step that can't balance is flagged, even with no real limit on its corre
   var site = iced_site(each(2, 3), ice)
   site.wire.diameter = diameter
   var line = Line(site.survey(), Settings { max_iterations: Int.max_value() })
-  expect line.step([Weather { ..calm(-2.0), crosswind: 90.0 }]).verdict == :unbalanced
+  expect line.step([Weather { ..frost, crosswind: 90.0 }]).verdict == :unbalanced
 }
 
 test "freezing rain that would leave infinite ice is refused, and changes nothing" {

@@ -1,6 +1,6 @@
 import ./physics/pylon { Ratings }
 import ./physics/samples { drake }
-import ./sites { Site, flat_site }
+import ./tests/helpers/sites { Site, flat_site }
 
 const not_finite = [F64.nan(), F64.infinity(), -F64.infinity()]
 
@@ -105,30 +105,30 @@ test "settings have to be in range" {
   expect Settings { max_iterations: 0 }.check() fails Problem { fault: :bad_settings, .. }
 }
 
-const mild = Weather { temperature: 10.0, crosswind: -3.0, rain: 0.0 }
+const breeze = Weather { temperature: 10.0, crosswind: -3.0, rain: 0.0 }
 
 test "an hour has one weather or one for each span, and sheds only spans that exist" {
-  expect check_hour(List.filled(each(1, 3), mild), [2, 0, 2], 3) succeeds
-  expect check_hour(List.filled(each(0, 2, 4), mild), [], 3) fails Problem {
+  expect check_hour(List.filled(each(1, 3), breeze), [2, 0, 2], 3) succeeds
+  expect check_hour(List.filled(each(0, 2, 4), breeze), [], 3) fails Problem {
     fault: :weather_count,
     ..,
   }
 
-  expect check_hour([mild], [0, -1], 3) fails Problem { fault: :no_such_span, index: -1 }
-  expect check_hour([mild], [0, 3], 3) fails Problem { fault: :no_such_span, index: 3 }
+  expect check_hour([breeze], [0, -1], 3) fails Problem { fault: :no_such_span, index: -1 }
+  expect check_hour([breeze], [0, 3], 3) fails Problem { fault: :no_such_span, index: 3 }
 }
 
 test "impossible weather is refused" {
   bad = each(
-    Weather { ..mild, temperature: -9999.0 },
-    Weather { ..mild, crosswind: F64.nan() },
-    Weather { ..mild, rain: -0.1 },
-    Weather { ..mild, temperature: each(-90.1, 60.1, F64.nan()) },
-    Weather { ..mild, crosswind: each(-90.1, 90.1) },
-    Weather { ..mild, rain: each(400.1, F64.nan()) },
+    Weather { ..breeze, temperature: -9999.0 },
+    Weather { ..breeze, crosswind: F64.nan() },
+    Weather { ..breeze, rain: -0.1 },
+    Weather { ..breeze, temperature: each(-90.1, 60.1, F64.nan()) },
+    Weather { ..breeze, crosswind: each(-90.1, 90.1) },
+    Weather { ..breeze, rain: each(400.1, F64.nan()) },
   )
 
-  expect check_hour([mild, bad], [], 2) fails Problem { fault: :bad_weather, index: 1 }
+  expect check_hour([breeze, bad], [], 2) fails Problem { fault: :bad_weather, index: 1 }
 }
 
 test "a height that's off the earth, such as a code for missing data, is refused" {

@@ -1,4 +1,4 @@
-import ./sites { flat_site }
+import ./tests/helpers/sites { flat_site }
 
 // Returns the digits of the spans that a trial sheds.
 fn pattern(trial: Trial) -> Text {

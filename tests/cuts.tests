@@ -1,17 +1,9 @@
 import ../iceline { Line }
-import ../physics/ice { Weather }
-import ../physics/pylon { Pylon, Ratings }
 import ../report { Verdict }
-import ../sites { flat_site, iced_site }
 import ../survey { Condition, Problem, Settings }
-
-const mild = Weather { temperature: 15.0, crosswind: 0.0, rain: 0.0 }
-const frost = Weather { ..mild, temperature: -2.0 }
-
-fn expect_clearances(clearances: [F64], expected: [F64]) {
-  expect clearances.size == expected.size
-  for i, height in expected { expect clearances[i].is_near(height, 0.005) }
-}
+import ./helpers/reports { expect_clearances }
+import ./helpers/sites { flat_site, iced_site }
+import ./helpers/weathers { frost, mild }
 
 test "a cut raises a low span, takes no tick, and lets the next step end the violation" {
   var site = flat_site(1)
@@ -55,7 +47,8 @@ test "the insulators swing toward a span that's cut, and carry less wire" {
 
 test "a cut can overload an anchor, which keeps it from the spans beyond" {
   var site = flat_site(3)
-  site.pylons[2] = Pylon { ..site.pylons[0], position: 600.0, ratings: Ratings { along: 3000.0 } }
+  site.anchor(2)
+  site.pylons[2].ratings.along = 3000.0
   var line = Line(site.survey())
   expect line.step([mild]).verdict == :safe
 
@@ -106,7 +99,7 @@ test "each span's cuts may total 1% of it and can't be undone, even on a resumed
   var site = flat_site(3), line = Line(site.survey())
   line.cut(1, 2.0)
   if each(false, true) {
-    for i, condition in line.step([mild]).conditions { site.spans[i].condition = condition }
+    site.record(line.step([mild]).conditions)
     line = Line(site.survey())
   }
 

@@ -4,17 +4,15 @@
 import random { Rng }
 import ../iceline { Line }
 import ../physics/ice { Weather }
-import ../sites { Site, flat_site }
-import ../survey { GroundPoint }
-
-const frost = Weather { temperature: -2.0, crosswind: 0.0, rain: 0.0 }
+import ./helpers/sites { Site, flat_site, ground_point }
+import ./helpers/weathers { frost }
 
 // Returns bare spans between pylons with these positions and heights.
 fn uneven_site(places: [(F64, F64)], strung_tension: F64) -> Site {
   var site = flat_site(places.size - 1)
   for i, edit pylon in site.pylons { (pylon.position, pylon.height) = places[i] }
   for edit span in site.spans { span.strung_tension = strung_tension }
-  site.ground = [GroundPoint { position: 350.0, height: 2.0, required_clearance: 8.0 }]
+  site.ground = [ground_point(350.0, 2.0)]
   site
 }
 
@@ -22,7 +20,7 @@ test "a long iced span beside two short ones goes on as it was when it's resumed
   var site = uneven_site([(0.0, 20.0), (700.0, 113.0), (710.0, 110.0), (720.0, 110.0)], 22e3)
   var line = Line(site.survey())
   reports = List.filled_by(11, _ => line.step([Weather { ..frost, rain: 10.0 }]))
-  for i, condition in reports[10].conditions { site.spans[i].condition = condition }
+  site.record(reports[10].conditions)
   expect site.spans.all(span => span.condition.ice.is_near(0.0389, 5e-5))
 
   is_resumed = each(false, true)
@@ -68,7 +66,7 @@ test "a long span beside short ones hangs the same when it's resumed in a storm"
     var site = lopsided_site(edit rng), line = Line(site.survey())
     for _ in 0..15 {
       report = line.step([Weather { ..frost, rain: 10.0 }])
-      for i, condition in report.conditions { site.spans[i].condition = condition }
+      site.record(report.conditions)
       var fresh = Line(site.survey())
       resumed = fresh.step([frost])
       expect report.verdict != :unbalanced and resumed.verdict == report.verdict

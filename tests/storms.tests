@@ -10,9 +10,10 @@ import ../physics/ice { Weather }
 import ../physics/pylon { Ratings }
 import ../physics/wire { Wire }
 import ../report { Loads, Report }
-import ../sites { Site, flat_site }
 import ../survey { Condition, GroundPoint, Settings }
 import ../violations { Violation }
+import ./helpers/reports { loads_at_end }
+import ./helpers/sites { Site, flat_site }
 
 const g = 9.80665
 const links = 1000
@@ -235,10 +236,6 @@ fn expect_balance(site: Site, balance: Balance, edit stretches: List<F64>) {
   expect checked.size == site.ground.size
 }
 
-fn loads_at_end(report: Report) -> Loads {
-  Loads { spans: report.spans, pylons: report.pylons, clearances: report.clearances }
-}
-
 // Returns the balance under each span's heaviest ice, if any was lost, and then the hour's last.
 fn balances_in(site: Site, hour: Hour, before: [Condition]) -> List<Balance> {
   (weather, report) = (hour.weather, hour.report)
@@ -325,11 +322,11 @@ test "a line that's strung afresh from a report goes on as the old one does" (se
       // Only the stretch comes from the solver, whose last digits depend on where it starts.
       expect Condition { ..report.conditions[i], stretch: condition.stretch } == condition
       expect report.conditions[i].stretch.is_near(condition.stretch, 1e-7)
-      site.spans[i].condition = condition
     }
 
     expect_same_loads(loads_at_end(report), loads_at_end(expected))
     expect_same_loads(report.under_lost_ice, expected.under_lost_ice)
+    site.record(expected.conditions)
   }
 }
 

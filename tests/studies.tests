@@ -1,28 +1,25 @@
 import ../iceline { Line }
 import ../physics/ice { Weather }
-import ../physics/pylon { Pylon, Ratings }
+import ../physics/pylon { Ratings }
 import ../report { Verdict }
-import ../sites { Site, flat_site, iced_site }
 import ../study { Study }
 import ../survey { Problem, Settings }
 import ../trial { Trial, no_shedding }
-
-const frost = Weather { temperature: -2.0, crosswind: 0.0, rain: 0.0 }
+import ./helpers/reports { expect_clearances }
+import ./helpers/sites { Site, flat_site, iced_site }
+import ./helpers/weathers { fast_thaw, frost }
 
 fn study_of(site: Site, weather: Weather = frost) -> Study { Line(site.survey()).study([weather]) }
 
 fn shed_by(trial: Trial) -> List<Int> { List.filled_by(10, i => i).filter(i => trial.sheds(i)) }
 
-fn expect_clearances(study: Study, expected: [F64]) {
-  expect study.clearances.size == expected.size
-  for i, height in expected { expect study.clearances[i].value.is_near(height, 0.005) }
-}
-
 test "a span hangs lowest when all the others shed, though the next step is safe" {
   var line = Line(iced_site(7, 0.02).survey())
   study = line.study([frost])
   expect study.verdict == :too_low
-  expect_clearances(study, [8.39, 8.10, 7.93, 7.87, 7.93, 8.10, 8.39])
+  expect_clearances(study.clearances.map(it => it.value), [
+    8.39, 8.10, 7.93, 7.87, 7.93, 8.10, 8.39,
+  ])
   for i, least in study.clearances {
     expect shed_by(least.trial) == [0, 1, 2, 3, 4, 5, 6].filter(span => span != i)
   }
@@ -70,10 +67,10 @@ test "a strong wind holds up a wire that a study of a calm finds too low" {
 
 test "sections shed one at a time, and the anchor between them bears the difference" {
   var site = iced_site(5, 0.02)
-  site.pylons[2] = Pylon { ..site.pylons[0], position: 600.0 }
+  site.anchor(2)
   study = study_of(site)
   expect study.verdict == :safe and study.trial == no_shedding
-  expect_clearances(study, [10.41, 10.41, 9.55, 9.45, 9.55])
+  expect_clearances(study.clearances.map(it => it.value), [10.41, 10.41, 9.55, 9.45, 9.55])
   expect shed_by(study.clearances[0].trial) == [1] and shed_by(study.clearances[3].trial) == [2, 4]
   along = study.pylons[2].along
   expect along.value.is_near(29.45e3, 5.0)
@@ -132,7 +129,7 @@ test "a break in a study leaves no mark and no stretch on the line" {
 test "a study is unbalanced if only a shedding is, and names that one" {
   // Two corrections keep up with a drizzle on span 1, but not with its shedding.
   var site = flat_site(2)
-  site.pylons[1] = Pylon { ..site.pylons[0], position: 300.0 }
+  site.anchor(1)
   for edit span in site.spans { span.strung_temperature = frost.temperature }
   var line = Line(site.survey(), Settings { max_iterations: 2 })
   for _ in 0..40 {
@@ -169,9 +166,6 @@ test "a trial isn't named for being worse by no more than the solver's error" {
   expect study.pylons.all(it => it.downward.trial == no_shedding)
 }
 
-// This drops 20 mm of ice within the hour.
-const thaw = Weather { temperature: 7.0, crosswind: 10.0, rain: 0.0 }
-
 fn rated_site() -> Site {
   var site = iced_site(7, 0.02)
   for i in 1..=6 { site.pylons[i].ratings.along = 3000.0 }
@@ -180,20 +174,20 @@ fn rated_site() -> Site {
 
 test "a study of a thaw sheds spans while the others have all their ice, though a step doesn't" {
   var line = Line(rated_site().survey())
-  study = line.study([thaw])
+  study = line.study([fast_thaw])
   (along, least) = (study.pylons[3].along, study.clearances[3])
   expect study.verdict == :overloaded and study.pylons[3].is_overloaded
   expect along.value.is_near(3720.0, 5.0) and shed_by(along.trial) == [3, 4, 5, 6]
   expect least.value.is_near(7.51, 0.005) and shed_by(least.trial) == [0, 1, 2, 4, 5, 6]
 
-  report = line.step([thaw], [3, 4, 5, 6])
+  report = line.step([fast_thaw], [3, 4, 5, 6])
   expect report.tick == 0 and report.verdict == :safe
   expect report.conditions.all(it => it.ice == 0.0)
 }
 
 test "a study has the hour's heaviest ice, whether the weather thins it or takes none" {
   (weather, along, least) = each(
-    (Weather { ..thaw, temperature: 6.0 }, 3670.0, 7.56),
+    (Weather { ..fast_thaw, temperature: 6.0 }, 3670.0, 7.56),
     (frost, 3350.0, 7.87),
     (Weather { ..frost, crosswind: 25.0 }, 4600.0, 9.29),
   )
@@ -206,8 +200,9 @@ test "a study has the hour's heaviest ice, whether the weather thins it or takes
 
 test "in a thaw, an anchor bears the ice that the next section hasn't lost yet" {
   var site = iced_site(2, 0.02)
-  site.pylons[1] = Pylon { ..site.pylons[0], position: 300.0, ratings: Ratings { along: 20e3 } }
-  study = study_of(site, thaw)
+  site.anchor(1)
+  site.pylons[1].ratings.along = 20e3
+  study = study_of(site, fast_thaw)
   along = study.pylons[1].along
   expect study.verdict == :overloaded and along.value.is_near(30.83e3, 5.0)
   expect shed_by(along.trial) == [0] or shed_by(along.trial) == [1]

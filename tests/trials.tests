@@ -5,10 +5,12 @@ import random { Rng }
 import ../iceline { Line }
 import ../physics/ice { Weather }
 import ../report { Loads, Report, Verdict }
-import ../sites { Site, iced_site }
 import ../study { Study, Worst }
 import ../survey { Condition, GroundPoint, Settings }
 import ../trial { Trial, no_shedding }
+import ./helpers/reports { loads_at_end }
+import ./helpers/sites { Site, iced_site }
+import ./helpers/weathers { frost }
 import ./storms { Cut, Hour, hilly_site, make_cuts, run_storm }
 
 // Returns each trial's list to shed, starting with the empty one.
@@ -75,7 +77,7 @@ fn under_heaviest_ice(
 // Strings spans in these conditions, and loads them as this weather would if it left their ice
 // alone.
 fn hold_ice(take site: Site, conditions: [Condition], weather: [Weather]) -> Report {
-  for i, condition in conditions { site.spans[i].condition = condition }
+  site.record(conditions)
   var line = Line(site.survey())
   line.step(List.filled_by(conditions.size, i => {
     Weather { temperature, crosswind, .. } = weather[i]
@@ -90,8 +92,7 @@ fn hold_ice(take site: Site, conditions: [Condition], weather: [Weather]) -> Rep
 }
 
 fn balances_of(report: Report) -> List<Loads> {
-  at_end = Loads { spans: report.spans, pylons: report.pylons, clearances: report.clearances }
-  [at_end, report.under_lost_ice].filter(loads => not loads.spans.is_empty())
+  [loads_at_end(report), report.under_lost_ice].filter(loads => not loads.spans.is_empty())
 }
 
 fn worst_of(verdicts: [Verdict]) -> Verdict {
@@ -203,10 +204,10 @@ test "a study finds the one trial that isn't safe, though it's a pair in the mid
   var site = iced_site(6, 0.02)
   site.ground.clear()
   site.pylons[3].height = 8.0
-  frost = List.filled(6, Weather { temperature: -2.0, crosswind: 0.0, rain: 0.0 })
-  steps = take_every_step(site, [], [], frost)
+  weather = List.filled(6, frost)
+  steps = take_every_step(site, [], [], weather)
   expect steps.filter(step => step.verdict != :safe).map(step => step.shed) == [[2, 3]]
-  expect_summary(Line(site.survey()).study(frost), site, steps)
+  expect_summary(Line(site.survey()).study(weather), site, steps)
 }
 
 test "a storm's reports are exactly the same if every hour is studied" (seed: Int) {

@@ -12,7 +12,7 @@
 using namespace iceline;
 
 static const int span_count = 1000;
-static const Weather thaw = {.temperature = 1, .crosswind = 10, .rain = 0};
+static const Weather windy_thaw = {.temperature = 1, .crosswind = 10, .rain = 0};
 
 static double least_of(const std::vector<double> &clearances) {
   return clearances.empty() ? -INFINITY : std::ranges::min(clearances);
@@ -20,13 +20,13 @@ static double least_of(const std::vector<double> &clearances) {
 
 // Returns the least clearance in a trial's three balances, or minus infinity if one fails.
 static double least_clearance(Survey survey, const std::vector<int64_t> &shed) {
-  Report report = Line(survey).step({thaw}, shed);
+  Report report = Line(survey).step({windy_thaw}, shed);
 
   // This line's first balance has those spans bare, and all of the others' ice.
-  Report unshed = Line(survey).step({thaw});
+  Report unshed = Line(survey).step({windy_thaw});
   for (int i = 0; i < span_count; i++) survey.spans[i].condition.stretch = unshed.conditions[i].stretch;
   for (int64_t span : shed) survey.spans[span].condition.ice = 0;
-  Report early = Line(survey).step({thaw});
+  Report early = Line(survey).step({windy_thaw});
   return std::min({least_of(report.under_lost_ice.clearances), least_of(report.clearances),
                    least_of(early.under_lost_ice.clearances)});
 }
@@ -45,7 +45,7 @@ int main(int argc, char **argv) {
 
   Line line(survey);
   std::clock_t start = std::clock();
-  Study study = line.study({thaw});
+  Study study = line.study({windy_thaw});
   double seconds = double(std::clock() - start) / CLOCKS_PER_SEC;
   std::printf("A study with an anchor every %d spans took %.2f s.\n", section_size, seconds);
   if (seconds >= max_seconds || study.clearances.size() != survey.ground.size()) {

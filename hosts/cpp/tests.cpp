@@ -126,11 +126,12 @@ static void a_pylon_is_overloaded_above_its_rating() {
 }
 
 static void the_settings_say_when_ice_drops() {
-  Weather thaw = {.temperature = 5, .crosswind = 5, .rain = 0};  // It melts 2.2 mm of these 10.
+  // This melts 2.2 mm of the 10.
+  Weather warm_breeze = {.temperature = 5, .crosswind = 5, .rain = 0};
   Survey survey = iced_line(1, 0.01);
-  EXPECT(Line(survey).step({thaw}).conditions[0].ice == 0);
+  EXPECT(Line(survey).step({warm_breeze}).conditions[0].ice == 0);
   Line clinging(survey, {.shed_fraction = 0.5, .max_iterations = 100});
-  EXPECT(std::abs(clinging.step({thaw}).conditions[0].ice - 0.00776) < 1e-5);
+  EXPECT(std::abs(clinging.step({warm_breeze}).conditions[0].ice - 0.00776) < 1e-5);
 }
 
 static void stretch_carries_over_to_the_next_survey() {
@@ -156,10 +157,10 @@ static void a_break_carries_over_until_its_mark_is_cleared() {
 static void a_thaw_carries_over_to_the_next_survey() {
   Survey survey = iced_line(1, 0.02);
   Condition &record = survey.spans[0].condition;
-  Weather thaw = {.temperature = 2, .crosswind = 3, .rain = 0};
-  for (int hour = 0; hour < 6; hour++) record = Line(survey).step({thaw}).conditions[0];
+  Weather slow_thaw = {.temperature = 2, .crosswind = 3, .rain = 0};
+  for (int hour = 0; hour < 6; hour++) record = Line(survey).step({slow_thaw}).conditions[0];
   EXPECT(std::abs(record.ice - 0.01651) < 5e-6 && record.thickest_ice == 0.02);
-  record = Line(survey).step({thaw}).conditions[0];
+  record = Line(survey).step({slow_thaw}).conditions[0];
   EXPECT(record.ice == 0 && record.thickest_ice == 0);
 }
 

@@ -1,9 +1,9 @@
 // Lines for the tests to use.
 
-import ./physics/pylon { Pylon }
-import ./physics/samples { drake }
-import ./physics/wire { Wire }
-import ./survey { GroundPoint, Span, Survey }
+import ../../physics/pylon { Pylon }
+import ../../physics/samples { drake }
+import ../../physics/wire { Wire }
+import ../../survey { Condition, GroundPoint, Span, Survey }
 
 // A survey that owns its lists, so that a test can edit them.
 pub data Site { wire: Wire, pylons: List<Pylon>, spans: List<Span>, ground: List<GroundPoint> }
@@ -36,4 +36,24 @@ pub fn iced_site(span_count: Size, ice: F64) -> Site {
   var site = flat_site(span_count)
   for edit span in site.spans { span.condition.ice = ice }
   site
+}
+
+// Makes an inner pylon an anchor, which holds the wire where its insulator did when plumb.
+pub fn Site.anchor(edit self, index: Int) {
+  edit pylon = @pylons[index]
+  pylon.height -= pylon.insulator_length
+  (pylon.insulator_length, pylon.insulator_mass) = (0.0, 0.0)
+}
+
+// Puts a report's conditions in the survey, as the caller's asset records would.
+pub fn Site.record(edit self, conditions: [Condition]) {
+  for i, condition in conditions { @spans[i].condition = condition }
+}
+
+pub fn ground_point(
+  position: F64,
+  height: F64 = 0.0,
+  required_clearance: F64 = 8.0,
+) -> GroundPoint {
+  GroundPoint { position, height, required_clearance }
 }
