@@ -4,7 +4,11 @@
 import random { Rng }
 import ../iceline { Line }
 import ../physics/ice { Weather }
+import ../report { Loads }
+import ../survey { Condition, Settings }
+import ./helpers/reports { loads_at_end }
 import ./helpers/sites { Site, flat_site, ground_point }
+import ./helpers/storms { hilly_site, make_cuts, run_storm }
 import ./helpers/weathers { frost }
 
 // Returns bare spans between pylons with these positions and heights.
@@ -73,4 +77,37 @@ test "a long span beside short ones hangs the same when it's resumed in a storm"
       for i, span in report.spans { expect resumed.spans[i].sag.is_near(span.sag, 1e-3) }
     }
   }
+}
+
+test "a line that's strung afresh from a report goes on as the old one does" (seed: Int) {
+  var rng = random.new(seed), site = hilly_site(edit rng)
+  site.wire.breaking_strength *= each(0.5, 1.0)
+  settings = Settings { shed_fraction: each(1.0, 1.0 - rng.float()) }
+  var line = Line(site.survey(), settings)
+  for hour in run_storm(edit line, site, edit rng) {
+    var fresh = Line(site.survey(), settings)
+    make_cuts(edit fresh, hour.cuts)
+    (report, expected) = (fresh.step(hour.weather, hour.shed), hour.report)
+    expect report.verdict == expected.verdict
+    for i, condition in expected.conditions {
+      // Only the stretch comes from the solver, whose last digits depend on where it starts.
+      expect Condition { ..report.conditions[i], stretch: condition.stretch } == condition
+      expect report.conditions[i].stretch.is_near(condition.stretch, 1e-7)
+    }
+
+    expect_same_loads(loads_at_end(report), loads_at_end(expected))
+    expect_same_loads(report.under_lost_ice, expected.under_lost_ice)
+    site.record(expected.conditions)
+  }
+}
+
+fn expect_same_loads(loads: Loads, expected: Loads) {
+  expect loads.spans.size == expected.spans.size
+  for i, span in expected.spans {
+    expect loads.spans[i].sag.is_near(span.sag, 1e-3)
+    expect loads.spans[i].peak_tension.is_near(span.peak_tension, 2.0)
+  }
+
+  for i, pylon in expected.pylons { expect (loads.pylons[i].force - pylon.force).length() < 2.0 }
+  for i, height in expected.clearances { expect loads.clearances[i].is_near(height, 1e-3) }
 }

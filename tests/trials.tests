@@ -10,8 +10,8 @@ import ../survey { Condition, GroundPoint, Settings }
 import ../trial { Trial, no_shedding }
 import ./helpers/reports { loads_at_end }
 import ./helpers/sites { Site, iced_site }
+import ./helpers/storms { Cut, Hour, hilly_site, make_cuts, run_storm }
 import ./helpers/weathers { frost }
-import ./storms { Cut, Hour, hilly_site, make_cuts, run_storm }
 
 // Returns each trial's list to shed, starting with the empty one.
 fn lists_to_shed(site: Site) -> List<List<Int>> {

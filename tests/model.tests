@@ -7,127 +7,15 @@ import vectors { vec3 }
 import ../iceline { Line }
 import ../physics/catenary { Vector }
 import ../physics/ice { Weather }
-import ../physics/pylon { Ratings }
-import ../physics/wire { Wire }
 import ../report { Loads, Report }
-import ../survey { Condition, GroundPoint, Settings }
+import ../survey { Condition, Settings }
 import ../violations { Violation }
 import ./helpers/reports { loads_at_end }
-import ./helpers/sites { Site, flat_site }
+import ./helpers/sites { Site }
+import ./helpers/storms { Hour, hilly_site, required_clearance, run_storm }
 
 const g = 9.80665
 const links = 1000
-const required_clearance = 13.0
-
-fn any_wire(usual: Wire, edit rng: Rng) -> Wire {
-  Wire {
-    diameter: usual.diameter * about_one(edit rng),
-    mass: usual.mass * about_one(edit rng),
-    stiffness: usual.stiffness * about_one(edit rng),
-    expansion: usual.expansion * about_one(edit rng),
-    elastic_limit: usual.elastic_limit * about_one(edit rng),
-    hardening: usual.hardening * about_one(edit rng),
-    breaking_strength: usual.breaking_strength * about_one(edit rng),
-  }
-}
-
-fn about_one(edit rng: Rng) -> F64 { 0.7 + 0.6 * rng.float() }
-
-pub fn hilly_site(edit rng: Rng, min_spans: Size = 1, max_spans: Size = 5) -> Site {
-  var site = flat_site(rng.between(min_spans, max_spans)), position = -500.0, level = 100.0
-  site.ground.clear()
-  for i, edit pylon in site.pylons {
-    if i > 0 {
-      (run, slope) = (60.0 + 400.0 * rng.float(), 0.08 * rng.normal())
-      for share in [rng.float(), 0.5, 0.9999] {
-        (along, height) = (position + run * share, level + run * slope * share)
-        site.ground.push(GroundPoint { position: along, height, required_clearance })
-      }
-
-      (position, level) = (position + run, level + run * slope)
-    }
-
-    if rng.chance(0.15) { pylon.insulator_length = 0.0 }
-    (pylon.position, pylon.height) = (position, level + 20.0 + pylon.insulator_length)
-  }
-
-  for edit span in site.spans {
-    span.strung_tension = 26e3 + 4e3 * rng.float()
-    span.strung_temperature = 5.0 + 20.0 * rng.float()
-    span.condition.ice = max(0.02 * rng.normal(), 0.0)
-    span.condition.stretch = max(0.0005 * rng.normal(), 0.0)
-    span.condition.is_broken = rng.chance(0.02)
-    span.condition.thickest_ice = max(0.02 * rng.normal(), 0.0)
-    if rng.chance(0.2) { span.condition.cut = 0.1 * rng.float() }
-  }
-
-  site.wire = any_wire(site.wire, edit rng)
-  rng.shuffle(edit site.ground)
-  if rng.chance(0.5) {
-    for edit pylon in site.pylons { pylon.ratings = any_ratings(edit rng) }
-  }
-
-  site
-}
-
-fn any_ratings(edit rng: Rng) -> Ratings {
-  Ratings {
-    along: any_rating(40e3, edit rng),
-    across: any_rating(5e3, edit rng),
-    downward: any_rating(25e3, edit rng),
-    swing: any_rating(30.0, edit rng),
-  }
-}
-
-fn any_rating(usual: F64, edit rng: Rng) -> F64 {
-  if rng.chance(0.3) { usual * about_one(edit rng) } else { 0.0 }
-}
-
-pub data Cut { span: Int, length: F64 }
-
-// The cuts are made just before the step.
-pub data Hour { cuts: List<Cut>, weather: List<Weather>, shed: List<Int>, report: Report }
-
-pub fn make_cuts(edit line: Line, cuts: [Cut]) {
-  for cut in cuts { line.cut(cut.span, cut.length) }
-}
-
-// Most cuts are a few centimeters, but some take nearly all that their span has left to give.
-fn any_cuts(edit allowed: List<F64>, edit rng: Rng) -> List<Cut> {
-  var cuts = List<Cut>()
-  for span, edit left in allowed {
-    while rng.chance(0.05) {
-      length = left * rng.float().powi(5)
-      left -= length
-      cuts.push(Cut { span, length })
-    }
-  }
-
-  cuts
-}
-
-pub fn run_storm(edit line: Line, site: Site, edit rng: Rng, hours: Size = 12) -> List<Hour> {
-  // Half of the storms have no cuts, which would otherwise keep most long lines tight.
-  (span_count, has_cuts) = (site.spans.size, rng.chance(0.5))
-  var allowed = List.filled_by(span_count, i => {
-    (site.pylons[i + 1].position - site.pylons[i].position) / 100.0 - site.spans[i].condition.cut
-  })
-
-  List.filled_by(hours, _ => {
-    (temperature, wind) = (8.0 * rng.normal() - 3.0, 12.0 * rng.normal())
-    weather = List.filled_by(span_count, _ => Weather {
-      temperature: temperature + rng.normal(),
-      crosswind: wind + rng.normal(),
-      rain: 25.0 * rng.float(),
-    })
-
-    shed = List.filled_by(span_count, i => i).filter(_ => rng.chance(0.1))
-    cuts = if has_cuts { any_cuts(edit allowed, edit rng) } else { List<Cut>() }
-    make_cuts(edit line, cuts)
-    report = line.step(weather, shed)
-    Hour { cuts, weather, shed, report }
-  })
-}
 
 // Returns the force in each link, given the force at the near end and the whole span's load.
 fn link_forces(near: Vector, load: Vector) -> List<Vector> {
@@ -306,39 +194,6 @@ test "a long line balances as a chain of links would, right to its last span" (s
   var rng = random.new(seed)
   site = hilly_site(edit rng, 6, 80)
   expect_storm_balances(site, 2, edit rng)
-}
-
-test "a line that's strung afresh from a report goes on as the old one does" (seed: Int) {
-  var rng = random.new(seed), site = hilly_site(edit rng)
-  site.wire.breaking_strength *= each(0.5, 1.0)
-  settings = Settings { shed_fraction: each(1.0, 1.0 - rng.float()) }
-  var line = Line(site.survey(), settings)
-  for hour in run_storm(edit line, site, edit rng) {
-    var fresh = Line(site.survey(), settings)
-    make_cuts(edit fresh, hour.cuts)
-    (report, expected) = (fresh.step(hour.weather, hour.shed), hour.report)
-    expect report.verdict == expected.verdict
-    for i, condition in expected.conditions {
-      // Only the stretch comes from the solver, whose last digits depend on where it starts.
-      expect Condition { ..report.conditions[i], stretch: condition.stretch } == condition
-      expect report.conditions[i].stretch.is_near(condition.stretch, 1e-7)
-    }
-
-    expect_same_loads(loads_at_end(report), loads_at_end(expected))
-    expect_same_loads(report.under_lost_ice, expected.under_lost_ice)
-    site.record(expected.conditions)
-  }
-}
-
-fn expect_same_loads(loads: Loads, expected: Loads) {
-  expect loads.spans.size == expected.spans.size
-  for i, span in expected.spans {
-    expect loads.spans[i].sag.is_near(span.sag, 1e-3)
-    expect loads.spans[i].peak_tension.is_near(span.peak_tension, 2.0)
-  }
-
-  for i, pylon in expected.pylons { expect (loads.pylons[i].force - pylon.force).length() < 2.0 }
-  for i, height in expected.clearances { expect loads.clearances[i].is_near(height, 1e-3) }
 }
 
 // Returns the thickness after an hour's freezing or melting, before any of it drops.
