@@ -1,3 +1,5 @@
+// Cutting wire out of a span.
+
 import ../iceline { Line }
 import ../report { Verdict }
 import ../survey { Condition, Problem, Settings }

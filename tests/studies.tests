@@ -1,3 +1,5 @@
+// Studies whose answers are known. trials.tests compares random ones with real steps.
+
 import ../iceline { Line }
 import ../physics/ice { Weather }
 import ../physics/pylon { Ratings }

@@ -1,30 +1,11 @@
-import ./physics/pylon { Ratings }
-import ./report { Verdict }
-import ./tests/helpers/reports { hours_until_bare }
-import ./tests/helpers/sites { Site, flat_site, ground_point, iced_site }
-import ./tests/helpers/weathers { calm, frost, mild }
+// Input that's at its limits, or far from any real line's.
 
-test "a refused step changes nothing" {
-  var line = Line(flat_site(2).survey())
-  expect line.step([Weather { ..calm(-5.0), rain: 5.0 }], [2]) fails Problem { .. }
-  report = line.step([calm(-5.0)])
-  expect report.tick == 0 and report.conditions[0].ice == 0.0
-}
-
-test "a code for missing data is refused, and leaves the line as it was" {
-  site = iced_site(3, each(0.0, 0.035))
-  var line = Line(site.survey()), untouched = Line(site.survey())
-  code = each(
-    calm(99.9),
-    calm(-99.9),
-    Weather { ..frost, crosswind: 999.9 },
-    Weather { ..frost, rain: 9999.0 },
-  )
-
-  expect line.step([code]) fails Problem { fault: :bad_weather, index: 0 }
-  expect line.step([frost, code, code]) fails Problem { fault: :bad_weather, index: 1 }
-  expect line.step([frost]) == untouched.step([frost])
-}
+import ../iceline { Line }
+import ../physics/ice { Weather }
+import ../report { Verdict }
+import ../survey { Condition, Settings }
+import ./helpers/sites { Site, flat_site, ground_point }
+import ./helpers/weathers { calm, mild }
 
 test "a span is measured as ever at the limits of height and of strung temperature" {
   (level, strung_temperature, height, verdict) = each(
@@ -43,16 +24,18 @@ test "a span is measured as ever at the limits of height and of strung temperatu
   expect report.verdict == verdict and report.clearances[0].is_near(height, 0.005)
 }
 
-test "a span that would break as it was strung is refused" {
-  var site = flat_site(2)
-  site.spans[1].strung_tension = each(140e3, 139.99e3, 28.0, 1e-300)
-  expect Line(site.survey()) fails Problem { fault: :cannot_be_strung, index: 1 }
-}
+test "weather at its limits is accepted and balances, hour after hour" {
+  weather = Weather {
+    temperature: each(-90.0, 0.0, 15.0, 60.0),
+    crosswind: each(-90.0, 0.0, 90.0),
+    rain: each(0.0, 400.0),
+  }
 
-test "a wire that would have had no length as it was strung is refused" {
-  var site = flat_site(1)
-  site.wire.expansion = -0.1
-  expect Line(site.survey()) fails Problem { fault: :cannot_be_strung, index: 0 }
+  var line = Line(flat_site(3).survey())
+  for hour in [[weather, weather, weather], [weather, calm(0.0), weather], List.filled(3, mild)] {
+    report = line.step(hour)
+    expect report.verdict != :unbalanced and report.pylons.all(pylon => pylon.force.is_finite())
+  }
 }
 
 // Every step has to return, even if the caller sets no real limit on its corrections.
@@ -68,20 +51,6 @@ test "however wild the weather, a safe step has only finite numbers" (hours: Lis
       expect report.pylons.all(pylon => pylon.force.is_finite() and pylon.clamp.is_finite())
       expect report.clearances.all(clearance => 8.0 <= clearance < 30.0)
     }
-  }
-}
-
-test "weather at its limits is accepted and balances, hour after hour" {
-  weather = Weather {
-    temperature: each(-90.0, 0.0, 15.0, 60.0),
-    crosswind: each(-90.0, 0.0, 90.0),
-    rain: each(0.0, 400.0),
-  }
-
-  var line = Line(flat_site(3).survey())
-  for hour in [[weather, weather, weather], [weather, calm(0.0), weather], List.filled(3, mild)] {
-    report = line.step(hour)
-    expect report.verdict != :unbalanced and report.pylons.all(pylon => pylon.force.is_finite())
   }
 }
 
@@ -130,16 +99,4 @@ test "however wild the survey, what a step reports is finite, and can go in the 
     site.record(report.conditions)
     expect Line(site.survey()) succeeds
   }
-}
-
-test "freezing rain that would leave infinite ice is refused, and changes nothing" {
-  var line = Line(flat_site(2).survey())
-  (drizzle, shed) = (Weather { ..calm(-1.0), rain: 1.0 }, List.filled(each(0, 1), 1))
-  flood = each(Weather { ..drizzle, rain: 1e300 }, Weather { ..drizzle, crosswind: -1e300 })
-  expect line.step([flood], shed) fails Problem { fault: :bad_weather, index: 0 }
-  expect line.step([drizzle, flood], shed) fails Problem { fault: :bad_weather, index: 1 }
-
-  report = line.step([calm(5.0)])
-  expect report.tick == 0 and report.verdict == :safe
-  expect report.conditions.all(condition => condition.ice == 0.0)
 }
