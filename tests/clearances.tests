@@ -2,6 +2,7 @@
 
 import ../iceline { Line }
 import ../physics/ice { Weather }
+import ../report { Verdict }
 import ../survey { Settings }
 import ../violations { Violation }
 import ./helpers/sites { flat_site, ground_point, iced_site }
@@ -95,4 +96,17 @@ test "an unbalanced step doesn't split a violation" {
   expect reports.map(report => report.verdict) == [:too_low, :unbalanced, :too_low]
   expect reports.all(report => report.violations.is_empty())
   expect line.finish().map(it => (it.point, it.first_tick, it.last_tick)) == [(0, 0, 2)]
+}
+
+test "a point right at an inner anchor is measured only to the span after it" {
+  (iced, verdict, clearance) = each((1, Verdict.too_low, 7.986), (0, Verdict.safe, 8.016))
+  var site = flat_site(2)
+  site.anchor(1)
+  site.ground = [ground_point(300.0, 11.97)]
+  site.spans[iced].condition.ice = 0.03
+  var line = Line(site.survey())
+  study = line.study([frost])
+  expect study.verdict == verdict and study.clearances[0].value.is_near(clearance, 0.0005)
+  report = line.step([frost])
+  expect report.verdict == verdict and report.clearances[0].is_near(clearance, 0.0005)
 }

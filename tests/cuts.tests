@@ -3,9 +3,9 @@
 import ../iceline { Line }
 import ../report { Verdict }
 import ../survey { Condition, Problem, Settings }
-import ./helpers/reports { expect_clearances }
-import ./helpers/sites { flat_site, iced_site }
-import ./helpers/weathers { frost, mild }
+import ./helpers/reports { expect_clearances, shed_by }
+import ./helpers/sites { flat_site, iced_site, rated_site }
+import ./helpers/weathers { fast_thaw, frost, mild }
 
 test "a cut raises a low span, takes no tick, and lets the next step end the violation" {
   var site = flat_site(1)
@@ -151,4 +151,17 @@ test "a cut keeps a span's stretch, ice and mark, and outlasts an unbalanced ste
   report = line.step([frost])
   expect report.verdict == if max_iterations == 1 { :unbalanced } else { :broken }
   expect report.conditions == [Condition { ..condition, cut: 0.3 }]
+}
+
+test "a study of a thaw has the shorter wire, whether it's cut on the line or on record" {
+  is_on_record = each(false, true)
+  var site = rated_site(3000.0)
+  if is_on_record { site.spans[3].condition.cut = 0.5 }
+  var line = Line(site.survey())
+  if not is_on_record { line.cut(3, 0.5) }
+  study = line.study([fast_thaw])
+  (along, least) = (study.pylons[3].along, study.clearances[3])
+  expect study.verdict == :overloaded
+  expect along.value.is_near(3.87e3, 5.0) and shed_by(along.trial) == [0, 1, 2]
+  expect least.value.is_near(8.18, 0.005) and shed_by(least.trial) == [0, 1, 2, 4, 5, 6]
 }

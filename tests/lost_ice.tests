@@ -4,9 +4,9 @@ import ../iceline { Line, default_settings }
 import ../physics/ice { Weather }
 import ../report { Loads, Report, Verdict }
 import ../survey { Condition, Settings }
-import ./helpers/reports { hours_until_bare }
-import ./helpers/sites { Site, flat_site, iced_site }
-import ./helpers/weathers { calm, frost }
+import ./helpers/reports { hours_until_bare, shed_by }
+import ./helpers/sites { Site, flat_site, iced_site, rated_site }
+import ./helpers/weathers { calm, fast_thaw, frost }
 
 test "the span with the warmest weather sheds first" {
   var line = Line(iced_site(3, 0.002).survey())
@@ -167,4 +167,17 @@ test "an overload under lost ice counts for that hour alone, and hides no violat
   expect next.violations.map(it => (it.point, it.first_tick, it.last_tick))
     == [(0, 0, 0), (1, 0, 0), (2, 0, 0)]
   expect next.violations.all(it => it.least_clearance.is_near(12.01, 0.005))
+}
+
+test "a step doesn't judge the order in which spans shed within its hour, though a study does" {
+  weather = List.filled(3, fast_thaw) + List.filled(4, Weather { ..fast_thaw, temperature: 12.0 })
+  var line = Line(rated_site(2500.0).survey())
+  study = line.study(weather)
+  along = study.pylons[3].along
+  expect study.verdict == :overloaded
+  expect along.value.is_near(3.94e3, 5.0) and shed_by(along.trial) == [3, 4, 5, 6]
+
+  report = line.step(weather)
+  expect report.verdict == :safe and report.conditions.all(it => it.ice == 0.0)
+  expect report.pylons[3].force.x.is_near(-70.0, 0.5)
 }

@@ -4,7 +4,7 @@ import ../iceline { Line }
 import ../physics/ice { Weather }
 import ../survey { Problem }
 import ./helpers/sites { flat_site, iced_site }
-import ./helpers/weathers { calm, frost }
+import ./helpers/weathers { calm, frost, mild }
 
 test "a refused step changes nothing" {
   var line = Line(flat_site(2).survey())
@@ -50,4 +50,12 @@ test "a wire that would have had no length as it was strung is refused" {
   var site = flat_site(1)
   site.wire.expansion = -0.1
   expect Line(site.survey()) fails Problem { fault: :cannot_be_strung, index: 0 }
+}
+
+test "a step is refused for its count of weathers, then a weather, and then a span to shed" {
+  var line = Line(flat_site(3).survey())
+  code = calm(99.9)
+  expect line.step([code, code], [3]) fails Problem { fault: :weather_count, .. }
+  expect line.step([mild, mild, code], [3]) fails Problem { fault: :bad_weather, index: 2 }
+  expect line.step([mild], [1, 7, 3]) fails Problem { fault: :no_such_span, index: 7 }
 }

@@ -82,6 +82,18 @@ test "a cut on record raises the wire, and is in the next record" {
   expect report.conditions == [Condition { cut: 0.1 }]
 }
 
+test "a report from before a cut doesn't have it, so the caller adds it to the record" {
+  var site = flat_site(1), line = Line(site.survey())
+  site.record(line.step([mild]).conditions)
+  line.cut(0, 1.0)
+  expect line.step([calm(-20.0)]).spans[0].peak_tension.is_near(84.93e3, 5.0)
+
+  (added, peak_tension) = each((0.0, 35.37e3), (1.0, 84.93e3))
+  site.spans[0].condition.cut += added
+  var resumed = Line(site.survey())
+  expect resumed.step([calm(-20.0)]).spans[0].peak_tension.is_near(peak_tension, 5.0)
+}
+
 test "a thaw drops the ice in the same hour, even if a new line is strung for each" {
   var site = iced_site(3, 0.02), line = Line(site.survey())
   is_restarted = each(false, true)

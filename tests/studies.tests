@@ -6,14 +6,12 @@ import ../physics/pylon { Ratings }
 import ../report { Verdict }
 import ../study { Study }
 import ../survey { Problem, Settings }
-import ../trial { Trial, no_shedding }
-import ./helpers/reports { expect_clearances }
-import ./helpers/sites { Site, flat_site, iced_site }
+import ../trial { no_shedding }
+import ./helpers/reports { expect_clearances, shed_by }
+import ./helpers/sites { Site, flat_site, iced_site, rated_site }
 import ./helpers/weathers { fast_thaw, frost }
 
 fn study_of(site: Site, weather: Weather = frost) -> Study { Line(site.survey()).study([weather]) }
-
-fn shed_by(trial: Trial) -> List<Int> { List.filled_by(10, i => i).filter(i => trial.sheds(i)) }
 
 test "a span hangs lowest when all the others shed, though the next step is safe" {
   var line = Line(iced_site(7, 0.02).survey())
@@ -168,14 +166,8 @@ test "a trial isn't named for being worse by no more than the solver's error" {
   expect study.pylons.all(it => it.downward.trial == no_shedding)
 }
 
-fn rated_site() -> Site {
-  var site = iced_site(7, 0.02)
-  for i in 1..=6 { site.pylons[i].ratings.along = 3000.0 }
-  site
-}
-
 test "a study of a thaw sheds spans while the others have all their ice, though a step doesn't" {
-  var line = Line(rated_site().survey())
+  var line = Line(rated_site(3000.0).survey())
   study = line.study([fast_thaw])
   (along, least) = (study.pylons[3].along, study.clearances[3])
   expect study.verdict == :overloaded and study.pylons[3].is_overloaded
@@ -194,7 +186,7 @@ test "a study has the hour's heaviest ice, whether the weather thins it or takes
     (Weather { ..frost, crosswind: 25.0 }, 4600.0, 9.29),
   )
 
-  study = study_of(rated_site(), weather)
+  study = study_of(rated_site(3000.0), weather)
   expect study.verdict == :overloaded
   expect study.pylons[3].along.value.is_near(along, 5.0)
   expect study.clearances[3].value.is_near(least, 0.005)

@@ -8,7 +8,7 @@ import ../report { Loads, Report, Verdict }
 import ../study { Study, Worst }
 import ../survey { Condition, GroundPoint, Settings }
 import ../trial { Trial, no_shedding }
-import ./helpers/reports { loads_at_end }
+import ./helpers/reports { loads_at_end, shed_by }
 import ./helpers/sites { Site, iced_site }
 import ./helpers/storms { Cut, Hour, hilly_site, make_cuts, run_storm }
 import ./helpers/weathers { frost }
@@ -101,7 +101,7 @@ fn worst_of(verdicts: [Verdict]) -> Verdict {
 }
 
 fn named_step(steps: [Step], trial: Trial) -> read Step {
-  shed = List.filled_by(100, i => i).filter(i => trial.sheds(i))
+  shed = shed_by(trial)
   expect shed.is_empty() == (trial == no_shedding)
   steps.first_where(step => step.shed == shed) else panic("{shed} isn't a trial")
 }

@@ -40,6 +40,17 @@ test "a step gives no loads from its first balance if its second fails" {
   expect line.finish().is_empty()
 }
 
+test "if only its second balance fails, a step keeps the first one's stretch, but no violation" {
+  var site = iced_site(1, 0.025)
+  site.ground[0].required_clearance = 12.0
+  var line = Line(site.survey(), Settings { max_iterations: 5 })
+  report = line.step([frost], [0])
+  stretch = report.conditions[0].stretch
+  expect report == Report { tick: 0, verdict: :unbalanced, conditions: [Condition { stretch }] }
+  expect stretch.is_near(0.00033, 5e-6)
+  expect line.finish().is_empty()
+}
+
 test "a load that overflows the arithmetic is flagged as unbalanced" {
   var site = flat_site(2)
   (ice, diameter) = each((1e150, site.wire.diameter), (0.0, 1e300))

@@ -94,3 +94,25 @@ test "frost lifts the insulator of a low pylon, though an anchor there holds" {
   held = line.step([calm(-30.0)])
   expect held.verdict == :safe and held.pylons[1].force.z > 0.0
 }
+
+test "an anchor that's pulled upward is neither lifted nor overloaded, whatever its ratings" {
+  var site = flat_site(2)
+  site.anchor(1)
+  for i in [0, 2] { site.pylons[i].height = 100.0 }
+  site.pylons[1].ratings = Ratings { along: 3e3, across: 3e3, downward: 3e3, swing: 1.0 }
+  var line = Line(site.survey())
+  study = line.study([calm(-20.0)])
+  expect study.verdict == :safe and study.pylons[1].downward.value.is_near(-14.05e3, 5.0)
+  report = line.step([calm(-20.0)])
+  expect report.verdict == :safe
+  expect report.pylons[1].force.z.is_near(14.05e3, 5.0) and not report.pylons[1].is_lifted
+}
+
+test "a step doesn't judge the start of an hour in which ice grows" {
+  (rain, verdict, swing) = each((0.0, Verdict.overloaded, 18.6), (10.0, Verdict.safe, 15.9))
+  var site = iced_site(3, 0.03)
+  site.pylons[1].ratings.swing = 17.0
+  var line = Line(site.survey())
+  report = line.step([Weather { ..frost, crosswind: 20.0, rain }])
+  expect report.verdict == verdict and report.pylons[1].swing.is_near(swing, 0.05)
+}

@@ -2,6 +2,7 @@
 
 import ../../iceline { Line }
 import ../../report { Loads, Report }
+import ../../trial { Trial }
 import ./weathers { calm }
 
 pub fn loads_at_end(report: Report) -> Loads {
@@ -21,4 +22,8 @@ pub fn hours_until_bare(edit line: Line) -> Int {
   }
 
   panic("the ice never dropped")
+}
+
+pub fn shed_by(trial: Trial) -> List<Int> {
+  List.filled_by(100, i => i).filter(i => trial.sheds(i))
 }

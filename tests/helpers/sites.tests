@@ -38,6 +38,13 @@ pub fn iced_site(span_count: Size, ice: F64) -> Site {
   site
 }
 
+// Seven spans with 20 mm of ice, whose inner pylons are rated for this force along the line.
+pub fn rated_site(along: F64) -> Site {
+  var site = iced_site(7, 0.02)
+  for i in 1..=6 { site.pylons[i].ratings.along = along }
+  site
+}
+
 // Makes an inner pylon an anchor, which holds the wire where its insulator did when plumb.
 pub fn Site.anchor(edit self, index: Int) {
   edit pylon = @pylons[index]
