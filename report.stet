@@ -89,15 +89,14 @@ pub fn pylon_loads(pylons: [Pylon], shape: Shape) -> List<PylonLoad> {
 }
 
 pub fn pylon_load(pylon: Pylon, insulator: Insulator) -> PylonLoad {
-  is_hinged = pylon.insulator_length > 0.0
   reach = insulator.reach()
   force = insulator.wire_force - vec3(0.0, 0.0, pylon.insulator_mass * gravity)
-  swing = if is_hinged { reach.xy().length().atan2(-reach.z).to_degrees() } else { 0.0 }
+  swing = if pylon.is_anchor() { 0.0 } else { reach.xy().length().atan2(-reach.z).to_degrees() }
   PylonLoad {
     force,
     clamp: pylon.hinge() + reach,
     swing,
-    is_lifted: is_hinged and not insulator.bears_weight(),
+    is_lifted: not pylon.is_anchor() and not insulator.bears_weight(),
     is_overloaded: not pylon.ratings.allow(force, swing),
   }
 }

@@ -110,10 +110,10 @@ pub fn Survey.check(self) fails Problem {
   }
 
   for index in [0, @spans.size] {
-    if @pylons[index].insulator_length != 0.0 { fail Problem { fault: :end_not_anchored, index } }
+    if not @pylons[index].is_anchor() { fail Problem { fault: :end_not_anchored, index } }
   }
 
-  prove @pylons[0].insulator_length == 0.0 and @pylons[@spans.size].insulator_length == 0.0
+  prove @pylons[0].is_anchor() and @pylons[@spans.size].is_anchor()
   for index, span in @spans {
     invariant every i in 0..index { is_possible_span(@spans[i], @pylons[i], @pylons[i + 1]) }
 

@@ -26,7 +26,7 @@ pub fn sections_of(pylons: [Pylon]) -> List<SpanRange> {
 
   var sections = List<SpanRange>(), start = 0
   for end in 1..pylons.size {
-    if pylons[end].insulator_length == 0.0 {
+    if pylons[end].is_anchor() {
       sections.push(SpanRange { start, end })
       start = end
     }

@@ -38,6 +38,8 @@ pub fn Ratings.allow(self, force: Vector, swing: F64) -> Bool {
 
 fn is_within(load: F64, rating: F64) -> Bool { rating == 0.0 or load <= rating }
 
+pub fn Pylon.is_anchor(self) -> Bool { @insulator_length == 0.0 }
+
 pub fn Pylon.hinge(self) -> Vector { vec3(@position, 0.0, @height) }
 
 pub data Insulator {
