@@ -1,5 +1,6 @@
 // What the caller says about a line and its weather, and the checks that it has to pass.
 
+import ./limits
 import ./physics/ice { Weather }
 import ./physics/pylon { Pylon }
 import ./physics/wire { Wire }
@@ -73,19 +74,20 @@ export fn Problem.message(self) -> Text {
     :bad_settings => "shed_fraction must be above 0 and at most 1, and max_iterations at least 1"
     :span_count => "a line needs at least one span, and one more pylon than spans"
     :bad_pylon => "pylon {@index} has a number that isn't finite, a negative length, mass or "
-      + "rating, or a height that isn't from -900 to 9,000 m"
+      + "rating, or a height that isn't {limits.height.words}"
     :pylon_out_of_order => "pylon {@index} isn't past the one before it"
     :end_not_anchored => "pylon {@index} ends the line, so its insulator_length must be 0"
     :bad_span => "span {@index} has an impossible tension, temperature, ice, stretch or cut "
-      + "(its strung temperature must be from -90 to 90 °C, "
-      + "and cuts must be 0 or more, and total at most 1% of the distance between its pylons)"
+      + "(its strung temperature must be {limits.strung_temperature.words}, "
+      + "and cuts must be {limits.total_cut.least} or more, "
+      + "and total at most {limits.total_cut.most}% of the distance between its pylons)"
     :cannot_be_strung => "span {@index} can't hang at its strung tension without breaking"
     :bad_ground_point => "ground point {@index} has a number that isn't finite, a negative "
-      + "clearance, or a height that isn't from -900 to 9,000 m"
+      + "clearance, or a height that isn't {limits.height.words}"
     :ground_off_line => "ground point {@index} isn't between the first and last pylons"
     :weather_count => "give one weather for the whole line, or one for each span"
-    :bad_weather => "weather {@index} must have a temperature from -90 to 60 °C, "
-      + "a crosswind from -90 to 90 m/s, and rain from 0 to 400 mm"
+    :bad_weather => "weather {@index} must have a temperature {limits.air_temperature.words}, "
+      + "a crosswind {limits.crosswind.words}, and rain {limits.rain.words}"
     :no_such_span => "there's no span {@index} to shed or cut"
   }
 }
@@ -167,7 +169,7 @@ fn is_possible_wire(wire: Wire) -> Bool {
 fn is_possible_pylon(pylon: Pylon) -> Bool {
   ratings = pylon.ratings
   pylon.position.is_finite()
-    and is_height(pylon.height)
+    and limits.height.allows(pylon.height)
     and is_amount(pylon.insulator_length)
     and is_amount(pylon.insulator_mass)
     and [ratings.along, ratings.across, ratings.downward, ratings.swing].all(is_amount)
@@ -175,34 +177,28 @@ fn is_possible_pylon(pylon: Pylon) -> Bool {
 
 fn is_possible_span(span: Span, near: Pylon, far: Pylon) -> Bool {
   is_positive(span.strung_tension)
-    and is_strung_temperature(span.strung_temperature)
+    and limits.strung_temperature.allows(span.strung_temperature)
     and is_amount(span.condition.ice)
     and is_amount(span.condition.stretch)
     and is_amount(span.condition.thickest_ice)
     and is_possible_total_cut(span.condition.cut, near, far)
 }
 
-// 1%, and a billionth of that, so that rounding doesn't refuse cuts that come to exactly 1%.
-const max_cut_share = 0.01000000001
-
 fn is_possible_total_cut(total: F64, near: Pylon, far: Pylon) -> Bool {
-  is_amount(total) and total <= (far.position - near.position) * max_cut_share
+  is_amount(total) and total <= (far.position - near.position) * limits.max_cut_share
 }
 
 fn is_possible_point(point: GroundPoint) -> Bool {
-  point.position.is_finite() and is_height(point.height) and is_amount(point.required_clearance)
+  point.position.is_finite()
+    and limits.height.allows(point.height)
+    and is_amount(point.required_clearance)
 }
 
-// These limits keep out codes for missing data, such as 99.9 and 9999.
 fn is_possible_weather(weather: Weather) -> Bool {
-  -90.0 <= weather.temperature <= 60.0
-    and weather.crosswind.abs() <= 90.0
-    and 0.0 <= weather.rain <= 400.0
+  limits.air_temperature.allows(weather.temperature)
+    and limits.crosswind.allows(weather.crosswind)
+    and limits.rain.allows(weather.rain)
 }
 
 fn is_positive(x: F64) -> Bool { x.is_finite() and x > 0.0 }
 fn is_amount(x: F64) -> Bool { x.is_finite() and x >= 0.0 }
-
-// Like the weather's, these limits keep out codes such as -999, 9999 and 99.9.
-fn is_height(x: F64) -> Bool { -900.0 <= x <= 9000.0 }
-fn is_strung_temperature(x: F64) -> Bool { -90.0 <= x <= 90.0 }
