@@ -197,28 +197,6 @@ unique type Section {
   claim @spans.start >= 0 and @spans.end == @spans.start + @line.spans.size
   claim @points.size == @line.ground.size
 
-// Whether each span has its own weather, and the ice that this leaves on it in `whole`.
-spec fn Section.has_last_ice(self, whole: Line, weather: [Weather]) -> Bool {
-  require is_sensible_hour(weather, [], whole.spans.size)
-
-  @spans.end <= whole.spans.size and every i, sleeve in @sleeves {
-    identical(@weather[i], weather_at(weather, @spans.start + i))
-      and whole.ice_after(weather, @spans.start + i) is some(next)
-      and sleeve.thickness == next.thickness
-  }
-}
-
-// Whether each span has its own weather, and the most ice that it has in that hour in `whole`.
-spec fn Section.has_most_ice(self, whole: Line, weather: [Weather]) -> Bool {
-  require is_sensible_hour(weather, [], whole.spans.size)
-
-  @spans.end <= whole.spans.size and every i, sleeve in @sleeves {
-    identical(@weather[i], weather_at(weather, @spans.start + i))
-      and whole.ice_after(weather, @spans.start + i) is some(next)
-      and sleeve.thickness == max(whole.spans[@spans.start + i].ice.thickness, next.thickness)
-  }
-}
-
 fn Rehearsal.section(self, spans: SpanRange, stage: Stage) -> Section {
   proved require 0 <= spans.start < spans.end <= @line.spans.size
   proved require stage.sleeves.size == @line.spans.size
@@ -276,12 +254,6 @@ fn Section.run_trials(self, edit study: Study) -> Trial? {
   }
 
   none
-}
-
-spec fn Section.sheds_only_bare(self, trial: Trial) -> Bool {
-  every span in @spans.start..@spans.end {
-    if trial.sheds(span) { @sleeves[span - @spans.start].thickness == 0.0 }
-  }
 }
 
 fn Section.drops_ice(self, trial: Trial) -> Bool {
