@@ -1,9 +1,12 @@
 // Ice and wind on a row of power line spans, an hour at a time.
+//
+// This file strings, cuts and finishes a line. `Line.step` is in step.stet, and `Line.study` is in
+// shedding.stet.
 
 // A panic would end the C++ program.
 must only panic explicitly
 
-part shedding, claim_terms
+part step, shedding, claim_terms
 
 import ./clearance
 import ./physics/balance { Row, Shape, tolerance }
@@ -101,156 +104,6 @@ export fn Line.new(survey: Survey, settings: Settings = Settings {}) -> Line fai
   }
 }
 
-// Passes one hour, and balances the line as it is at the end of it. `weather` has one item for the
-// whole line, or one for each span. The spans listed in `shed` lose all their ice, whatever the
-// weather. If any ice is lost, the line is first balanced with it on, and that balance counts as
-// much as the last. A call that fails changes nothing, and doesn't use up a tick.
-export fn Line.step(edit self, weather: [Weather], shed: [Int] = []) -> Report fails Problem {
-  spec now = old @watch.next_tick
-  claim succeeds == (is_sensible_hour(weather, shed, @spans.size) and (old self).can_ice(weather))
-  claim if fails { identical(self, old self) }
-  claim if succeeds { result.tick == now and @watch.next_tick == now + 1 }
-  claim if succeeds { @shows_conditions(result) }
-
-  // A span that's shed starts afresh, and any other's ice follows its own weather.
-  claim if succeeds {
-    every i, span in @spans {
-      if shed.has(i) {
-        span.ice.thickness == 0.0 and span.ice.thickest == 0.0
-      } else {
-        identical((old self).ice_after(weather, i), span.ice)
-      }
-    }
-  }
-
-  // Ice never grows in a thaw, and a frost takes none unless the caller sheds it.
-  claim if succeeds {
-    every i, span in old @spans {
-      if weather_at(weather, i).temperature > 0.0 {
-        0.0 <= result.conditions[i].ice <= span.ice.thickness
-      } else {
-        result.conditions[i].ice.is_finite()
-          and (shed.has(i) or result.conditions[i].ice >= span.ice.thickness)
-      }
-    }
-  }
-
-  // A step that fails to balance is flagged, and no other is.
-  claim if succeeds {
-    (result.verdict is :unbalanced) == (Line.balance returned none)
-  }
-
-  claim if succeeds and result.verdict is :unbalanced {
-    result.spans.is_empty()
-      and result.pylons.is_empty()
-      and result.clearances.is_empty()
-      and is_blank(result.under_lost_ice)
-  }
-
-  // The most ice that each span has in the hour bears its weather, even if it's gone by the end.
-  claim if succeeds and result.verdict is not :unbalanced {
-    any Line.balance(_, sleeves, by_span) returned some(_) {
-      (old self).has_most_ice(sleeves, by_span, weather)
-    }
-  }
-
-  // Every balance has each wire as it has been cut.
-  claim before Line.balance(line, _, _) { line.has_lengths_of(old self, 0) }
-
-  // Every balance stretches the wires at least as far as it demands, and only a balance breaks one.
-  claim every Line.balance(_, _, _) returned found {
-    if found is some(shape) { @has_yielded_to(shape) }
-  }
-
-  claim every i, span in @spans {
-    span.is_broken
-      == ((old @spans)[i].is_broken
-        or any Line.balance(_, _, _) returned some(shape) { @breaks_in(shape, i) })
-  }
-
-  // A balanced step has a clearance for each point, and is safe just if nothing is wrong.
-  claim if succeeds and result.verdict is not :unbalanced {
-    result.clearances.size == @ground.size
-      and (result.verdict is :safe)
-        == (@is_all_clear(result)
-          and not shows_break(result)
-          and not shows_overload(result)
-          and not result.pylons.any(pylon => pylon.is_lifted)
-          and not result.under_lost_ice.pylons.any(pylon => pylon.is_lifted))
-  }
-
-  // Each clearance is its own point's, in the balance of the ice that the hour ends with.
-  claim if succeeds and result.verdict is not :unbalanced {
-    last Line.balance(_, sleeves, by_span) returned some(shape)
-      and @ends_with(sleeves, by_span, weather)
-      and @shows_clearances(shape, sleeves, result.pylons, result.clearances)
-  }
-
-  // So is each one under lost ice, in the balance of the most ice. There are none if none was lost.
-  claim if succeeds and result.verdict is not :unbalanced {
-    lost = result.under_lost_ice
-    if (old self).keeps_all_ice(weather, result) {
-      is_blank(lost)
-    } else {
-      any Line.balance(_, sleeves, by_span) returned some(shape) {
-        (old self).has_most_ice(sleeves, by_span, weather)
-          and @shows_clearances(shape, sleeves, lost.pylons, lost.clearances)
-      }
-    }
-  }
-
-  // In both balances, a pylon is marked just if a reported load is above its rating.
-  claim if succeeds {
-    marks_overloads(result.pylons, @pylons)
-      and marks_overloads(result.under_lost_ice.pylons, @pylons)
-  }
-
-  // A break comes first, then an overload, then a low wire, and then a lifted insulator.
-  claim if succeeds and result.verdict is not :unbalanced {
-    (result.verdict is :broken) == shows_break(result)
-      and (result.verdict is :overloaded) == (not shows_break(result) and shows_overload(result))
-      and (result.verdict is :too_low)
-        == (not shows_break(result) and not shows_overload(result) and not @is_all_clear(result))
-  }
-
-  claim if succeeds and result.verdict is :safe {
-    (every span in result.spans { span.peak_tension < @wire.breaking_strength })
-      and every span in result.under_lost_ice.spans { span.peak_tension < @wire.breaking_strength }
-  }
-
-  // No step is safe if a point was too low, an insulator lifted, or a pylon was above a rating, in
-  // any of its balances.
-  claim if succeeds and result.verdict is :safe {
-    every Line.balance(_, sleeves, _) returned found {
-      found is some(shape)
-        and clears_ground(shape, sleeves, @wire, @pylons, @ground)
-        and weighs_on_insulators(shape, @pylons)
-        and spares_pylons(shape, @pylons)
-    }
-  }
-
-  // The watch's history is what the reports have shown, and each run in it is reported as it ends.
-  claim if succeeds { @has_watched((old self).watch, result) }
-  claim if succeeds { @watch.ends_just(result.violations, now - 1) }
-
-  // It has read the reported clearances, and a run's least clearance is the least of those.
-  claim if succeeds { @has_read((old self).watch, result) }
-  claim if succeeds { (old self).watch.gives_least(result.violations) }
-
-  check_hour(weather, shed, @spans.size)
-  weathered = @weathered_ice(weather)
-  by_span = @weather_by_span(weather)
-  before = @ice()
-  @change_ice(weathered, shed)
-  under_lost_ice = match @passing_ice(before, weathered) {
-    some(heaviest) => @bear(heaviest, by_span) else return @report_unbalanced()
-    none => Loads {}
-  }
-
-  at_end = @bear(@ice(), by_span) else return @report_unbalanced()
-  @report_balanced(at_end, under_lost_ice)
-}
-
 // Cuts `length` meters, measured as the wire was strung, out of one span. Its cuts may total 1% of
 // the distance along the line between its pylons. This takes no tick, and the next step or study
 // balances the shorter wire. A call that fails changes nothing.
@@ -289,165 +142,3 @@ export fn Line.finish(take self) -> List<Violation> {
 
   @watch.unfinished()
 }
-
-// Returns the ice that this weather would leave on each span. Weather within the limits can't make
-// it overflow, but that's only tested, and the proof that ice is finite rests on the check here.
-fn Line.weathered_ice(self, weather: [Weather]) -> List<Sleeve> fails Problem {
-  proved require is_sensible_hour(weather, [], @spans.size)
-
-  claim succeeds == @can_ice(weather)
-  claim if succeeds {
-    result.size == @spans.size
-      and every i, sleeve in result { identical(@ice_after(weather, i), sleeve) }
-  }
-
-  var sleeves = List<Sleeve>()
-  for i, span in @spans {
-    index = if weather.size == 1 { 0 } else { i }
-    sleeve = span.ice.after(weather[index], @wire, @settings.shed_fraction)
-    sleeves.push(sleeve else fail Problem { fault: :bad_weather, index })
-  }
-
-  sleeves
-}
-
-fn Line.weather_by_span(self, weather: [Weather]) -> List<Weather> {
-  if weather.size == 1 { List.filled(@spans.size, weather[0]) } else { copy weather }
-}
-
-fn Line.change_ice(edit self, weathered: [Sleeve], shed: [Int]) {
-  proved require weathered.size == @spans.size, every i in shed { 0 <= i < @spans.size }
-
-  claim every i, span in @spans {
-    identical(span.ice, if shed.has(i) { ice.bare } else { weathered[i] })
-  }
-
-  for i, sleeve in weathered { @spans[i].ice = sleeve }
-  for i in shed { @spans[i].ice = ice.bare }
-}
-
-// Returns the heaviest ice that each span has had in this hour, if any span has lost some of it.
-fn Line.passing_ice(self, before: [Sleeve], weathered: [Sleeve]) -> List<Sleeve>? {
-  require before.size == @spans.size, weathered.size == @spans.size
-
-  claim if result is some(heaviest) {
-    heaviest.size == @spans.size and every i, sleeve in heaviest {
-      sleeve.thickness == max(before[i].thickness, weathered[i].thickness)
-    }
-  }
-
-  claim (result is none) == every i, span in @spans {
-    span.ice.thickness >= max(before[i].thickness, weathered[i].thickness)
-  }
-
-  heaviest = heavier_ice(before, weathered)
-  for i, sleeve in heaviest {
-    if sleeve.thickness > @spans[i].ice.thickness { return heaviest }
-  }
-
-  none
-}
-
-fn heavier_ice(before: [Sleeve], weathered: [Sleeve]) -> List<Sleeve> {
-  require before.size == weathered.size
-
-  List.filled_by(before.size, i => {
-    if weathered[i].thickness > before[i].thickness { weathered[i] } else { before[i] }
-  })
-}
-
-// Balances the line under this ice, keeps any stretch or break that it causes, and measures it.
-fn Line.bear(edit self, sleeves: [Sleeve], weather: [Weather]) -> Loads? {
-  require sleeves.size == @spans.size, weather.size == @spans.size
-
-  claim every Line.balance(_, _, _) returned found {
-    if found is some(shape) { @has_yielded_to(shape) }
-  }
-
-  claim every i, span in @spans {
-    span.is_broken
-      == ((old @spans)[i].is_broken
-        or any Line.balance(_, _, _) returned some(shape) { @breaks_in(shape, i) })
-  }
-
-  claim if result is some(loads) {
-    loads.spans.size == @spans.size and every i, span in loads.spans {
-      span.peak_tension < @wire.breaking_strength or @spans[i].is_broken
-    }
-  }
-
-  claim if result is some(loads) { marks_overloads(loads.pylons, @pylons) }
-
-  shape = try @balance(sleeves, weather)
-  for i, hanging in shape.spans { @spans[i].settle(@wire, hanging) }
-  @measure(shape, sleeves)
-}
-
-fn Line.balance(self, sleeves: [Sleeve], weather: [Weather]) -> Shape? {
-  require sleeves.size == @spans.size, weather.size == @spans.size
-
-  claim if result is some(shape) { shape.spans.size == @spans.size and shape.is_balanced() }
-
-  // README.md gives this limit, so it doesn't come from the solver's own test.
-  claim if result is some(shape) {
-    every gap in shape.gaps { gap.length() <= 1e-6 }
-  }
-
-  // However long the line is, the solver is given every span with its own ice and weather.
-  claim before Row.balance(given, _, _) {
-    given.spans.size == @spans.size and every i, span in @spans {
-      identical(given.spans[i], span.loaded(@wire, sleeves[i], weather[i]))
-    }
-  }
-
-  spans = List.filled_by(@spans.size, i => @spans[i].loaded(@wire, sleeves[i], weather[i]))
-  row = Row { wire: @wire, pylons: @pylons, spans }
-  row.balance(@spans.map(span => span.pull), @settings.max_iterations)
-}
-
-fn Line.measure(self, shape: Shape, sleeves: [Sleeve]) -> Loads {
-  require shape.spans.size == @spans.size, sleeves.size == @spans.size
-
-  claim result.spans.size == @spans.size and every i, span in result.spans {
-    identical(span.peak_tension, shape.spans[i].curve.peak_tension())
-  }
-
-  claim @shows_clearances(shape, sleeves, result.pylons, result.clearances)
-  claim if (every i, point in @ground { result.clearances[i] >= point.required_clearance }) {
-    clears_ground(shape, sleeves, @wire, @pylons, @ground)
-  }
-
-  claim if not result.lifts_insulator() { weighs_on_insulators(shape, @pylons) }
-  claim marks_overloads(result.pylons, @pylons)
-  claim if not result.overloads_pylon() { spares_pylons(shape, @pylons) }
-
-  pylons = pylon_loads(@pylons, shape)
-  radii = sleeves.map(sleeve => sleeve.diameter(@wire) / 2.0)
-  clearances = clearance.measure(@ground, shape, pylons.map(pylon => pylon.clamp), radii)
-  Loads { spans: span_loads(shape), pylons, clearances }
-}
-
-fn Line.report_unbalanced(edit self) -> Report {
-  tick = @watch.next_tick
-  violations = @watch.observe(List.filled(@ground.size, Reading.unknown))
-  Report { tick, verdict: :unbalanced, conditions: @conditions(), violations }
-}
-
-fn Line.report_balanced(edit self, take at_end: Loads, take under_lost_ice: Loads) -> Report {
-  require at_end.clearances.size == @ground.size
-  require under_lost_ice.clearances.is_empty() or under_lost_ice.clearances.size == @ground.size
-
-  readings = clearance.readings(@ground, at_end.clearances, under_lost_ice.clearances)
-  is_lifted = at_end.lifts_insulator() or under_lost_ice.lifts_insulator()
-  is_overloaded = at_end.overloads_pylon() or under_lost_ice.overloads_pylon()
-  verdict = judge(@spans.any(span => span.is_broken), is_overloaded, readings, is_lifted)
-  tick = @watch.next_tick
-  violations = @watch.observe(readings)
-  Loads { spans, pylons, clearances } = take at_end
-  conditions = @conditions()
-  Report { tick, verdict, conditions, spans, pylons, clearances, violations, under_lost_ice }
-}
-
-fn Line.ice(self) -> List<Sleeve> { @spans.map(span => span.ice) }
-
-fn Line.conditions(self) -> List<Condition> { @spans.map(span => span.condition()) }
