@@ -41,8 +41,13 @@ spec fn Line.ice_after(self, weather: [Weather], span: Int) -> Sleeve? {
   @spans[span].ice.after(weather_at(weather, span), @wire, @settings.shed_fraction)
 }
 
-// Whether each span has its own weather, and the most ice that it has at any time in that hour.
-spec fn Line.has_most_ice(self, sleeves: [Sleeve], by_span: [Weather], weather: [Weather]) -> Bool {
+// Whether each span has its own weather, and the heaviest ice that it has at any time in that hour.
+spec fn Line.has_heaviest_ice(
+  self,
+  sleeves: [Sleeve],
+  by_span: [Weather],
+  weather: [Weather],
+) -> Bool {
   require is_sensible_hour(weather, [], @spans.size)
 
   sleeves.size == @spans.size and by_span.size == @spans.size and every i, span in @spans {
@@ -52,7 +57,12 @@ spec fn Line.has_most_ice(self, sleeves: [Sleeve], by_span: [Weather], weather: 
   }
 }
 
-spec fn Line.ends_with(self, sleeves: [Sleeve], by_span: [Weather], weather: [Weather]) -> Bool {
+spec fn Line.has_ice_at_end(
+  self,
+  sleeves: [Sleeve],
+  by_span: [Weather],
+  weather: [Weather],
+) -> Bool {
   require is_sensible_hour(weather, [], @spans.size)
 
   sleeves.size == @spans.size and by_span.size == @spans.size and every i, span in @spans {
@@ -230,8 +240,8 @@ spec fn Line.has_read(self, before: Watch, report: Report) -> Bool {
 
 // --- A study's trials ---
 
-// Whether each span has its own weather, and the most ice that it has in that hour in `whole`.
-spec fn Section.has_most_ice(self, whole: Line, weather: [Weather]) -> Bool {
+// Whether each span has its own weather, and the heaviest ice that it has in that hour in `whole`.
+spec fn Section.has_heaviest_ice(self, whole: Line, weather: [Weather]) -> Bool {
   require is_sensible_hour(weather, [], whole.spans.size)
 
   @spans.end <= whole.spans.size and every i, sleeve in @sleeves {
@@ -242,7 +252,7 @@ spec fn Section.has_most_ice(self, whole: Line, weather: [Weather]) -> Bool {
 }
 
 // Whether each span has its own weather, and the ice that this leaves on it in `whole`.
-spec fn Section.has_last_ice(self, whole: Line, weather: [Weather]) -> Bool {
+spec fn Section.has_ice_at_end(self, whole: Line, weather: [Weather]) -> Bool {
   require is_sensible_hour(weather, [], whole.spans.size)
 
   @spans.end <= whole.spans.size and every i, sleeve in @sleeves {

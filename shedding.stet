@@ -35,16 +35,17 @@ export fn Line.study(self, weather: [Weather]) -> Study fails Problem {
   claim if succeeds and result.verdict is not :unbalanced {
     every spans in sections_of(@pylons) {
       any Section.run_trials(section, _) returned none {
-        section.spans == spans and section.has_last_ice(self, weather)
+        section.spans == spans and section.has_ice_at_end(self, weather)
       }
     }
   }
 
-  // A thaw can't hide a shedding, because they're also run from the most ice that each span has.
+  // A thaw can't hide a shedding, because they're also run from the heaviest ice that each span
+  // has.
   claim if succeeds and result.verdict is not :unbalanced {
     every spans in sections_of(@pylons) {
       any Section.run_trials(section, _) returned none {
-        section.spans == spans and section.has_most_ice(self, weather)
+        section.spans == spans and section.has_heaviest_ice(self, weather)
       }
     }
   }
@@ -58,10 +59,8 @@ export fn Line.study(self, weather: [Weather]) -> Study fails Problem {
     section.line.has_lengths_of(self, section.spans.start)
   }
 
-  check_hour(weather, [], @spans.size)
-  weathered = @weathered_ice(weather)
-  hour = @rehearse(weathered, @weather_by_span(weather)) else return unbalanced_by(no_shedding)
-  prove @has_most_ice((hour.before_thaw else hour.at_end).sleeves, hour.weather, weather)
+  hour = @rehearse(@next_hour(weather, [])) else return unbalanced_by(no_shedding)
+  prove @has_heaviest_ice((hour.before_thaw else hour.at_end).sleeves, hour.weather, weather)
   prove every line: Line {
     every start in 0..@spans.size {
       if line.has_lengths_of(hour.line, start) { line.has_lengths_of(self, start) }
@@ -106,8 +105,8 @@ type Stage { sleeves: List<Sleeve>, shape: Shape }
 
 // Runs the trial that sheds nothing, or returns none if it's unbalanced. If the weather takes no
 // ice, its second balance is the same as its first.
-fn Line.rehearse(self, take sleeves: List<Sleeve>, take weather: List<Weather>) -> Rehearsal? {
-  require sleeves.size == @spans.size, weather.size == @spans.size
+fn Line.rehearse(self, next: Hour) -> Rehearsal? {
+  require next.weather.size == @spans.size
 
   claim (result is none) == (Line.balance returned none)
   claim if result is some(hour) {
@@ -121,24 +120,22 @@ fn Line.rehearse(self, take sleeves: List<Sleeve>, take weather: List<Weather>) 
   claim if result is some(hour) { hour.line.has_lengths_of(self, 0) }
   claim if result is some(hour) {
     most = hour.before_thaw else hour.at_end
-    identical(hour.line.pylons, @pylons) and every i, sleeve in most.sleeves {
-      sleeve.thickness == max(@spans[i].ice.thickness, hour.at_end.sleeves[i].thickness)
-    }
+    identical(hour.line.pylons, @pylons)
+      and every i, sleeve in most.sleeves { sleeve.thickness == next.heaviest_ice[i].thickness }
   }
 
   points = List.filled_by(@ground.size, i => i)
   var line = @excerpt(SpanRange { start: 0, end: @spans.size }, points)
-  heaviest = heavier_ice(@ice(), sleeves)
-  under_most_ice = try line.bear(heaviest, weather)
+  (weather, heaviest, sleeves) = (next.weather, next.heaviest_ice, next.ice_at_end)
+  under_heaviest_ice = try line.bear(heaviest, weather)
   shape = try line.balance(sleeves, weather)
   prove not (Line.balance returned none)
   var unshed = Study(@spans.size, @ground.size)
-  unshed.include(line.outcome(no_shedding, under_most_ice, 0, points))
+  unshed.include(line.outcome(no_shedding, under_heaviest_ice, 0, points))
   unshed.include(line.outcome(no_shedding, line.measure(shape, sleeves), 0, points))
 
-  is_thawing = any i, sleeve in sleeves { sleeve.thickness < heaviest[i].thickness }
   var before_thaw: Stage? = none
-  if is_thawing {
+  if next.loses_ice() {
     // The line has settled under this ice, so this gives its first balance again at once.
     before_thaw = Stage { sleeves: heaviest, shape: try line.balance(heaviest, weather) }
   }

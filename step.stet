@@ -48,10 +48,11 @@ export fn Line.step(edit self, weather: [Weather], shed: [Int] = []) -> Report f
       and is_blank(result.under_lost_ice)
   }
 
-  // The most ice that each span has in the hour bears its weather, even if it's gone by the end.
+  // The heaviest ice that each span has in the hour bears its weather, even if it's gone by the
+  // end.
   claim if succeeds and result.verdict is not :unbalanced {
     any Line.balance(_, sleeves, by_span) returned some(_) {
-      (old self).has_most_ice(sleeves, by_span, weather)
+      (old self).has_heaviest_ice(sleeves, by_span, weather)
     }
   }
 
@@ -83,18 +84,19 @@ export fn Line.step(edit self, weather: [Weather], shed: [Int] = []) -> Report f
   // Each clearance is its own point's, in the balance of the ice that the hour ends with.
   claim if succeeds and result.verdict is not :unbalanced {
     last Line.balance(_, sleeves, by_span) returned some(shape)
-      and @ends_with(sleeves, by_span, weather)
+      and @has_ice_at_end(sleeves, by_span, weather)
       and @shows_clearances(shape, sleeves, result.pylons, result.clearances)
   }
 
-  // So is each one under lost ice, in the balance of the most ice. There are none if none was lost.
+  // So is each one under lost ice, in the balance of the heaviest ice. There are none if none was
+  // lost.
   claim if succeeds and result.verdict is not :unbalanced {
     lost = result.under_lost_ice
     if (old self).keeps_all_ice(weather, result) {
       is_blank(lost)
     } else {
       any Line.balance(_, sleeves, by_span) returned some(shape) {
-        (old self).has_most_ice(sleeves, by_span, weather)
+        (old self).has_heaviest_ice(sleeves, by_span, weather)
           and @shows_clearances(shape, sleeves, lost.pylons, lost.clearances)
       }
     }
@@ -138,18 +140,53 @@ export fn Line.step(edit self, weather: [Weather], shed: [Int] = []) -> Report f
   claim if succeeds { @has_read((old self).watch, result) }
   claim if succeeds { (old self).watch.gives_least(result.violations) }
 
-  check_hour(weather, shed, @spans.size)
-  weathered = @weathered_ice(weather)
-  by_span = @weather_by_span(weather)
-  before = @ice()
-  @change_ice(weathered, shed)
-  under_lost_ice = match @passing_ice(before, weathered) {
-    some(heaviest) => @bear(heaviest, by_span) else return @report_unbalanced()
-    none => Loads {}
+  hour = @next_hour(weather, shed)
+  for i, sleeve in hour.ice_at_end { @spans[i].ice = sleeve }
+
+  var under_lost_ice = Loads {}
+  if hour.loses_ice() {
+    under_lost_ice = @bear(hour.heaviest_ice, hour.weather) else return @report_unbalanced()
   }
 
-  at_end = @bear(@ice(), by_span) else return @report_unbalanced()
+  at_end = @bear(hour.ice_at_end, hour.weather) else return @report_unbalanced()
   @report_balanced(at_end, under_lost_ice)
+}
+
+// Each span's weather and ice in one hour of a step or a study.
+type Hour { weather: List<Weather>, heaviest_ice: List<Sleeve>, ice_at_end: List<Sleeve> }
+  claim @heaviest_ice.size == @weather.size and @ice_at_end.size == @weather.size
+
+// Whether any ice melts or is shed. If none is, the hour ends with its heaviest ice.
+fn Hour.loses_ice(self) -> Bool {
+  any i, sleeve in @ice_at_end { sleeve.thickness < @heaviest_ice[i].thickness }
+}
+
+// Checks the caller's weather and list to shed, and works out what they would do to the ice.
+fn Line.next_hour(self, weather: [Weather], shed: [Int]) -> Hour fails Problem {
+  claim succeeds == (is_sensible_hour(weather, shed, @spans.size) and @can_ice(weather))
+  claim if succeeds {
+    @has_heaviest_ice(result.heaviest_ice, result.weather, weather)
+  }
+
+  claim if succeeds {
+    every i, sleeve in result.ice_at_end {
+      if shed.has(i) {
+        identical(sleeve, ice.bare)
+      } else {
+        identical(@ice_after(weather, i), sleeve)
+      }
+    }
+  }
+
+  check_hour(weather, shed, @spans.size)
+  var sleeves = @weathered_ice(weather)
+
+  // Ice that grows in the hour counts, even on a span that then sheds.
+  heaviest_ice = List.filled_by(@spans.size, i => thicker(@spans[i].ice, sleeves[i]))
+  for i in shed { sleeves[i] = ice.bare }
+
+  by_span = if weather.size == 1 { List.filled(@spans.size, weather[0]) } else { copy weather }
+  Hour { weather: by_span, heaviest_ice, ice_at_end: sleeves }
 }
 
 // Returns the ice that this weather would leave on each span. Weather within the limits can't make
@@ -173,51 +210,8 @@ fn Line.weathered_ice(self, weather: [Weather]) -> List<Sleeve> fails Problem {
   sleeves
 }
 
-fn Line.weather_by_span(self, weather: [Weather]) -> List<Weather> {
-  if weather.size == 1 { List.filled(@spans.size, weather[0]) } else { copy weather }
-}
-
-fn Line.ice(self) -> List<Sleeve> { @spans.map(span => span.ice) }
-
-fn Line.change_ice(edit self, weathered: [Sleeve], shed: [Int]) {
-  proved require weathered.size == @spans.size, every i in shed { 0 <= i < @spans.size }
-
-  claim every i, span in @spans {
-    identical(span.ice, if shed.has(i) { ice.bare } else { weathered[i] })
-  }
-
-  for i, sleeve in weathered { @spans[i].ice = sleeve }
-  for i in shed { @spans[i].ice = ice.bare }
-}
-
-// Returns the heaviest ice that each span has had in this hour, if any span has lost some of it.
-fn Line.passing_ice(self, before: [Sleeve], weathered: [Sleeve]) -> List<Sleeve>? {
-  require before.size == @spans.size, weathered.size == @spans.size
-
-  claim if result is some(heaviest) {
-    heaviest.size == @spans.size and every i, sleeve in heaviest {
-      sleeve.thickness == max(before[i].thickness, weathered[i].thickness)
-    }
-  }
-
-  claim (result is none) == every i, span in @spans {
-    span.ice.thickness >= max(before[i].thickness, weathered[i].thickness)
-  }
-
-  heaviest = heavier_ice(before, weathered)
-  for i, sleeve in heaviest {
-    if sleeve.thickness > @spans[i].ice.thickness { return heaviest }
-  }
-
-  none
-}
-
-fn heavier_ice(before: [Sleeve], weathered: [Sleeve]) -> List<Sleeve> {
-  require before.size == weathered.size
-
-  List.filled_by(before.size, i => {
-    if weathered[i].thickness > before[i].thickness { weathered[i] } else { before[i] }
-  })
+fn thicker(a: Sleeve, b: Sleeve) -> Sleeve {
+  if b.thickness > a.thickness { b } else { a }
 }
 
 // Balances the line under this ice, keeps any stretch or break that it causes, and measures it.
