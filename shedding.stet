@@ -1,9 +1,14 @@
 // Runs the trials of a shedding study.
 //
-// A trial is a step, and one more balance in which its spans have shed before any other has lost
-// ice. Taking each as a step would be far too slow. The balance under the heaviest ice is the same
-// whatever is shed, so it's made once. And an anchor hides each section from the next, so a trial
-// only rebalances its own. The rest of the line is as it is with no shedding.
+// A trial has three balances, all in the next hour's weather:
+//
+// 1. Every span has its heaviest ice of the hour. The other two start from the stretch of this one.
+// 2. The trial's spans are bare, and the others have the ice that the hour ends with.
+// 3. The trial's spans are bare, and the others still have their heaviest ice.
+//
+// The first two are a step's, but taking each trial as a step would be far too slow. So a rehearsal
+// balances the whole line under both kinds of ice, with nothing shed. An anchor hides each section
+// from the next, so a trial then only rebalances its own.
 
 part of iceline
 
@@ -59,30 +64,29 @@ export fn Line.study(self, weather: [Weather]) -> Study fails Problem {
     section.line.has_lengths_of(self, section.spans.start)
   }
 
-  hour = @rehearse(@next_hour(weather, [])) else return unbalanced_by(no_shedding)
-  prove @has_heaviest_ice((hour.before_thaw else hour.at_end).sleeves, hour.weather, weather)
+  hour = @next_hour(weather, [])
+  rehearsal = @rehearse(hour) else return unbalanced_by(no_shedding)
+
+  // Sections are copied from the rehearsal's line, whose wires are this one's.
   prove every line: Line {
     every start in 0..@spans.size {
-      if line.has_lengths_of(hour.line, start) { line.has_lengths_of(self, start) }
+      if line.has_lengths_of(rehearsal.line, start) { line.has_lengths_of(self, start) }
     }
   }
 
-  var study = hour.unshed
-  if hour.run_sections(hour.at_end, edit study) is some(trial) { return unbalanced_by(trial) }
-  if hour.before_thaw is some(stage) and hour.run_sections(stage, edit study) is some(trial) {
+  unshed = rehearsal.study_without_shedding()
+  var study = copy unshed
+  if rehearsal.run_sections(rehearsal.at_end, edit study) is some(trial) {
     return unbalanced_by(trial)
   }
 
-  study.settle_ties(hour.unshed, @tension_margins())
-  study
-}
+  // If the weather takes no ice, each trial's third balance is the same as its second.
+  if hour.loses_ice() and rehearsal.run_sections(rehearsal.heaviest, edit study) is some(trial) {
+    return unbalanced_by(trial)
+  }
 
-// Returns how far each span's tension may differ between two balances of one load. Each may leave a
-// gap, which at worst comes all from the wire's elastic stretch.
-fn Line.tension_margins(self) -> List<F64> {
-  List.filled_by(@spans.size, i => {
-    2.0 * tolerance * @wire.stiffness / (@pylons[i + 1].position - @pylons[i].position)
-  })
+  study.settle_ties(unshed, @tension_margins())
+  study
 }
 
 // The next hour, with no span told to shed.
@@ -90,58 +94,64 @@ unique type Rehearsal {
   // A copy of the line that has borne the hour's heaviest ice.
   line: Line,
   weather: List<Weather>,
+  heaviest: Stage,
   at_end: Stage,
-  // Every span under its heaviest ice. It's none if the weather takes no ice, as that's `at_end`.
-  before_thaw: Stage?,
-  // A study of just this trial.
-  unshed: Study,
 }
   claim @weather.size == @line.spans.size and @at_end.sleeves.size == @line.spans.size
-  claim if @before_thaw is some(stage) { stage.sleeves.size == @line.spans.size }
+  claim @heaviest.sleeves.size == @line.spans.size
 
 // The whole line's ice and balance, at a time in the hour when each trial sheds its spans.
 type Stage { sleeves: List<Sleeve>, shape: Shape }
   claim @shape.spans.size == @sleeves.size
 
-// Runs the trial that sheds nothing, or returns none if it's unbalanced. If the weather takes no
-// ice, its second balance is the same as its first.
-fn Line.rehearse(self, next: Hour) -> Rehearsal? {
-  require next.weather.size == @spans.size
+// Takes a copy of the line through the hour, or returns none if a balance fails.
+fn Line.rehearse(self, hour: Hour) -> Rehearsal? {
+  require hour.weather.size == @spans.size
 
   claim (result is none) == (Line.balance returned none)
-  claim if result is some(hour) {
-    hour.line.spans.size == @spans.size
-      and hour.line.ground.size == @ground.size
-      and hour.unshed.has_sizes(@spans.size, @ground.size)
-      and hour.unshed.verdict is not :unbalanced
-      and every Line.outcome(_, _, _, _, _) returned outcome { hour.unshed.covers(outcome) }
+  claim if result is some(rehearsal) {
+    rehearsal.line.spans.size == @spans.size
+      and rehearsal.line.ground.size == @ground.size
+      and identical(rehearsal.line.pylons, @pylons)
+      and rehearsal.line.has_lengths_of(self, 0)
   }
 
-  claim if result is some(hour) { hour.line.has_lengths_of(self, 0) }
-  claim if result is some(hour) {
-    most = hour.before_thaw else hour.at_end
-    identical(hour.line.pylons, @pylons)
-      and every i, sleeve in most.sleeves { sleeve.thickness == next.heaviest_ice[i].thickness }
+  claim if result is some(rehearsal) {
+    identical(rehearsal.weather, hour.weather)
+      and identical(rehearsal.heaviest.sleeves, hour.heaviest_ice)
+      and identical(rehearsal.at_end.sleeves, hour.ice_at_end)
   }
 
-  points = List.filled_by(@ground.size, i => i)
-  var line = @excerpt(SpanRange { start: 0, end: @spans.size }, points)
-  (weather, heaviest, sleeves) = (next.weather, next.heaviest_ice, next.ice_at_end)
-  under_heaviest_ice = try line.bear(heaviest, weather)
-  shape = try line.balance(sleeves, weather)
-  prove not (Line.balance returned none)
-  var unshed = Study(@spans.size, @ground.size)
-  unshed.include(line.outcome(no_shedding, under_heaviest_ice, 0, points))
-  unshed.include(line.outcome(no_shedding, line.measure(shape, sleeves), 0, points))
+  var line = @excerpt(SpanRange { start: 0, end: @spans.size }, @all_points())
+  heaviest = try line.stage(hour.heaviest_ice, hour.weather)
+  line.settle(heaviest.shape)
+  at_end = try line.stage(hour.ice_at_end, hour.weather)
+  Rehearsal { line, weather: hour.weather, heaviest, at_end }
+}
 
-  var before_thaw: Stage? = none
-  if next.loses_ice() {
-    // The line has settled under this ice, so this gives its first balance again at once.
-    before_thaw = Stage { sleeves: heaviest, shape: try line.balance(heaviest, weather) }
-  }
+fn Line.stage(self, sleeves: [Sleeve], weather: [Weather]) -> Stage? {
+  require sleeves.size == @spans.size, weather.size == @spans.size
 
-  prove not (Line.balance returned none)
-  Rehearsal { line, weather, at_end: Stage { sleeves, shape }, before_thaw, unshed }
+  Stage { sleeves, shape: try @balance(sleeves, weather) }
+}
+
+fn Line.all_points(self) -> List<Int> { List.filled_by(@ground.size, i => i) }
+
+// Returns a study of just the trial that sheds nothing, whose balances are the rehearsal's own.
+fn Rehearsal.study_without_shedding(self) -> Study {
+  claim result.has_sizes(@line.spans.size, @line.ground.size) and result.verdict is not :unbalanced
+  claim every Line.outcome(_, _, _, _, _) returned outcome { result.covers(outcome) }
+
+  var study = Study(@line.spans.size, @line.ground.size)
+  study.include(@outcome_at(@heaviest))
+  study.include(@outcome_at(@at_end))
+  study
+}
+
+fn Rehearsal.outcome_at(self, stage: Stage) -> Outcome {
+  require stage.sleeves.size == @line.spans.size
+
+  @line.outcome(no_shedding, @line.measure(stage.shape, stage.sleeves), 0, @line.all_points())
 }
 
 // Includes every section's trials at this stage in the study, or returns the first that's
@@ -286,6 +296,9 @@ fn Section.run(self, trial: Trial) -> Outcome? {
   })
 
   var shape = try @line.balance(sleeves, @weather)
+
+  // The section was solved alone, but its anchors also hold the wires beyond them. An anchor
+  // doesn't move, so adding those forces changes its loads and nothing else in the balance.
   shape.insulators[0].wire_force += @force_before
   shape.insulators[sleeves.size].wire_force += @force_after
   @line.outcome(trial, @line.measure(shape, sleeves), @spans.start, @points)
@@ -321,4 +334,12 @@ fn Line.outcome(self, trial: Trial, take loads: Loads, start: Int, points: [Int]
   readings = clearance.readings(@ground, loads.clearances, [])
   verdict = judge(is_broken, loads.overloads_pylon(), readings, loads.lifts_insulator())
   Outcome { trial, verdict, loads, start, points }
+}
+
+// Returns how far each span's tension may differ between two balances of one load. Each may leave a
+// gap, which at worst comes all from the wire's elastic stretch.
+fn Line.tension_margins(self) -> List<F64> {
+  List.filled_by(@spans.size, i => {
+    2.0 * tolerance * @wire.stiffness / (@pylons[i + 1].position - @pylons[i].position)
+  })
 }

@@ -237,7 +237,7 @@ fn Line.bear(edit self, sleeves: [Sleeve], weather: [Weather]) -> Loads? {
   claim if result is some(loads) { marks_overloads(loads.pylons, @pylons) }
 
   shape = try @balance(sleeves, weather)
-  for i, hanging in shape.spans { @spans[i].settle(@wire, hanging) }
+  @settle(shape)
   @measure(shape, sleeves)
 }
 
@@ -261,6 +261,12 @@ fn Line.balance(self, sleeves: [Sleeve], weather: [Weather]) -> Shape? {
   spans = List.filled_by(@spans.size, i => @spans[i].loaded(@wire, sleeves[i], weather[i]))
   row = Row { wire: @wire, pylons: @pylons, spans }
   row.balance(@spans.map(span => span.pull), @settings.max_iterations)
+}
+
+fn Line.settle(edit self, shape: Shape) {
+  require shape.spans.size == @spans.size
+
+  for i, hanging in shape.spans { @spans[i].settle(@wire, hanging) }
 }
 
 fn Line.measure(self, shape: Shape, sleeves: [Sleeve]) -> Loads {
