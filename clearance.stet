@@ -38,13 +38,18 @@ pub spec fn height_over(point: GroundPoint, near: Vector, span: HangingSpan, rad
   near.z + span.point_at(point.position - near.x).z - radius - point.height
 }
 
-// Reads each point at the lower of its clearances in an hour. `earlier` is empty if the hour had
-// only one balance. A clearance that isn't a number counts as too low.
-pub fn readings(ground: [GroundPoint], at_end: [F64], earlier: [F64]) -> List<Reading> {
-  require at_end.size == ground.size, earlier.is_empty() or earlier.size == ground.size
+// A clearance that isn't a number isn't enough.
+pub fn is_enough(clearance: F64, point: GroundPoint) -> Bool {
+  clearance >= point.required_clearance
+}
+
+// Reads each point at the lower of its clearances in an hour.
+pub fn readings(ground: [GroundPoint], at_end: [F64], under_lost_ice: [F64]?) -> List<Reading> {
+  require at_end.size == ground.size
+  require if under_lost_ice is some(earlier) { earlier.size == ground.size }
 
   List.filled_by(ground.size, i => {
-    least = if earlier.is_empty() { at_end[i] } else { min(earlier[i], at_end[i]) }
-    if least >= ground[i].required_clearance { :clear } else { :too_low(least) }
+    least = if under_lost_ice is some(earlier) { min(earlier[i], at_end[i]) } else { at_end[i] }
+    if is_enough(least, ground[i]) { :clear } else { :too_low(least) }
   })
 }

@@ -6,7 +6,7 @@ import ./physics/catenary { Vector }
 import ./physics/pylon { Insulator, Pylon }
 import ./physics/wire { gravity }
 import ./survey { Condition }
-import ./violations { Reading, Violation }
+import ./violations { Violation }
 
 pub data Report {
   // The first step is tick 0.
@@ -49,6 +49,13 @@ pub type Verdict =
   // At least one insulator is slack, or is being pulled upward.
   | lifted
   | safe
+
+// The cases are declared from the worst to the best, so the one that comes earlier is worse.
+pub fn Verdict.is_worse_than(self, other: Verdict) -> Bool { Int(self) < Int(other) }
+
+pub fn worse_of(a: Verdict, b: Verdict) -> Verdict {
+  if b.is_worse_than(a) { b } else { a }
+}
 
 pub data SpanLoad {
   // The tension's part along the line, in newtons.
@@ -104,16 +111,3 @@ pub fn pylon_load(pylon: Pylon, insulator: Insulator) -> PylonLoad {
 pub fn Loads.lifts_insulator(self) -> Bool { @pylons.any(pylon => pylon.is_lifted) }
 
 pub fn Loads.overloads_pylon(self) -> Bool { @pylons.any(pylon => pylon.is_overloaded) }
-
-// Judges a step that has balanced.
-pub fn judge(
-  is_broken: Bool,
-  is_overloaded: Bool,
-  readings: [Reading],
-  is_lifted: Bool,
-) -> Verdict {
-  if is_broken { return :broken }
-  if is_overloaded { return :overloaded }
-  if readings.any(reading => reading is not :clear) { return :too_low }
-  if is_lifted { :lifted } else { :safe }
-}

@@ -319,7 +319,7 @@ fn Line.excerpt(self, spans: SpanRange, points: [Int]) -> Line {
   }
 }
 
-// Judges one balance of an excerpt. A span may break in it without having been marked.
+// Judges one balance of an excerpt, and says where that excerpt is in the whole line.
 fn Line.outcome(self, trial: Trial, take loads: Loads, start: Int, points: [Int]) -> Outcome {
   require loads.clearances.size == @ground.size
 
@@ -329,11 +329,7 @@ fn Line.outcome(self, trial: Trial, take loads: Loads, start: Int, points: [Int]
       and (every pylon in result.loads.pylons { not pylon.is_overloaded and not pylon.is_lifted })
       and every i, point in @ground { result.loads.clearances[i] >= point.required_clearance })
 
-  is_broken = @spans.any(span => span.is_broken)
-    or loads.spans.any(span => @wire.breaks_at(span.peak_tension))
-  readings = clearance.readings(@ground, loads.clearances, [])
-  verdict = judge(is_broken, loads.overloads_pylon(), readings, loads.lifts_insulator())
-  Outcome { trial, verdict, loads, start, points }
+  Outcome { trial, verdict: @judge(loads), loads, start, points }
 }
 
 // Returns how far each span's tension may differ between two balances of one load. Each may leave a

@@ -143,7 +143,7 @@ export fn Line.step(edit self, weather: [Weather], shed: [Int] = []) -> Report f
   hour = @next_hour(weather, shed)
   for i, sleeve in hour.ice_at_end { @spans[i].ice = sleeve }
 
-  var under_lost_ice = Loads {}
+  var under_lost_ice: Loads? = none
   if hour.loses_ice() {
     under_lost_ice = @bear(hour.heaviest_ice, hour.weather) else return @report_unbalanced()
   }
@@ -297,19 +297,40 @@ fn Line.report_unbalanced(edit self) -> Report {
   Report { tick, verdict: :unbalanced, conditions: @conditions(), violations }
 }
 
-fn Line.report_balanced(edit self, take at_end: Loads, take under_lost_ice: Loads) -> Report {
+fn Line.report_balanced(edit self, take at_end: Loads, take under_lost_ice: Loads?) -> Report {
   require at_end.clearances.size == @ground.size
-  require under_lost_ice.clearances.is_empty() or under_lost_ice.clearances.size == @ground.size
+  require if under_lost_ice is some(loads) { loads.clearances.size == @ground.size }
 
-  readings = clearance.readings(@ground, at_end.clearances, under_lost_ice.clearances)
-  is_lifted = at_end.lifts_insulator() or under_lost_ice.lifts_insulator()
-  is_overloaded = at_end.overloads_pylon() or under_lost_ice.overloads_pylon()
-  verdict = judge(@spans.any(span => span.is_broken), is_overloaded, readings, is_lifted)
+  var verdict = @judge(at_end)
+  if under_lost_ice is some(loads) { verdict = worse_of(verdict, @judge(loads)) }
+
   tick = @watch.next_tick
+  readings = clearance.readings(@ground, at_end.clearances, under_lost_ice?.clearances)
   violations = @watch.observe(readings)
   Loads { spans, pylons, clearances } = take at_end
-  conditions = @conditions()
-  Report { tick, verdict, conditions, spans, pylons, clearances, violations, under_lost_ice }
+  Report {
+    tick,
+    verdict,
+    conditions: @conditions(),
+    spans,
+    pylons,
+    clearances,
+    violations,
+    // The caller is given empty lists in place of none.
+    under_lost_ice: under_lost_ice else Loads {},
+  }
+}
+
+// Judges one balance of a step or a trial. A trial marks no span, so its tensions count too.
+fn Line.judge(self, loads: Loads) -> Verdict {
+  require loads.clearances.size == @ground.size
+
+  if @spans.any(span => span.is_broken) { return :broken }
+  if loads.spans.any(span => @wire.breaks_at(span.peak_tension)) { return :broken }
+  if loads.overloads_pylon() { return :overloaded }
+  is_all_clear = every i, point in @ground { clearance.is_enough(loads.clearances[i], point) }
+  if not is_all_clear { return :too_low }
+  if loads.lifts_insulator() { :lifted } else { :safe }
 }
 
 fn Line.conditions(self) -> List<Condition> { @spans.map(span => span.condition()) }

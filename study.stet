@@ -68,7 +68,7 @@ pub fn Study.include(edit self, outcome: Outcome) {
   claim @verdict == old @verdict or @verdict == outcome.verdict
 
   (trial, loads, start) = (outcome.trial, outcome.loads, outcome.start)
-  if Int(outcome.verdict) < Int(@verdict) { (@verdict, @trial) = (outcome.verdict, trial) }
+  if outcome.verdict.is_worse_than(@verdict) { (@verdict, @trial) = (outcome.verdict, trial) }
   for i, point in outcome.points { @clearances[point].lower(loads.clearances[i], trial) }
   for i, span in loads.spans { @peak_tensions[start + i].raise(span.peak_tension, trial) }
   for i, load in loads.pylons { @pylons[start + i].include(load, trial) }
