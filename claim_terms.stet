@@ -41,6 +41,34 @@ spec fn Line.ice_after(self, weather: [Weather], span: Int) -> Sleeve? {
   @spans[span].ice.after(weather_at(weather, span), @wire, @settings.shed_fraction)
 }
 
+// Whether each span that was shed starts afresh, and any other's ice has followed its own weather.
+spec fn Line.has_weathered(self, before: Line, weather: [Weather], shed: [Int]) -> Bool {
+  require is_sensible_hour(weather, [], @spans.size), before.spans.size == @spans.size
+
+  every i, span in @spans {
+    if shed.has(i) {
+      span.ice.thickness == 0.0 and span.ice.thickest == 0.0
+    } else {
+      identical(before.ice_after(weather, i), span.ice)
+    }
+  }
+}
+
+// Whether, in this line's next report, no thaw has added ice, and no frost has taken any from a
+// span that the caller didn't shed.
+spec fn Line.obeys_frost_and_thaw(self, weather: [Weather], shed: [Int], report: Report) -> Bool {
+  require is_sensible_hour(weather, [], @spans.size)
+
+  report.conditions.size == @spans.size and every i, span in @spans {
+    if weather_at(weather, i).temperature > 0.0 {
+      0.0 <= report.conditions[i].ice <= span.ice.thickness
+    } else {
+      report.conditions[i].ice.is_finite()
+        and (shed.has(i) or report.conditions[i].ice >= span.ice.thickness)
+    }
+  }
+}
+
 // Whether each span has its own weather, and the heaviest ice that it has at any time in that hour.
 spec fn Line.has_heaviest_ice(
   self,
@@ -111,6 +139,13 @@ spec fn Line.shows_conditions(self, report: Report) -> Bool {
   }
 }
 
+spec fn shows_no_loads(report: Report) -> Bool {
+  report.spans.is_empty()
+    and report.pylons.is_empty()
+    and report.clearances.is_empty()
+    and is_blank(report.under_lost_ice)
+}
+
 spec fn is_blank(loads: Loads) -> Bool {
   loads.spans.is_empty() and loads.pylons.is_empty() and loads.clearances.is_empty()
 }
@@ -151,6 +186,27 @@ spec fn is_rated_for(pylon: Pylon, load: PylonLoad) -> Bool {
 }
 
 // --- The verdict ---
+
+// Whether a balanced report has a clearance for each point, and is safe just if it shows nothing
+// wrong. A break comes first, then an overload, then a low wire, and then a lifted insulator.
+spec fn Line.gives_first_verdict(self, report: Report) -> Bool {
+  report.clearances.size == @ground.size
+    and (report.verdict is :broken) == shows_break(report)
+    and (report.verdict is :overloaded) == (not shows_break(report) and shows_overload(report))
+    and (report.verdict is :too_low)
+      == (not shows_break(report) and not shows_overload(report) and not @is_all_clear(report))
+    and (report.verdict is :safe)
+      == (@is_all_clear(report)
+        and not shows_break(report)
+        and not shows_overload(report)
+        and not report.pylons.any(pylon => pylon.is_lifted)
+        and not report.under_lost_ice.pylons.any(pylon => pylon.is_lifted))
+}
+
+spec fn is_below_breaking(report: Report, wire: Wire) -> Bool {
+  (every span in report.spans { span.peak_tension < wire.breaking_strength })
+    and every span in report.under_lost_ice.spans { span.peak_tension < wire.breaking_strength }
+}
 
 spec fn shows_break(report: Report) -> Bool {
   any condition in report.conditions { condition.is_broken }

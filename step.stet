@@ -8,58 +8,24 @@ part of iceline
 // much as the last. A call that fails changes nothing, and doesn't use up a tick.
 export fn Line.step(edit self, weather: [Weather], shed: [Int] = []) -> Report fails Problem {
   spec now = old @watch.next_tick
+
+  // Input. A sensible hour is accepted and takes one tick, and any other changes nothing.
   claim succeeds == (is_sensible_hour(weather, shed, @spans.size) and (old self).can_ice(weather))
   claim if fails { identical(self, old self) }
   claim if succeeds { result.tick == now and @watch.next_tick == now + 1 }
-  claim if succeeds { @shows_conditions(result) }
 
-  // A span that's shed starts afresh, and any other's ice follows its own weather.
-  claim if succeeds {
-    every i, span in @spans {
-      if shed.has(i) {
-        span.ice.thickness == 0.0 and span.ice.thickest == 0.0
-      } else {
-        identical((old self).ice_after(weather, i), span.ice)
-      }
-    }
-  }
-
-  // Ice never grows in a thaw, and a frost takes none unless the caller sheds it.
-  claim if succeeds {
-    every i, span in old @spans {
-      if weather_at(weather, i).temperature > 0.0 {
-        0.0 <= result.conditions[i].ice <= span.ice.thickness
-      } else {
-        result.conditions[i].ice.is_finite()
-          and (shed.has(i) or result.conditions[i].ice >= span.ice.thickness)
-      }
-    }
-  }
-
-  // A step that fails to balance is flagged, and no other is.
-  claim if succeeds {
-    (result.verdict is :unbalanced) == (Line.balance returned none)
-  }
-
-  claim if succeeds and result.verdict is :unbalanced {
-    result.spans.is_empty()
-      and result.pylons.is_empty()
-      and result.clearances.is_empty()
-      and is_blank(result.under_lost_ice)
-  }
-
-  // The heaviest ice that each span has in the hour bears its weather, even if it's gone by the
-  // end.
+  // Ice. It follows the weather, and its heaviest loads the wire even if it's gone by the end.
+  claim if succeeds { @has_weathered(old self, weather, shed) }
+  claim if succeeds { (old self).obeys_frost_and_thaw(weather, shed, result) }
   claim if succeeds and result.verdict is not :unbalanced {
     any Line.balance(_, sleeves, by_span) returned some(_) {
       (old self).has_heaviest_ice(sleeves, by_span, weather)
     }
   }
 
-  // Every balance has each wire as it has been cut.
+  // Wires. Every balance has them as they've been cut, and stretches them as far as it demands.
+  // Only a balance breaks one. The report's conditions are those that the hour leaves.
   claim before Line.balance(line, _, _) { line.has_lengths_of(old self, 0) }
-
-  // Every balance stretches the wires at least as far as it demands, and only a balance breaks one.
   claim every Line.balance(_, _, _) returned found {
     if found is some(shape) { @has_yielded_to(shape) }
   }
@@ -70,26 +36,16 @@ export fn Line.step(edit self, weather: [Weather], shed: [Int] = []) -> Report f
         or any Line.balance(_, _, _) returned some(shape) { @breaks_in(shape, i) })
   }
 
-  // A balanced step has a clearance for each point, and is safe just if nothing is wrong.
-  claim if succeeds and result.verdict is not :unbalanced {
-    result.clearances.size == @ground.size
-      and (result.verdict is :safe)
-        == (@is_all_clear(result)
-          and not shows_break(result)
-          and not shows_overload(result)
-          and not result.pylons.any(pylon => pylon.is_lifted)
-          and not result.under_lost_ice.pylons.any(pylon => pylon.is_lifted))
-  }
+  claim if succeeds { @shows_conditions(result) }
 
-  // Each clearance is its own point's, in the balance of the ice that the hour ends with.
+  // Loads. Each clearance is its own point's, under the ice at the end and under any lost ice. A
+  // pylon is marked just if a load is above its rating. An unbalanced step has no loads.
   claim if succeeds and result.verdict is not :unbalanced {
     last Line.balance(_, sleeves, by_span) returned some(shape)
       and @has_ice_at_end(sleeves, by_span, weather)
       and @shows_clearances(shape, sleeves, result.pylons, result.clearances)
   }
 
-  // So is each one under lost ice, in the balance of the heaviest ice. There are none if none was
-  // lost.
   claim if succeeds and result.verdict is not :unbalanced {
     lost = result.under_lost_ice
     if (old self).keeps_all_ice(weather, result) {
@@ -102,27 +58,21 @@ export fn Line.step(edit self, weather: [Weather], shed: [Int] = []) -> Report f
     }
   }
 
-  // In both balances, a pylon is marked just if a reported load is above its rating.
   claim if succeeds {
     marks_overloads(result.pylons, @pylons)
       and marks_overloads(result.under_lost_ice.pylons, @pylons)
   }
 
-  // A break comes first, then an overload, then a low wire, and then a lifted insulator.
-  claim if succeeds and result.verdict is not :unbalanced {
-    (result.verdict is :broken) == shows_break(result)
-      and (result.verdict is :overloaded) == (not shows_break(result) and shows_overload(result))
-      and (result.verdict is :too_low)
-        == (not shows_break(result) and not shows_overload(result) and not @is_all_clear(result))
+  claim if succeeds and result.verdict is :unbalanced { shows_no_loads(result) }
+
+  // Verdict. It's unbalanced just if a balance fails, and otherwise follows from the report. And
+  // whatever was reported, no step is safe if something was wrong in any of its balances.
+  claim if succeeds {
+    (result.verdict is :unbalanced) == (Line.balance returned none)
   }
 
-  claim if succeeds and result.verdict is :safe {
-    (every span in result.spans { span.peak_tension < @wire.breaking_strength })
-      and every span in result.under_lost_ice.spans { span.peak_tension < @wire.breaking_strength }
-  }
-
-  // No step is safe if a point was too low, an insulator lifted, or a pylon was above a rating, in
-  // any of its balances.
+  claim if succeeds and result.verdict is not :unbalanced { @gives_first_verdict(result) }
+  claim if succeeds and result.verdict is :safe { is_below_breaking(result, @wire) }
   claim if succeeds and result.verdict is :safe {
     every Line.balance(_, sleeves, _) returned found {
       found is some(shape)
@@ -132,12 +82,11 @@ export fn Line.step(edit self, weather: [Weather], shed: [Int] = []) -> Report f
     }
   }
 
-  // The watch's history is what the reports have shown, and each run in it is reported as it ends.
+  // Violations. The watch has seen just what the reports have shown. Each run of low clearances is
+  // reported as it ends, with the least of them.
   claim if succeeds { @has_watched((old self).watch, result) }
-  claim if succeeds { @watch.ends_just(result.violations, now - 1) }
-
-  // It has read the reported clearances, and a run's least clearance is the least of those.
   claim if succeeds { @has_read((old self).watch, result) }
+  claim if succeeds { @watch.ends_just(result.violations, now - 1) }
   claim if succeeds { (old self).watch.gives_least(result.violations) }
 
   hour = @next_hour(weather, shed)
