@@ -38,18 +38,18 @@ pub spec fn height_over(point: GroundPoint, near: Vector, span: HangingSpan, rad
   near.z + span.point_at(point.position - near.x).z - radius - point.height
 }
 
-// A clearance that isn't a number isn't enough.
-pub fn is_enough(clearance: F64, point: GroundPoint) -> Bool {
-  clearance >= point.required_clearance
-}
-
-// Reads each point at the lower of its clearances in an hour.
-pub fn readings(ground: [GroundPoint], at_end: [F64], under_lost_ice: [F64]?) -> List<Reading> {
+// Reads each point at the lower of its clearances in an hour. A clearance that isn't a number
+// counts as too low.
+pub fn readings(
+  ground: [GroundPoint],
+  at_end: [F64],
+  under_lost_ice: [F64]? = none,
+) -> List<Reading> {
   require at_end.size == ground.size
   require if under_lost_ice is some(earlier) { earlier.size == ground.size }
 
   List.filled_by(ground.size, i => {
     least = if under_lost_ice is some(earlier) { min(earlier[i], at_end[i]) } else { at_end[i] }
-    if is_enough(least, ground[i]) { :clear } else { :too_low(least) }
+    if least >= ground[i].required_clearance { :clear } else { :too_low(least) }
   })
 }

@@ -14,7 +14,7 @@ import ./physics/catenary { Vector }
 import ./physics/ice { Sleeve, Weather }
 import ./physics/pylon { Pylon }
 import ./physics/wire { Wire }
-import ./report { Loads, PylonLoad, Report, Verdict, pylon_load, pylon_loads, span_loads, worse_of }
+import ./report { Loads, PylonLoad, Report, Verdict, pylon_load, pylon_loads, span_loads }
 import ./sensible { is_sensible_cut, is_sensible_hour, is_sensible_settings, is_sensible_survey }
 import ./span_state { SpanState }
 import ./study { Outcome, Study, unbalanced_by }

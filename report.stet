@@ -53,10 +53,6 @@ pub type Verdict =
 // The cases are declared from the worst to the best, so the one that comes earlier is worse.
 pub fn Verdict.is_worse_than(self, other: Verdict) -> Bool { Int(self) < Int(other) }
 
-pub fn worse_of(a: Verdict, b: Verdict) -> Verdict {
-  if b.is_worse_than(a) { b } else { a }
-}
-
 pub data SpanLoad {
   // The tension's part along the line, in newtons.
   pull: F64,

@@ -329,7 +329,8 @@ fn Line.outcome(self, trial: Trial, take loads: Loads, start: Int, points: [Int]
       and (every pylon in result.loads.pylons { not pylon.is_overloaded and not pylon.is_lifted })
       and every i, point in @ground { result.loads.clearances[i] >= point.required_clearance })
 
-  Outcome { trial, verdict: @judge(loads), loads, start, points }
+  readings = clearance.readings(@ground, loads.clearances)
+  Outcome { trial, verdict: @judge(readings, loads), loads, start, points }
 }
 
 // Returns how far each span's tension may differ between two balances of one load. Each may leave a

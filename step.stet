@@ -250,11 +250,9 @@ fn Line.report_balanced(edit self, take at_end: Loads, take under_lost_ice: Load
   require at_end.clearances.size == @ground.size
   require if under_lost_ice is some(loads) { loads.clearances.size == @ground.size }
 
-  var verdict = @judge(at_end)
-  if under_lost_ice is some(loads) { verdict = worse_of(verdict, @judge(loads)) }
-
-  tick = @watch.next_tick
   readings = clearance.readings(@ground, at_end.clearances, under_lost_ice?.clearances)
+  verdict = @judge(readings, at_end, under_lost_ice)
+  tick = @watch.next_tick
   violations = @watch.observe(readings)
   Loads { spans, pylons, clearances } = take at_end
   Report {
@@ -270,16 +268,19 @@ fn Line.report_balanced(edit self, take at_end: Loads, take under_lost_ice: Load
   }
 }
 
-// Judges one balance of a step or a trial. A trial marks no span, so its tensions count too.
-fn Line.judge(self, loads: Loads) -> Verdict {
-  require loads.clearances.size == @ground.size
-
+// Judges the balances of a step, or one of a trial's. A step has marked any span that broke, but a
+// trial marks none, so its tensions count too.
+fn Line.judge(self, readings: [Reading], loads: Loads, under_lost_ice: Loads? = none) -> Verdict {
   if @spans.any(span => span.is_broken) { return :broken }
   if loads.spans.any(span => @wire.breaks_at(span.peak_tension)) { return :broken }
-  if loads.overloads_pylon() { return :overloaded }
-  is_all_clear = every i, point in @ground { clearance.is_enough(loads.clearances[i], point) }
-  if not is_all_clear { return :too_low }
-  if loads.lifts_insulator() { :lifted } else { :safe }
+  if is_true_of_either(loads, under_lost_ice, it => it.overloads_pylon()) { return :overloaded }
+  if readings.any(reading => reading is not :clear) { return :too_low }
+  if is_true_of_either(loads, under_lost_ice, it => it.lifts_insulator()) { return :lifted }
+  :safe
+}
+
+fn is_true_of_either(loads: Loads, under_lost_ice: Loads?, is_true: fn(Loads) -> Bool) -> Bool {
+  is_true(loads) or (under_lost_ice is some(earlier) and is_true(earlier))
 }
 
 fn Line.conditions(self) -> List<Condition> { @spans.map(span => span.condition()) }

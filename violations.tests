@@ -29,7 +29,7 @@ test "a clearance that isn't a number is a violation, and no later one hides it"
   var watch = Watch(1)
   point = GroundPoint { position: 0.0, height: 0.0, required_clearance: 8.0 }
   for height in [5.0, F64.nan(), 3.0] {
-    expect watch.observe(clearance.readings([point], [height], none)).is_empty()
+    expect watch.observe(clearance.readings([point], [height])).is_empty()
   }
 
   expect watch.unfinished().map(it => (it.first_tick, it.least_clearance.is_nan())) == [(0, true)]
