@@ -90,7 +90,7 @@ export fn Line.step(edit self, weather: [Weather], shed: [Int] = []) -> Report f
   claim if succeeds { (old self).watch.gives_least(result.violations) }
 
   hour = @next_hour(weather, shed)
-  for i, sleeve in hour.ice_at_end { @spans[i].ice = sleeve }
+  @set_ice(hour.ice_at_end)
 
   var under_lost_ice: Loads? = none
   if hour.loses_ice() {
@@ -127,6 +127,19 @@ fn Line.next_hour(self, weather: [Weather], shed: [Int]) -> Hour fails Problem {
     }
   }
 
+  // Ice is lost just if a span ends with less than its heaviest. Otherwise one balance serves for
+  // both.
+  claim if succeeds {
+    result.loses_ice() != every i, span in @spans {
+      @ice_after(weather, i) is some(next)
+        and result.ice_at_end[i].thickness >= max(span.ice.thickness, next.thickness)
+    }
+  }
+
+  claim if succeeds and not result.loses_ice() {
+    @has_heaviest_ice(result.ice_at_end, result.weather, weather)
+  }
+
   check_hour(weather, shed, @spans.size)
   var sleeves = @weathered_ice(weather)
 
@@ -161,6 +174,14 @@ fn Line.weathered_ice(self, weather: [Weather]) -> List<Sleeve> fails Problem {
 
 fn thicker(a: Sleeve, b: Sleeve) -> Sleeve {
   if b.thickness > a.thickness { b } else { a }
+}
+
+fn Line.set_ice(edit self, sleeves: [Sleeve]) {
+  require sleeves.size == @spans.size
+
+  claim every i, span in @spans { identical(span.ice, sleeves[i]) }
+
+  for i, sleeve in sleeves { @spans[i].ice = sleeve }
 }
 
 // Balances the line under this ice, keeps any stretch or break that it causes, and measures it.
@@ -215,6 +236,11 @@ fn Line.balance(self, sleeves: [Sleeve], weather: [Weather]) -> Shape? {
 fn Line.settle(edit self, shape: Shape) {
   require shape.spans.size == @spans.size
 
+  claim @has_yielded_to(shape)
+  claim every i, span in @spans {
+    span.is_broken == ((old @spans)[i].is_broken or @breaks_in(shape, i))
+  }
+
   for i, hanging in shape.spans { @spans[i].settle(@wire, hanging) }
 }
 
@@ -250,6 +276,8 @@ fn Line.report_balanced(edit self, take at_end: Loads, take under_lost_ice: Load
   require at_end.clearances.size == @ground.size
   require if under_lost_ice is some(loads) { loads.clearances.size == @ground.size }
 
+  claim @shows_conditions(result)
+
   readings = clearance.readings(@ground, at_end.clearances, under_lost_ice?.clearances)
   verdict = @judge(readings, at_end, under_lost_ice)
   tick = @watch.next_tick
@@ -271,6 +299,16 @@ fn Line.report_balanced(edit self, take at_end: Loads, take under_lost_ice: Load
 // Judges the balances of a step, or one of a trial's. A step has marked any span that broke, but a
 // trial marks none, so its tensions count too.
 fn Line.judge(self, readings: [Reading], loads: Loads, under_lost_ice: Loads? = none) -> Verdict {
+  claim result is not :unbalanced
+  claim if result is :safe {
+    (every reading in readings { reading is :clear })
+      and not loads.overloads_pylon()
+      and not loads.lifts_insulator()
+      and if under_lost_ice is some(earlier) {
+        not earlier.overloads_pylon() and not earlier.lifts_insulator()
+      }
+  }
+
   if @spans.any(span => span.is_broken) { return :broken }
   if loads.spans.any(span => @wire.breaks_at(span.peak_tension)) { return :broken }
   if is_true_of_either(loads, under_lost_ice, it => it.overloads_pylon()) { return :overloaded }
