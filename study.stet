@@ -5,7 +5,7 @@ import ./report { Loads, PylonLoad, Verdict }
 import ./trial { Trial, no_shedding }
 
 pub data Study {
-  // The first verdict, in their usual order, that any trial has, and a trial that has it.
+  // The worst verdict that any trial has, and a trial that has it.
   verdict: Verdict,
   trial: Trial,
   // Each ground point's least clearance, each span's greatest peak tension, and each pylon's

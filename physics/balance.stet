@@ -3,8 +3,9 @@
 // The unknowns are the pulls at midspan. Any choice of them balances every force, and fixes each
 // span's shape and each insulator's direction. But it leaves a gap between the end of each wire and
 // the clamp that should hold it. The gaps are the gradient of a convex function, the row's
-// complementary energy, so only one set of pulls closes them, and Newton's method with a line
-// search heads there from any start.
+// complementary energy, so only one set of pulls closes them. Newton's method with a line search
+// looks for it, but can jam on the way. So if one search fails, a second is made under another rule
+// (see `Pulling`). Nothing proves that either succeeds.
 
 import ./catenary { Catenary, Matrix, Vector, outer }
 import ./wire { Wire }

@@ -28,7 +28,7 @@ test "a code for missing data is refused, and leaves the line as it was" {
   expect line.step([frost]) == untouched.step([frost])
 }
 
-test "freezing rain that would leave infinite ice is refused, and changes nothing" {
+test "rain or wind far past its limit is refused, even on a span that sheds, and leaves no ice" {
   var line = Line(flat_site(2).survey())
   (drizzle, shed) = (Weather { ..calm(-1.0), rain: 1.0 }, List.filled(each(0, 1), 1))
   flood = each(Weather { ..drizzle, rain: 1e300 }, Weather { ..drizzle, crosswind: -1e300 })
