@@ -25,13 +25,8 @@ None.
 
 ## Other rules
 Hours and violations:
-- A tick is one accepted step, counted from 0.
-- A step doesn't judge the start of an hour in which ice grows, or the order in which spans lose
-  their ice within an hour.
 - If only an hour's second balance fails, the ice is still lost, and the first balance's stretch or
   break is kept. Its clearances start no violation.
-- A violation is of one ground point, continuous in time. Two neighboring points that are both too
-  close give two violations.
 - If the search for a balance fails, a second one is made in another way. Each may take
   `max_iterations` corrections, and is given up sooner if 100 of them don't halve its error.
 

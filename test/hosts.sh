@@ -5,24 +5,29 @@ set -eu
 stet build --lib c iceline.stet -o dist/c
 
 compile() {
-  name=$1
-  shift
-  c++ -std=c++20 -O2 -Wall -Wextra -Werror -Idist/c "$@" "hosts/cpp/$name.cpp" \
-    dist/c/libiceline.a -pthread -o "dist/$name"
+  c++ -std=c++20 -O2 -Wall -Wextra -Werror -Idist/c -Ihosts/cpp "$1" \
+    dist/c/libiceline.a -pthread -o "dist/$(basename "$1" .cpp)"
 }
 
-compile tests
+compile hosts/cpp/tests.cpp
 dist/tests
 
-compile storm
+compile hosts/cpp/storm.cpp
 dist/storm > dist/storm.txt
 diff hosts/cpp/storm.txt dist/storm.txt
 
-compile long_line
+# README.md's program has to print what README.md says it does.
+readme_block() { sed -n "/^\`\`\`$1\$/,/^\`\`\`\$/p" README.md | sed '1d;$d'; }
+readme_block cpp > dist/first.cpp
+compile dist/first.cpp
+dist/first > dist/first.txt
+readme_block text | diff - dist/first.txt
+
+compile hosts/cpp/long_line.cpp
 dist/long_line 240
 dist/long_line 240 0.0125  # These cuts come to the limit of 1%.
 
-compile long_study
+compile hosts/cpp/long_study.cpp
 dist/long_study 10 2
 dist/long_study 1 2
 dist/long_study 1000
