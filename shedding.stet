@@ -45,8 +45,7 @@ export fn Line.study(self, weather: [Weather]) -> Study fails Problem {
     }
   }
 
-  // A thaw can't hide a shedding, because they're also run from the heaviest ice that each span
-  // has.
+  // A thaw can't hide a shedding, because they're also run from each span's heaviest ice.
   claim if succeeds and result.verdict is not :unbalanced {
     every spans in sections_of(@pylons) {
       any Section.run_trials(section, _) returned none {
@@ -181,6 +180,8 @@ fn Rehearsal.run_sections(self, stage: Stage, edit study: Study) -> Trial? {
 
   for spans in sections_of(@line.pylons) {
     section = @section(spans, stage)
+
+    // Each trial balances this line, so this is the `start` that the last claim asks for.
     prove section.line.has_lengths_of(@line, spans.start)
     if section.run_trials(edit study) is some(trial) { return trial }
   }

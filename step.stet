@@ -211,6 +211,7 @@ fn Line.bear(edit self, sleeves: [Sleeve], weather: [Weather]) -> Loads? {
   @measure(shape, sleeves)
 }
 
+// Returns the line's shape at rest under this ice, or none if the solver can't find it.
 fn Line.balance(self, sleeves: [Sleeve], weather: [Weather]) -> Shape? {
   require sleeves.size == @spans.size, weather.size == @spans.size
 
@@ -233,6 +234,7 @@ fn Line.balance(self, sleeves: [Sleeve], weather: [Weather]) -> Shape? {
   row.balance(@spans.map(span => span.pull), @settings.max_iterations)
 }
 
+// Keeps any stretch or break that this shape causes, and starts the next search from it.
 fn Line.settle(edit self, shape: Shape) {
   require shape.spans.size == @spans.size
 
